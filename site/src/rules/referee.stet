@@ -1,0 +1,114 @@
+// The referee keeps the card of a run, and awards each next stroke from the recorded contacts.
+import ./ball { Ball }
+import ./contact { Contact, scoring_passes }
+import ./fault { Fault, find_fault }
+
+// A ball that was borrowed, and how many hoops had been passed by then.
+pub data Loan { ball: Ball, hoops: Size }
+
+pub type Ruling = hoop(partner: Ball) | fresh_ball(partner: Ball) | complete | ended(fault: Fault)
+
+pub type Card {
+  pub readonly hoop_count: Size,
+  pub readonly hoops: Size,
+  pub readonly loans: List<Loan>,
+  pub readonly is_over: Bool,
+}
+  // No ball is borrowed twice between hoops, and the player's own is never borrowed.
+  claim every later in 0..@loans.size {
+    every earlier in 0..later { @loans[earlier] != @loans[later] }
+  }
+  claim every loan in @loans { loan.ball != :white and loan.hoops <= @hoops }
+
+  // While the run is alive there's a hoop to go for, and a partner on loan since the last hoop.
+  claim @hoops <= @hoop_count and @loans.size > 0
+  claim @is_over or (@hoops < @hoop_count and @loans[@loans.size - 1].hoops == @hoops)
+
+// Every run begins with the red ball on loan.
+pub fn Card.new(hoop_count: Size) -> Card {
+  require hoop_count > 0
+
+  Card { hoop_count, hoops: 0, loans: [Loan { ball: :red, hoops: 0 }], is_over: false }
+}
+
+// The ball that the next stroke is played from.
+pub fn Card.partner(self) -> Ball { @loans[@loans.size - 1].ball }
+
+pub fn Card.next_hoop(self) -> Int { @hoops + 1 }
+pub fn Card.is_complete(self) -> Bool { @hoops == @hoop_count }
+pub fn Card.is_fresh(self, ball: Ball) -> Bool { is_fresh(@loans, @hoops, ball) }
+
+fn is_fresh(loans: [Loan], hoops: Size, ball: Ball) -> Bool {
+  claim result
+    == (ball != :white and every loan in loans { loan.ball != ball or loan.hoops != hoops })
+
+  ball != :white and not loans.has(Loan { ball, hoops })
+}
+
+fn last_fresh_hit(contacts: [Contact], loans: [Loan], hoops: Size) -> Ball? {
+  for contact in reverse contacts {
+    if contact is :hit(ball) and is_fresh(loans, hoops, ball) { return ball }
+  }
+
+  none
+}
+
+// Rules on one stroke, and enters it on the card.
+pub fn Card.judge(edit self, contacts: [Contact]) -> Ruling {
+  require not @is_over
+
+  spec passed_next_hoop = contacts.has(:passed(old @hoops + 1, :front))
+  spec hit_fresh_ball = any ball: Ball { contacts.has(:hit(ball)) and (old self).is_fresh(ball) }
+
+  // The run ends if, and only if, the stroke neither passed the next hoop nor hit a fresh ball.
+  claim (result is :ended(_)) == not (passed_next_hoop or hit_fresh_ball)
+  claim (result == :complete) == (@hoops == @hoop_count)
+  claim @is_over == (result is :ended(_) | :complete)
+  claim if result is :ended(fault) { fault == find_fault(contacts, old @hoops + 1) }
+
+  // Hoops count only in order, and from the front.
+  claim @hoop_count == old @hoop_count
+  claim @hoops == old @hoops + scoring_passes(contacts, old @hoops, @hoop_count).size
+  claim (@hoops > old @hoops) == passed_next_hoop
+  claim (result is :hoop(_) | :complete) == passed_next_hoop
+  claim every hoop in old @hoops..@hoops { contacts.has(:passed(hoop + 1, :front)) }
+
+  // Each stroke that's awarded comes with one new loan, and no loan is ever struck out.
+  claim if result is :hoop(partner) | :fresh_ball(partner) {
+    @loans == old @loans + [Loan { ball: partner, hoops: @hoops }]
+  } else {
+    @loans == old @loans
+  }
+
+  // The new partner is the last ball hit that may be borrowed, or else the one just played from.
+  claim if result is :hoop(partner) | :fresh_ball(partner) {
+    contacts.has(:hit(partner)) or (passed_next_hoop and partner == (old self).partner())
+  }
+
+  claim if result is :hoop(partner) | :fresh_ball(partner) {
+    every at, contact in contacts {
+      if contact is :hit(ball) and is_fresh(old @loans, @hoops, ball) {
+        any later in at..contacts.size { contacts[later] == :hit(partner) }
+      }
+    }
+  }
+
+  last_partner = @partner()
+  scored = scoring_passes(contacts, @hoops, @hoop_count).size
+  @hoops += scored
+  if @hoops == @hoop_count {
+    @is_over = true
+    return :complete
+  }
+
+  // A hoop makes every ball fresh, even one that was hit on the way to it.
+  hit = last_fresh_hit(contacts, @loans, @hoops)
+  if scored == 0 and hit is none {
+    @is_over = true
+    return :ended(find_fault(contacts, @hoops + 1))
+  }
+
+  partner = hit else last_partner
+  @loans.push(Loan { ball: partner, hoops: @hoops })
+  if scored > 0 { :hoop(partner) } else { :fresh_ball(partner) }
+}
