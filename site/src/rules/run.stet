@@ -1,0 +1,80 @@
+// A run: the strokes played so far on one lawn, and where they've left the balls.
+import ./lawn { Lawn, Placed }
+import ./referee { Card, Loan, Ruling }
+import ./roll { Body, Roll }
+import ./shot { Shot }
+import ./vector { Vector }
+
+// `loan` is the ball that the stroke was played from.
+pub data Stroke { shot: Shot, loan: Loan, roll: Roll, ruling: Ruling }
+
+pub type Run {
+  pub readonly lawn: Lawn,
+  pub readonly card: Card,
+  pub readonly partners: List<Placed>,
+  pub readonly strokes: List<Stroke>,
+}
+  // Every stroke was played from the ball that the referee awarded for it.
+  claim @card.loans.size == @strokes.size + (if @card.is_over { 0 } else { 1 })
+  claim every i, stroke in @strokes { stroke.loan == @card.loans[i] }
+
+  // So no two strokes between the same hoops were played from the same ball.
+  claim every later in 0..@strokes.size {
+    every earlier in 0..later { @strokes[earlier].loan != @strokes[later].loan }
+  }
+
+  // Nothing is played after a stroke that ended the run.
+  claim every i, stroke in @strokes {
+    (stroke.ruling is :ended(_) | :complete) == (@card.is_over and i == @strokes.size - 1)
+  }
+
+pub fn Run.new(lawn: Lawn) -> Run {
+  Run { lawn, card: Card(lawn.hoops.size), partners: lawn.partners, strokes: [] }
+}
+
+// Plays the shots from the start, as far as they're allowed.
+pub fn replay(lawn: Lawn, shots: [Shot]) -> Run {
+  var run = Run(lawn)
+  for shot in shots {
+    if not run.play(shot) { break }
+  }
+
+  run
+}
+
+pub fn Run.shots(self) -> List<Shot> { @strokes.map(stroke => stroke.shot) }
+
+pub fn Run.partner_place(self) -> Vector {
+  found = @partners.first_where(placed => placed.ball == @card.partner())
+  found?.place else panic("the referee lent a ball that isn't on the lawn")
+}
+
+pub fn Run.has_room_for(self, shot: Shot) -> Bool {
+  @lawn.has_room(shot.starts(@partner_place()).yours, @partners)
+}
+
+// Returns false if the run is over, or if there's no room to put the player's ball down.
+pub fn Run.play(edit self, shot: Shot) -> Bool {
+  claim result == (not old @card.is_over and (old self).has_room_for(shot))
+  claim if not result { identical(self, old self) }
+  claim if result { @strokes.size == old @strokes.size + 1 }
+
+  if @card.is_over or not @has_room_for(shot) { return false }
+
+  loan = Loan { ball: @card.partner(), hoops: @card.hoops }
+  rolled = Roll(@lawn, @bodies_struck_by(shot))
+  ruling = @card.judge(rolled.contacts())
+  @partners = rolled.balls_at(1.0).filter(placed => placed.ball != :white)
+  @strokes.push(Stroke { shot, loan, roll: rolled, ruling })
+  true
+}
+
+fn Run.bodies_struck_by(self, shot: Shot) -> List<Body> {
+  split = shot.split()
+  yours = Body { ball: :white, place: shot.starts(@partner_place()).yours, velocity: split.yours }
+  [yours] + @partners.map(placed => Body {
+    ball: placed.ball,
+    place: placed.place,
+    velocity: if placed.ball == @card.partner() { split.partner } else { Vector {} },
+  })
+}
