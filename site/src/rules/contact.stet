@@ -4,7 +4,7 @@ import ./ball { Ball }
 // The side from which a ball came to a hoop. A hoop's arrow points from its front to its back.
 pub type Side = front | back
 
-pub type Surface = boards | hedge | bed
+pub type Surface = boards | hedge | bed | fountain
 
 // Hoops are numbered from 1. Every case but the last is something that the player's ball did.
 pub type Contact =

@@ -1,6 +1,6 @@
 // A lawn, with its hoops, its obstacles and where its balls start.
 import ./ball { Ball }
-import ./contact { Side }
+import ./contact { Contact, Side }
 import ./solid { Solid, ball_radius }
 import ./vector { Vector, heading }
 
@@ -9,14 +9,17 @@ pub const width = 700.0
 pub const height = 560.0
 
 // From the middle of a hoop to the middle of either leg.
-pub const hoop_reach = 23.0
+pub const hoop_reach = 21.0
 pub const leg_radius = 3.0
 pub const hedge_radius = 13.0
 
 // A hoop is passed by going along its bearing.
 pub data Hoop { place: Vector, bearing: F64 }
 
-pub type Obstacle = hedge(from: Vector, to: Vector) | bed(place: Vector, radius: F64)
+pub type Obstacle =
+  | hedge(from: Vector, to: Vector)
+  | bed(place: Vector, radius: F64)
+  | fountain(place: Vector, radius: F64)
 
 pub data Placed { key ball: Ball, place: Vector }
 
@@ -41,8 +44,13 @@ pub fn Hoop.crossing(self, from: Vector, to: Vector) -> (F64, Side)? {
 }
 
 table Obstacle.solid(self) -> Solid {
-  :hedge(from, to)    => Solid { from, to, radius: hedge_radius, bounce: 0.25, contact: :bounced(:hedge) }
-  :bed(place, radius) => Solid { from: place, to: place, radius, bounce: 0.6, contact: :bounced(:bed) }
+  :hedge(from, to)         => Solid { from, to, radius: hedge_radius, bounce: 0.25, contact: :bounced(:hedge) }
+  :bed(place, radius)      => round_solid(place, radius, 0.5, :bounced(:bed))
+  :fountain(place, radius) => round_solid(place, radius, 0.9, :bounced(:fountain))
+}
+
+fn round_solid(place: Vector, radius: F64, bounce: F64, contact: Contact) -> Solid {
+  Solid { from: place, to: place, radius, bounce, contact }
 }
 
 fn boards() -> List<Solid> {
@@ -60,13 +68,7 @@ pub fn Lawn.solids(self) -> List<Solid> {
   var solids = boards() + @obstacles.map(obstacle => obstacle.solid())
   for i, hoop in @hoops {
     for leg in hoop.legs() {
-      solids.push(Solid {
-        from: leg,
-        to: leg,
-        radius: leg_radius,
-        bounce: 0.4,
-        contact: :clipped(i + 1),
-      })
+      solids.push(round_solid(leg, leg_radius, 0.4, :clipped(i + 1)))
     }
   }
 

@@ -42,10 +42,10 @@ test "hoops are recorded in the order that they're passed, each with its side" {
 }
 
 test "a ball that meets a leg squarely comes back, however fast it's going" {
-  roll = Roll(court, [white(at(250.0, 323.0), at(100.0, 0.0))])
-  expect roll.contacts() == [:clipped(1)] and stops_at(roll, :white, 260.4, 323.0)
+  roll = Roll(court, [white(at(250.0, 321.0), at(100.0, 0.0))])
+  expect roll.contacts() == [:clipped(1)] and stops_at(roll, :white, 260.4, 321.0)
 
-  fast = Roll(court, [white(at(250.0, 323.0), at(5000.0, 0.0))])
+  fast = Roll(court, [white(at(250.0, 321.0), at(5000.0, 0.0))])
   expect fast.contacts().all(contact => contact == :clipped(1) or contact == :clipped(2))
 }
 

@@ -14,7 +14,7 @@ const court = Lawn {
 }
 
 // Red rolls 154 units east through the hoop, and your ball follows it for 126.
-const straight_roll = Shot { line: 90.0, aim: 0.0, strength: 50.0, follow_through: 100.0 }
+const straight_roll = Shot { line: 90.0, aim: 0.0, strength: 56.0, follow_through: 100.0 }
 
 test "after a hoop, the next stroke is from where the partner has rolled to" {
   var run = Run(court)

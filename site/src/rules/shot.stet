@@ -2,11 +2,11 @@
 import ./solid { ball_radius }
 import ./vector { Vector, heading }
 
-pub const widest_aim = 60.0
+pub const widest_aim = 45.0
 pub const least_strength = 10.0
 
-// How far the two balls roll between them in a straight stroke at full strength, which is 28 yards.
-pub const full_roll = 560.0
+// How far the two balls roll between them in a straight stroke at full strength, which is 25 yards.
+pub const full_roll = 500.0
 
 pub type Bearing = F64 where 0.0 <= it <= 360.0
 pub type Aim = F64 where -widest_aim <= it <= widest_aim
