@@ -29,7 +29,7 @@ pub type Run {
   }
 
 pub fn Run.new(lawn: Lawn) -> Run {
-  Run { lawn, card: Card(lawn.hoops.size), partners: lawn.partners, strokes: [] }
+  Run { lawn: copy lawn, card: Card(lawn.hoops.size), partners: copy lawn.partners, strokes: [] }
 }
 
 // Plays the shots from the start, as far as they're allowed.

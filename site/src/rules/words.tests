@@ -1,0 +1,39 @@
+import ./gardens { Garden }
+import ./par { gardeners_round }
+import ./run { replay }
+
+fn gardeners(garden: Garden, strokes: Int) -> Run {
+  replay(garden.lawn(), gardeners_round(garden)[..strokes])
+}
+
+test "the task names the partner, the next hoop and every fresh ball" {
+  expect verdict(gardeners(:rose_garden, 0), 5).detail
+    == "Play from Red. Your ball must pass hoop 1, or hit Yellow or Blue."
+  expect verdict(gardeners(:rose_garden, 1), 5).detail
+    == "Play from Yellow. Your ball must pass hoop 1, or hit Blue."
+  expect verdict(gardeners(:rectory, 2), 5).detail
+    == "Play from Yellow. No ball is fresh, so your ball must pass hoop 2."
+}
+
+test "a headline says what earned the stroke" {
+  expect verdict(gardeners(:rectory, 1), 5).headline == "Hoop 1 passed"
+  expect verdict(gardeners(:rectory, 2), 5).headline == "Yellow was fresh"
+  expect hoops_passed(2, 3) == "Hoops 2 and 3 passed"
+    and hoops_passed(1, 3) == "Hoops 1 to 3 passed"
+}
+
+test "a full round is compared with par" {
+  expect against_par(5, 5) == "Every hoop in 5 strokes, which is par."
+  expect against_par(7, 5) == "Every hoop in 7 strokes, 2 over par."
+  expect against_par(4, 5) == "Every hoop in 4 strokes, 1 under par."
+}
+
+test "a hoop that's out of order is either behind you or ahead" {
+  expect explain(:out_of_order(1), 2) == "Hoop 1 had been passed already. Hoop 2 was next."
+  expect explain(:out_of_order(3), 2) == "Hoop 3 doesn't count yet. Hoop 2 was next."
+}
+
+test "the record lists the contacts in order, and marks those that counted" {
+  expect record(gardeners(:six_hoops, 1).strokes[0], 6)
+    == [Entry { text: "Through hoop 1", counts: true }, Entry { text: "Hit Yellow", counts: true }]
+}
