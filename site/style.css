@@ -9,10 +9,12 @@
   --rule: light-dark(#ddd4bb, #394339);
 }
 
-body { background: var(--paper) }
+html, body { background: var(--paper) }
+h2, h3 { font-family: var(--font-heading) }
 
-/* Whatever stands for a ball has its name as a class. --ink is its color on paper. */
-.white { --ball: #fffdf4; --on-ball: #333; --ink: #2b2a26 }
-.red { --ball: #e5402f; --on-ball: #fff; --ink: #c0301f }
-.yellow { --ball: #ffd23a; --on-ball: #4a3800; --ink: #ad7c00 }
-.blue { --ball: #3f8cff; --on-ball: #fff; --ink: #1f5fc4 }
+/* Whatever stands for a ball has its name as a class. --trace is its color when it's laid
+   thinly on grass, and --ink is its color on paper. */
+.white { --ball: #fffdf4; --on-ball: #333; --trace: #fff; --ink: #2b2a26 }
+.red { --ball: #e5402f; --on-ball: #fff; --trace: #ff8f80; --ink: #c0301f }
+.yellow { --ball: #ffd23a; --on-ball: #4a3800; --trace: #ffe066; --ink: #ad7c00 }
+.blue { --ball: #2f7bf0; --on-ball: #fff; --trace: #8fc2ff; --ink: #1f5fc4 }

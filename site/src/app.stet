@@ -1,22 +1,35 @@
-import ./drawing/pieces { BallPiece, BallShine, HoopIron, HoopMarking }
-import ./drawing/scenery { Scenery }
-import ./drawing/svg
-import ./rules/gardens { Garden }
+import ./court { Court }
+import ./game
+import ./panel/controls { Buttons, Sliders }
+import ./panel/scorecard { Ruling, Score }
+import ./rules/par { par }
 
 view Page() {
   <main>
-    <h1>"Croquet on Borrowed Balls"</h1>
-    for garden in Garden.all {
-      lawn = garden.lawn()
-      <svg viewBox={svg.view_box} width="420" role="img" aria-label={garden.title}>
-        <BallShine/>
-        <Scenery obstacles={lawn.obstacles}/>
-        for i, hoop in lawn.hoops key i {
-          <HoopMarking hoop={hoop} number={i + 1} progress={pieces.progress(i + 1, 0)}/>
-        }
-        for placed in lawn.partners { <BallPiece placed={placed}/> }
-        for i, hoop in lawn.hoops key i { <HoopIron hoop={hoop}/> }
-      </svg>
-    }
+    <header>
+      <hgroup>
+        <h1>"Croquet on Borrowed Balls"</h1>
+        <p>"Every stroke splits two balls. Leave yourself a partner farther on."</p>
+      </hgroup>
+    </header>
+    <div class="game">
+      <Court/>
+      <Panel/>
+    </div>
   </main>
+}
+
+view Panel() {
+  <aside aria-label="The run">
+    <Score run={game.current.run} par={par(game.garden)}/>
+    <Ruling run={game.current.run} par={par(game.garden)}>
+      if game.is_aiming and not game.has_room {
+        <p class="note danger">"There's no room for your ball there. Move it round."</p>
+      } else if game.current.run.strokes.is_empty() {
+        <p class="note">{game.garden.advice}</p>
+      }
+    </Ruling>
+    <Sliders/>
+    <Buttons/>
+  </aside>
 }

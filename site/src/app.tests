@@ -1,10 +1,97 @@
-import test_tabs { css, open_tab }
+import test_tabs { css, open_tab, wait }
+import ./helpers {
+  feeble_tap, line_up, place_of, play, play_like_gardener, readings, score, verdict,
+}
+import ./rules/shot { Shot }
 
 with test_tabs
 
-test "a garden is drawn with its hoops numbered and its balls in place" {
+// From Red's place at (130, 385), this rolls both balls east through the first hoop.
+const straight_roll = Shot { line: 93.0, aim: 0.0, strength: 60.0, follow_through: 100.0 }
+
+test "the first screen has the hoops, the balls and what to do" {
   tab = open_tab("/")
-  expect tab.texts(css("[aria-label=Vicarage] .hoop-number")) == ["1", "2", "3"]
-  expect tab.attribute(css("[aria-label=Vicarage] .ball.red"), "transform")
-    == "translate(130.0 385.0)"
+  expect tab.texts(css(".court .hoop-number")) == ["1", "2", "3"]
+  expect tab.texts(css(".court .next .hoop-number")) == ["1"]
+  expect place_of(tab, ".ball.red") == "130.0 385.0"
+  expect score(tab) == ["0 of 3", "0", "3"]
+  expect verdict(tab)
+    == ["Red is on loan", "Play from Red. Your ball must pass hoop 1, or hit Yellow."]
+  expect tab.is_disabled("Retake (3)") and tab.is_disabled("Start over")
+}
+
+test "the sliders place your ball and the rings, and the balls stop on the rings" {
+  tab = open_tab("/")
+  line_up(tab, Shot { line: 0.0, aim: 30.0, strength: 40.0, follow_through: 50.0 })
+  expect readings(tab) == ["0.0°", "30.0° right", "half roll, 50%", "40%"]
+  expect place_of(tab, ".ball.white") == "130.0 407.0"
+
+  // The swing is 100 across and 173.2 along, and Red takes three quarters of the latter.
+  expect place_of(tab, ".guide.red .ring") == "130.0 255.1"
+  expect place_of(tab, ".guide.white .ring") == "230.0 363.7"
+
+  tab.type("Aim", "-30")
+  expect readings(tab)[1] == "30.0° left" and place_of(tab, ".guide.white .ring") == "30.0 363.7"
+  tab.click("Strike")
+  wait(4s)
+  expect place_of(tab, ".ball.red") == "130.0 255.1"
+    and place_of(tab, ".ball.white") == "30.0 363.7"
+}
+
+test "a hoop earns a stroke, but only once the balls have stopped" {
+  tab = open_tab("/")
+  line_up(tab, straight_roll)
+  tab.click("Strike")
+  wait(1s)
+  expect score(tab) == ["0 of 3", "0", "3"] and tab.is_disabled("Aim")
+  wait(3s)
+  expect score(tab) == ["1 of 3", "1", "3"] and not tab.is_disabled("Aim")
+  expect verdict(tab)
+    == ["Hoop 1 passed", "Play from Red. Your ball must pass hoop 2, or hit Yellow."]
+  expect tab.texts(css(".verdict .contacts li")) == ["Red through hoop 1", "Through hoop 1"]
+  expect tab.texts(css(".verdict .counts")) == ["Through hoop 1"]
+  expect tab.texts(css(".court .next .hoop-number")) == ["2"]
+}
+
+test "a full round is played to the end, and then again" {
+  tab = open_tab("/")
+  play_like_gardener(tab, :vicarage, 3)
+  expect verdict(tab) == ["A full round!", "Every hoop in 3 strokes, which is par."]
+  expect score(tab) == ["3 of 3", "3", "3"] and tab.is_disabled("Retake (3)")
+  tab.click("Play again")
+  expect score(tab) == ["0 of 3", "0", "3"] and place_of(tab, ".ball.red") == "130.0 385.0"
+}
+
+test "a run that ends says why, and a retake brings back the same stroke" {
+  tab = open_tab("/")
+  play(tab, feeble_tap)
+  expect verdict(tab) == ["The run is over", "Your ball didn't pass hoop 1, and hit no fresh ball."]
+  expect tab.texts(css(".verdict .contacts li")) == ["No contacts"]
+  expect tab.count(css(".guide")) == 0 and tab.is_disabled("Aim")
+
+  tab.click("Retake (3)")
+  expect readings(tab) == ["0.0°", "straight", "stop shot, 0%", "10%"]
+  expect place_of(tab, ".ball.red") == "130.0 385.0" and tab.count(css(".guide")) == 2
+  play(tab, Shot { line: 93.0, aim: 0.0, strength: 40.0, follow_through: 0.0 })
+  expect verdict(tab)[1] == "Red went through hoop 1, but only your own ball scores."
+  expect tab.is_visible("Retake (2)")
+}
+
+test "starting over while the balls roll forgets that stroke" {
+  tab = open_tab("/")
+  play_like_gardener(tab, :vicarage, 1)
+  tab.click("Strike")
+  wait(1s)
+  expect tab.is_disabled("Retake (3)")
+  tab.click("Start over")
+  wait(4s)
+  expect score(tab) == ["0 of 3", "0", "3"] and place_of(tab, ".ball.red") == "130.0 385.0"
+}
+
+test "a double click plays one stroke" {
+  tab = open_tab("/")
+  line_up(tab, straight_roll)
+  tab.double_click("Strike")
+  wait(8s)
+  expect score(tab) == ["1 of 3", "1", "3"]
 }

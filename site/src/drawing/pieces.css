@@ -8,7 +8,7 @@ text { text-anchor: middle; dominant-baseline: central; font-weight: 700 }
 .marking.passed { opacity: 0.4 }
 
 .iron { fill: #fff; filter: drop-shadow(1.5px 2px 0.6px #0007) }
-.iron path { stroke: #f3f0e6; stroke-width: 3 }
+.iron polyline { stroke: #f3f0e6; stroke-width: 3 }
 
 .ball .shadow { fill: #0004 }
 .ball .paint { fill: var(--ball) }

@@ -25,10 +25,9 @@ pub view HoopMarking(hoop: Hoop, number: Int, progress: Progress) {
 
 // The iron itself, which is drawn over the balls, since they roll under it.
 pub view HoopIron(hoop: Hoop) {
-  <g class="iron" transform={svg.placing(hoop.place, bearing: hoop.bearing)}>
-    <path d="M {-hoop_reach} 0 H {hoop_reach}"/>
-    <circle cx={-hoop_reach} r={leg_radius}/>
-    <circle cx={hoop_reach} r={leg_radius}/>
+  <g class="iron">
+    <polyline points={svg.points(hoop.legs())}/>
+    for i, leg in hoop.legs() key i { <circle cx={leg.x} cy={leg.y} r={leg_radius}/> }
   </g>
 }
 

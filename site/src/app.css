@@ -1,0 +1,38 @@
+/* The lawn is as large as will fit in the window, with the panel beside it. */
+main {
+  --panel-width: 21rem;
+  max-width: max(62rem, min(84rem, (100dvh - 10rem) * 1.24 + var(--panel-width) + 3.25rem));
+  margin: 0 auto;
+  padding: 0.8rem 1rem 3rem;
+}
+
+header { display: flex; align-items: center; gap: 0.25rem; margin-bottom: 0.6rem }
+hgroup { display: flex; flex: 1; flex-wrap: wrap; align-items: baseline; gap: 0 1rem }
+h1 { margin: 0; font-size: clamp(1.25rem, 4vw, 1.9rem) }
+hgroup p { margin: 0; color: var(--muted-foreground); font: italic 1.05rem var(--font-heading) }
+
+.game { display: grid; grid-template-columns: 1fr var(--panel-width); gap: 1.25rem }
+
+aside {
+  display: grid;
+  grid-template-rows: auto 1fr;
+  gap: 0.8rem;
+  padding: 1rem;
+  border: 1px solid var(--rule);
+  border-radius: 10px;
+  background: var(--panel);
+}
+
+.note { margin: 0; font-size: 0.87rem }
+.note:not(.danger) { color: var(--muted-foreground) }
+
+@media (width < 52rem) {
+  main { padding-inline: 0.5rem }
+  hgroup p { display: none }
+  .game { grid-template-columns: 1fr; gap: 0.6rem }
+
+  /* The buttons come straight after the lawn, so that a stroke can be played and watched. */
+  aside { grid-template-rows: none; padding: 0.7rem }
+  aside > :global(.buttons) { order: -2 }
+  aside > :global(.verdict) { order: -1 }
+}

@@ -1,0 +1,11 @@
+.court {
+  display: block;
+  width: 100%;
+  border-radius: 10px;
+  box-shadow: 0 10px 30px -12px #1c2a1488;
+  user-select: none;
+}
+
+.last-stroke :global(.ripple) { display: none }
+.faded { opacity: 0.4 }
+.no-room { stroke: #c0160a; stroke-width: 4; stroke-linecap: round }

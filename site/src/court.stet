@@ -1,0 +1,66 @@
+// The lawn, with the game on it.
+import ./drawing/flight { Flight }
+import ./drawing/guides { Guide, Mallet, Tracks }
+import ./drawing/pieces { BallPiece, BallShine, HoopIron, HoopMarking }
+import ./drawing/scenery { Scenery }
+import ./drawing/svg
+import ./game
+import ./rules/lawn { Placed }
+import ./rules/run { Run }
+import ./rules/shot { Shot }
+
+pub view Court() {
+  live run = game.current.run
+  live shot = game.current.shot
+
+  <svg class="court" viewBox={svg.view_box} role="img" aria-label="The lawn">
+    <BallShine/>
+    <Scenery obstacles={@run.lawn.obstacles}/>
+    for i, hoop in @run.lawn.hoops key i {
+      <HoopMarking hoop={hoop} number={i + 1} progress={pieces.progress(i + 1, @run.card.hoops)}/>
+    }
+    if game.in_flight is some(shown) {
+      <InFlight shown={shown}/>
+    } else {
+      <AtRest run={@run} shot={@shot}/>
+    }
+    for i, hoop in @run.lawn.hoops key i { <HoopIron hoop={hoop}/> }
+  </svg>
+}
+
+view InFlight(shown: Flight) {
+  <Tracks roll={shown.stroke.roll} time={shown.time()}/>
+  <Mallet
+    shot={shown.stroke.shot}
+    ball={shown.stroke.roll.path(:white)[0]}
+    backswing={shown.backswing()}
+    opacity={max(0.0, 1.0 - 2.0 * shown.time())}
+  />
+  for placed in shown.balls() { <BallPiece placed={placed}/> }
+}
+
+view AtRest(run: Run, shot: Shot) {
+  if run.strokes.last() is some(stroke) {
+    <g class="last-stroke" class.faded={not run.card.is_over}>
+      <Tracks roll={stroke.roll} time={1.0}/>
+    </g>
+    if run.card.is_over {
+      for placed in stroke.roll.balls_at(1.0) { <BallPiece placed={placed}/> }
+    }
+  }
+  if not run.card.is_over { <LinedUp run={run} shot={shot}/> }
+}
+
+view LinedUp(run: Run, shot: Shot) {
+  live starts = shot.starts(run.partner_place())
+  live landings = shot.landings(run.partner_place())
+
+  <Guide ball={run.card.partner()} from={@starts.partner} to={@landings.partner}/>
+  <Guide ball={:white} from={@starts.yours} to={@landings.yours}/>
+  <Mallet shot={shot} ball={@starts.yours} backswing={0.0} opacity={1.0}/>
+  for placed in run.partners { <BallPiece placed={placed}/> }
+  <BallPiece placed={Placed { ball: :white, place: @starts.yours }}/>
+  if not run.has_room_for(shot) {
+    <path class="no-room" d="M -9 -9 L 9 9 M 9 -9 L -9 9" transform={svg.placing(@starts.yours)}/>
+  }
+}

@@ -1,0 +1,21 @@
+polyline { fill: none; stroke: var(--trace); stroke-linecap: round; stroke-linejoin: round }
+
+.guide { animation: appear 0.3s }
+.lane { opacity: 0.3 }
+.center { stroke-width: 2; stroke-dasharray: 0.1 7 }
+.ring { cursor: grab }
+.ring circle { fill: #fff3; stroke: var(--ball); stroke-width: 3.5 }
+.ring .halo { fill: transparent; stroke: #fff; stroke-width: 1.2; stroke-dasharray: 3 3.6; opacity: 0.75 }
+.ring:hover .halo { fill: #fff4 }
+
+.mallet .shadow { fill: #0004 }
+.mallet .head { fill: #d9a866; stroke: #6b4420; stroke-width: 1 }
+.mallet .bands { stroke: #6b4420; stroke-width: 2.5 }
+.mallet .shaft { fill: #47290f }
+
+.tracks polyline { stroke-width: 2.5; opacity: 0.45 }
+.mark { fill: #fff }
+.ripple { fill: none; stroke: #fff; stroke-width: 3; opacity: 0; animation: ripple 0.6s ease-out }
+
+@keyframes appear { from { opacity: 0 } }
+@keyframes ripple { from { opacity: 1; transform: scale(0.3) } }

@@ -1,0 +1,37 @@
+import test_tabs { BrowserTab, css, wait }
+import ./rules/gardens { Garden }
+import ./rules/par { gardeners_round }
+import ./rules/shot { Shot }
+
+pub fn line_up(tab: BrowserTab, shot: Shot) {
+  tab.type("Placement", "{shot.line}")
+  tab.type("Aim", "{shot.aim}")
+  tab.type("Follow-through", "{shot.follow_through}")
+  tab.type("Strength", "{shot.strength}")
+}
+
+pub fn play(tab: BrowserTab, shot: Shot) {
+  line_up(tab, shot)
+  tab.click("Strike")
+  wait(4s)
+}
+
+pub fn play_like_gardener(tab: BrowserTab, garden: Garden, strokes: Int) {
+  for shot in gardeners_round(garden)[..strokes] { play(tab, shot) }
+}
+
+// The partner rolls 47.5 units north, and your ball 2.5, which touches nothing.
+pub const feeble_tap = Shot { line: 0.0, aim: 0.0, strength: 10.0, follow_through: 0.0 }
+
+pub fn verdict(tab: BrowserTab) -> List<Text> { tab.texts(css(".verdict h2, .verdict .detail")) }
+
+// The hoops, the strokes and the par.
+pub fn score(tab: BrowserTab) -> List<Text> { tab.texts(css(".score dd")) }
+
+pub fn readings(tab: BrowserTab) -> List<Text> { tab.texts(css(".reading")) }
+
+// Where something on the lawn is drawn, as "x y".
+pub fn place_of(tab: BrowserTab, selector: Str) -> Text {
+  transform = tab.attribute(css(".court {selector}"), "transform") else panic("it has no transform")
+  transform.replace("translate(", "").replace(")", "")
+}

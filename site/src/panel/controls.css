@@ -1,0 +1,8 @@
+.sliders { display: grid; gap: 0.55rem; margin: 0; padding: 0; border: 0; min-width: 0 }
+.sliders:disabled { opacity: 0.6 }
+.slider { display: grid; grid-template-columns: auto 1fr; gap: 0.1rem 0.5rem }
+.slider input { grid-column: 1 / -1; width: 100% }
+.reading { color: var(--muted-foreground); font-weight: 400; font-variant-numeric: tabular-nums; text-align: end }
+
+.buttons { display: grid; grid-template-columns: 1fr 1fr; gap: 0.5rem }
+.primary { grid-column: 1 / -1; min-height: 3rem; font-size: 1.1rem }

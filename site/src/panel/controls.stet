@@ -1,0 +1,109 @@
+// The sliders that set up a stroke, and the buttons that play it.
+import icons { Icon }
+import ../game
+import ../rules/shot { Aim, Bearing, FollowThrough, Shot, Strength, least_strength, widest_aim }
+
+pub view Sliders() {
+  live lined_up = game.current.shot
+
+  <fieldset class="sliders" aria-label="Your stroke" disabled={not game.is_aiming}>
+    <Slider
+      label="Placement"
+      reading={degrees(@lined_up.line)}
+      range={(0.0, 360.0)}
+      setting={@lined_up.line}
+      on.slide={game.line_up(Shot { ..@lined_up, line: Bearing.of(value) else return })}
+    />
+    <Slider
+      label="Aim"
+      reading={aim_reading(@lined_up.aim)}
+      range={(-widest_aim, widest_aim)}
+      setting={@lined_up.aim}
+      on.slide={game.line_up(Shot { ..@lined_up, aim: Aim.of(value) else return })}
+    />
+    <Slider
+      label="Follow-through"
+      reading={follow_through_reading(@lined_up.follow_through)}
+      range={(0.0, 100.0)}
+      setting={@lined_up.follow_through}
+      on.slide={game.line_up(Shot {
+        ..@lined_up,
+        follow_through: FollowThrough.of(value) else return,
+      })}
+    />
+    <Slider
+      label="Strength"
+      reading={percent(@lined_up.strength)}
+      range={(least_strength, 100.0)}
+      setting={@lined_up.strength}
+      on.slide={game.line_up(Shot { ..@lined_up, strength: Strength.of(value) else return })}
+    />
+  </fieldset>
+}
+
+view Slider(label: Str, reading: Str, range: (F64, F64), setting: F64, on.slide: F64) {
+  <label class="slider">
+    <span>{label}</span>
+    <span class="reading">{reading}</span>
+    <input
+      type="range"
+      aria-label={label}
+      aria-valuetext={reading}
+      min={range.0}
+      max={range.1}
+      step="0.5"
+      value={setting}
+      on.input={on.slide(value)}
+    />
+  </label>
+}
+
+fn degrees(angle: F64) -> Text { "{angle.to_fixed(1)}°" }
+fn percent(part: F64) -> Text { "{part.to_fixed(0)}%" }
+
+fn aim_reading(aim: Aim) -> Text {
+  if aim.abs() < 0.05 { return "straight" }
+  "{degrees(aim.abs())} {if aim < 0.0 { "left" } else { "right" }}"
+}
+
+fn follow_through_reading(follow_through: FollowThrough) -> Text {
+  part = follow_through.round().to_int_clamped(0, 100)
+  "{follow_through_name(part)}, {part}%"
+}
+
+// These are what croquet players call the strokes.
+table follow_through_name(part: Int) -> Str {
+  0..25  => "stop shot"
+  25..50 => "drive"
+  50..75 => "half roll"
+  else   => "full roll"
+}
+
+pub view Buttons() {
+  live is_over = game.current.run.card.is_over
+
+  <div class="buttons">
+    // It's one button, and isn't disabled while the balls roll, so that it keeps the focus.
+    <button
+      class="primary"
+      aria-disabled={game.strike.running or not (@is_over or game.has_room)}
+      on.click={if @is_over { game.start_again() } else { game.strike() }}
+    >
+      if @is_over { "Play again" } else { "Strike" }
+    </button>
+    <button
+      disabled={game.strike.running or not game.current.can_retake()}
+      on.click={game.retake()}
+    >
+      <Icon name={icons.undo_2}/>
+      "Retake ({game.current.retakes_left})"
+    </button>
+    <button
+      disabled={@is_over or game.current.run.strokes.is_empty()}
+      on.click={game.start_again()}
+    >
+      <Icon name={icons.rotate_ccw}/>
+      "Start over"
+    </button>
+  </div>
+}

@@ -1,0 +1,55 @@
+// How the run stands, and what the referee made of the last stroke.
+import icons { Icon }
+import ../rules/ball { Ball }
+import ../rules/referee { Card }
+import ../rules/run { Run, Stroke }
+import ../rules/words
+
+pub view Score(run: Run, par: Int) {
+  <div class="scorecard">
+    <dl class="score">
+      <div><dt>"Hoops"</dt><dd>"{run.card.hoops} of {run.card.hoop_count}"</dd></div>
+      <div><dt>"Strokes"</dt><dd>"{run.strokes.size}"</dd></div>
+      <div><dt>"Par"</dt><dd>"{par}"</dd></div>
+    </dl>
+    <ul class="loans" aria-label="The balls">
+      for placed in run.partners {
+        <li class={placed.ball.name} class.spent={not run.card.is_fresh(placed.ball)}>
+          <span class="dot" role="img" aria-label={placed.ball.title}>
+            {placed.ball.title.first_bytes(1)}
+          </span>
+          <span class="standing">{standing(run.card, placed.ball)}</span>
+        </li>
+      }
+    </ul>
+  </div>
+}
+
+fn standing(card: Card, ball: Ball) -> Str {
+  if card.is_fresh(ball) { "Fresh" } else if card.partner() == ball { "On loan" } else { "Used" }
+}
+
+pub view Ruling(run: Run, par: Int, children: view()) {
+  live verdict = words.verdict(run, par)
+
+  <div class="verdict {@verdict.mood.name}" role="status">
+    <h2>{@verdict.headline}</h2>
+    <p class="detail">{@verdict.detail}</p>
+    if run.strokes.last() is some(stroke) {
+      <Contacts stroke={stroke} hoop_count={run.card.hoop_count}/>
+    }
+    children()
+  </div>
+}
+
+pub view Contacts(stroke: Stroke, hoop_count: Size) {
+  <ol class="contacts" aria-label="Recorded contacts">
+    for i, entry in words.record(stroke, hoop_count) key i {
+      <li class.counts={entry.counts}>
+        if entry.counts { <Icon name={icons.check}/> }
+        {entry.text}
+      </li>
+    }
+    if stroke.roll.marks.is_empty() { <li>"No contacts"</li> }
+  </ol>
+}
