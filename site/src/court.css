@@ -6,6 +6,9 @@
   user-select: none;
 }
 
+.aiming { cursor: crosshair; touch-action: none }
+.dragging, .dragging :global(*) { cursor: grabbing }
+
 .last-stroke :global(.ripple) { display: none }
 .faded { opacity: 0.4 }
 .no-room { stroke: #c0160a; stroke-width: 4; stroke-linecap: round }

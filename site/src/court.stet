@@ -1,6 +1,7 @@
 // The lawn, with the game on it.
+import ./dragging
 import ./drawing/flight { Flight }
-import ./drawing/guides { Guide, Mallet, Tracks }
+import ./drawing/guides { Caption, Guide, Mallet, Tracks }
 import ./drawing/pieces { BallPiece, BallShine, HoopIron, HoopMarking }
 import ./drawing/scenery { Scenery }
 import ./drawing/svg
@@ -13,7 +14,18 @@ pub view Court() {
   live run = game.current.run
   live shot = game.current.shot
 
-  <svg class="court" viewBox={svg.view_box} role="img" aria-label="The lawn">
+  <svg
+    class="court"
+    class.aiming={game.is_aiming}
+    class.dragging={dragging.is_dragging}
+    viewBox={svg.view_box}
+    role="img"
+    aria-label="The lawn"
+    on.pointerdown={dragging.begin(event)}
+    on.pointermove={dragging.follow(event)}
+    on.pointerup={dragging.end(event)}
+    on.pointercancel={dragging.cancel(event)}
+  >
     <BallShine/>
     <Scenery obstacles={@run.lawn.obstacles}/>
     for i, hoop in @run.lawn.hoops key i {
@@ -60,6 +72,10 @@ view LinedUp(run: Run, shot: Shot) {
   <Mallet shot={shot} ball={@starts.yours} backswing={0.0} opacity={1.0}/>
   for placed in run.partners { <BallPiece placed={placed}/> }
   <BallPiece placed={Placed { ball: :white, place: @starts.yours }}/>
+  if run.strokes.is_empty() and not dragging.has_dragged {
+    <Caption place={@landings.partner} text="Drag: Red stops here"/>
+    <Caption place={@landings.yours} text="Drag: you stop here" is_below/>
+  }
   if not run.has_room_for(shot) {
     <path class="no-room" d="M -9 -9 L 9 9 M 9 -9 L -9 9" transform={svg.placing(@starts.yours)}/>
   }

@@ -8,6 +8,11 @@ polyline { fill: none; stroke: var(--trace); stroke-linecap: round; stroke-linej
 .ring .halo { fill: transparent; stroke: #fff; stroke-width: 1.2; stroke-dasharray: 3 3.6; opacity: 0.75 }
 .ring:hover .halo { fill: #fff4 }
 
+.caption { pointer-events: none }
+.caption rect { fill: #10280fcc }
+.caption text { fill: #fff; font-size: 13px; text-anchor: middle; dominant-baseline: central }
+
+.mallet { cursor: grab }
 .mallet .shadow { fill: #0004 }
 .mallet .head { fill: #d9a866; stroke: #6b4420; stroke-width: 1 }
 .mallet .bands { stroke: #6b4420; stroke-width: 2.5 }

@@ -1,5 +1,6 @@
 // What's drawn to help with a stroke: where the pair is headed, and where it went.
 import ../rules/ball { Ball }
+import ../rules/lawn
 import ../rules/roll { Roll }
 import ../rules/shot { Shot }
 import ../rules/solid { ball_radius }
@@ -16,6 +17,19 @@ pub view Guide(ball: Ball, from: Vector, to: Vector) {
       <circle class="halo" r={ball_radius + 8.0}/>
       <circle r={ball_radius}/>
     </g>
+  </g>
+}
+
+// A label over or under a ring, for a player who hasn't yet found that they can be dragged.
+pub view Caption(place: Vector, text: Str, is_below: Bool = false) {
+  x = place.x.clamp(75.0, lawn.width - 75.0)
+
+  <g
+    class="caption"
+    transform={svg.placing(Vector { x, y: place.y + (if is_below { 36.0 } else { -36.0 }) })}
+  >
+    <rect x="-76" y="-12" width="152" height="24" rx="12"/>
+    <text>{text}</text>
   </g>
 }
 

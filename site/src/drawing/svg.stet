@@ -17,3 +17,8 @@ pub fn placing(place: Vector, bearing: F64 = 0.0) -> Text {
 pub fn points(path: [Vector]) -> Text {
   path.map(place => "{place.x.to_fixed(1)},{place.y.to_fixed(1)}").join(" ")
 }
+
+// An event gives pixels on the screen, and the picture may be drawn at any size.
+pub fn place_of(event: PointerEvent) -> Vector {
+  Vector { x: event.x, y: event.y } * (width / event.width) - Vector { x: margin, y: margin }
+}

@@ -19,6 +19,11 @@ pub data Shot { line: Bearing, aim: Aim, strength: Strength, follow_through: Fol
 
 // A place, or a distance to roll, for each ball of the pair.
 pub data Pair { yours: Vector, partner: Vector }
+pub type Role = yours | partner
+
+pub fn Pair.of(self, role: Role) -> Vector {
+  if role == :yours { @yours } else { @partner }
+}
 
 pub fn Shot.swing_bearing(self) -> F64 { @line + @aim }
 
