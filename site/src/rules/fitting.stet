@@ -1,5 +1,6 @@
 // Works back from where the player wants the two balls to stop, to the shot that comes closest.
-import ./shot { Pair, Role, Shot, least_strength, widest_aim }
+import ./shot { Pair, Role, Shot, follow_through_for, least_strength, widest_aim }
+import ./solid { ball_radius }
 import ./vector { Vector }
 
 // A miss by the ball that the player is steering counts for this many times the other's.
@@ -16,7 +17,7 @@ data Wish { partner_place: Vector, landings: Pair, steered: Role }
 // its strength. So there are just two things to search for.
 pub fn closest_shot(partner_place: Vector, landings: Pair, steered: Role) -> Shot {
   wish = Wish { partner_place, landings, steered }
-  var best = wish.shot_with(0.0, 50.0), span = 1.0
+  var best = wish.first_guess(), span = 2.0
   for _ in 0..8 {
     best = wish.best_near(best, span)
     span /= 3.0
@@ -25,7 +26,20 @@ pub fn closest_shot(partner_place: Vector, landings: Pair, steered: Role) -> Sho
   best
 }
 
-// `span` is how much of each setting's whole range the grid covers.
+// Undoes the split. That's exact if the wish can be met, even at the limits of strength, where the
+// search alone can stall.
+fn Wish.first_guess(self) -> Shot {
+  partners_roll = @landings.partner - @partner_place
+  line = partners_roll.unit()
+  swing = @landings.yours - (@partner_place - line * (2.0 * ball_radius)) + partners_roll
+  along = swing.along(line)
+  if along <= 0.0 { return @shot_with(0.0, 50.0) }
+
+  aim = swing.along(line.turned_right()).atan2(along).to_degrees()
+  @shot_with(aim, follow_through_for(partners_roll.length() / along))
+}
+
+// The grid is `span` times as wide as each setting's whole range.
 fn Wish.best_near(self, center: Shot, span: F64) -> Shot {
   var best = center, least_miss = @miss(center)
   for row in -grid_steps..=grid_steps {

@@ -9,8 +9,14 @@ test "if a shot would land both balls as wished, one like it is found" (shot: Sh
   if steered == :yours and wished.yours.distance_to(partner) <= 22.0 { return }
 
   found = closest_shot(partner, wished, steered).landings(partner)
-  expect found.yours.distance_to(wished.yours) < 1.5
-  expect found.partner.distance_to(wished.partner) < 1.5
+  expect found.yours.distance_to(wished.yours) < 0.01
+  expect found.partner.distance_to(wished.partner) < 0.01
+}
+
+test "a wide split at full strength is found" {
+  wished = Shot { line: 0.0, aim: 37.987, strength: 100.0, follow_through: 0.0 }.landings(partner)
+  found = closest_shot(partner, wished, :yours).landings(partner)
+  expect found.partner.distance_to(wished.partner) < 0.01
 }
 
 test "the steered ball gets its wish, wherever the other is wanted" (

@@ -8,6 +8,9 @@ pub const least_strength = 10.0
 // How far the two balls roll between them in a straight stroke at full strength, which is 25 yards.
 pub const full_roll = 500.0
 
+const stop_shots_share = 0.95
+const share_per_percent = 0.004
+
 pub type Bearing = F64 where 0.0 <= it <= 360.0
 pub type Aim = F64 where -widest_aim <= it <= widest_aim
 pub type Strength = F64 where least_strength <= it <= 100.0
@@ -53,5 +56,8 @@ fn partners_share(follow_through: FollowThrough) -> F64 {
   // Both balls go forward, and the partner always goes faster, so they part.
   claim 0.54 < result < 0.96
 
-  0.95 - 0.004 * follow_through
+  stop_shots_share - share_per_percent * follow_through
 }
+
+// The follow-through that would give the partner this share, which may be more than can be played.
+pub fn follow_through_for(share: F64) -> F64 { (stop_shots_share - share) / share_per_percent }
