@@ -1,7 +1,9 @@
+import widgets/tabs
 import ./court { Court }
 import ./game
 import ./panel/controls { Buttons, Sliders }
 import ./panel/scorecard { Ruling, Score }
+import ./picker { GardenPicker }
 import ./rules/par { par }
 
 view Page() {
@@ -12,10 +14,13 @@ view Page() {
         <p>"Every stroke splits two balls. Leave yourself a partner farther on."</p>
       </hgroup>
     </header>
-    <div class="game">
-      <Court/>
-      <Panel/>
-    </div>
+    <GardenPicker/>
+    <tabs.Panel id="gardens">
+      <div class="game">
+        <Court/>
+        <Panel/>
+      </div>
+    </tabs.Panel>
   </main>
 }
 

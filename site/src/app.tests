@@ -77,7 +77,7 @@ test "a run that ends says why, and a retake brings back the same stroke" {
   expect tab.is_visible("Retake (2)")
 }
 
-test "starting over while the balls roll forgets that stroke" {
+test "starting over while the balls roll leaves nothing of that run on the lawn" {
   tab = open_tab("/")
   play_like_gardener(tab, :vicarage, 1)
   tab.click("Strike")

@@ -1,18 +1,29 @@
 // The player's game.
 import ./drawing/flight { Flight }
+import ./records
 import ./rules/attempt { Attempt }
 import ./rules/gardens { Garden }
 import ./rules/shot { Shot }
 
-pub var garden = Garden.vicarage
-pub var current = Attempt(Garden.vicarage.lawn())
+const garden_key = "garden"
 
-// The stroke that's on the lawn now. It isn't entered in `current` until the balls have stopped, so
-// that nothing on the page gives away how it ends.
+pub var garden = last_garden()
+pub var current = Attempt(last_garden().lawn())
+
+// The runs in the other gardens, which wait for the player to come back.
+var set_aside = Map<Garden, Attempt>()
+
+// While the balls roll, how the stroke turns out waits in `outcome`, so that nothing on the page
+// gives it away.
 pub var in_flight: Flight? = none
+var outcome: Attempt? = none
 
-pub live is_aiming = @in_flight is none and not @current.run.card.is_over
+pub live is_aiming = @outcome is none and not @current.run.card.is_over
 pub live has_room = @current.run.has_room_for(@current.shot)
+
+fn last_garden() -> Garden {
+  Garden.from_name(Storage.get(:local, garden_key) else "") else :vicarage
+}
 
 pub fn line_up(shot: Shot) {
   if @is_aiming { @current.shot = shot }
@@ -25,7 +36,7 @@ pub action strike() {
   if not after.strike() { return }
 
   var shown = flight.of_last_stroke(after.run, after.shot)
-  @in_flight = shown
+  (@in_flight, @outcome) = (shown, after)
   var last_frame = await Window.next_frame()
   while not shown.is_done() {
     now = await Window.next_frame()
@@ -36,8 +47,19 @@ pub action strike() {
     @in_flight = shown
   }
 
-  @current = after
-  @in_flight = none
+  land()
+}
+
+fn land() {
+  @current = @outcome else return
+  (@in_flight, @outcome) = (none, none)
+  records.offer(@garden, @current.run)
+}
+
+// A stroke that has been played stands, even if the player doesn't stay to watch it.
+fn hurry() {
+  strike.stop()
+  land()
 }
 
 pub fn retake() {
@@ -45,7 +67,14 @@ pub fn retake() {
 }
 
 pub fn start_again() {
-  strike.stop()
-  @in_flight = none
+  hurry()
   @current = Attempt(@garden.lawn())
+}
+
+pub fn go_to(chosen: Garden) {
+  hurry()
+  @set_aside[@garden] = @current
+  @garden = chosen
+  @current = @set_aside.get(chosen) else Attempt(chosen.lawn())
+  _ = Storage.set(:local, garden_key, chosen.name)
 }

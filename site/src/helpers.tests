@@ -3,6 +3,10 @@ import ./rules/gardens { Garden }
 import ./rules/par { gardeners_round }
 import ./rules/shot { Shot }
 
+pub fn go_to(tab: BrowserTab, garden: Garden) {
+  tab.click(css(".gardens .title", text: garden.title))
+}
+
 pub fn line_up(tab: BrowserTab, shot: Shot) {
   tab.type("Placement", "{shot.line}")
   tab.type("Aim", "{shot.aim}")

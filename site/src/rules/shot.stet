@@ -1,4 +1,5 @@
 // What the player chooses for a stroke, and how it splits the two balls.
+import json { Json }
 import ./solid { ball_radius }
 import ./vector { Vector, heading }
 
@@ -19,6 +20,7 @@ pub type FollowThrough = F64 where 0.0 <= it <= 100.0
 // `line` is the bearing from the player's ball to its partner, and `aim` is how many degrees to the
 // right of that the mallet swings. The other two are percentages.
 pub data Shot { line: Bearing, aim: Aim, strength: Strength, follow_through: FollowThrough }
+pub Shot is Json
 
 // A place, or a distance to roll, for each ball of the pair.
 pub data Pair { yours: Vector, partner: Vector }

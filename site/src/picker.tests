@@ -1,0 +1,76 @@
+import json
+import test_tabs { BrowserTab, css, open_tab, wait }
+import ./helpers { feeble_tap, go_to, line_up, play, play_like_gardener, score, verdict }
+import ./rules/longest { Records }
+import ./rules/par { gardeners_round }
+
+with test_tabs
+
+fn badges(tab: BrowserTab) -> List<Text> { tab.texts(css(".progress")) }
+
+test "each garden shows its own best, which lasts through a reload and a worse run" {
+  tab = open_tab("/")
+  expect badges(tab) == ["0/3", "0/4", "0/3", "0/6", "0/4", "0/4", "0/5"]
+  go_to(tab, :rectory)
+  play_like_gardener(tab, :rectory, 3)
+  tab.reload()
+  expect score(tab) == ["0 of 4", "0", "5"]
+  play(tab, feeble_tap)
+  expect badges(tab) == ["0/3", "2/4", "0/3", "0/6", "0/4", "0/4", "0/5"]
+}
+
+test "a round in par earns a star" {
+  tab = open_tab("/")
+  play_like_gardener(tab, :vicarage, 3)
+  expect tab.count(css(".progress.star")) == 1 and tab.count(css(".progress.done")) == 0
+}
+
+test "the balls are fresh, on loan or used, until a hoop" {
+  tab = open_tab("/")
+  go_to(tab, :rose_garden)
+  expect tab.texts(css(".standing")) == ["On loan", "Fresh", "Fresh"]
+  play(tab, gardeners_round(:rose_garden)[0])
+  expect tab.texts(css(".standing")) == ["Used", "On loan", "Fresh"]
+  play(tab, gardeners_round(:rose_garden)[1])
+  expect tab.texts(css(".standing")) == ["On loan", "Fresh", "Fresh"]
+  expect score(tab) == ["1 of 4", "2", "5"]
+}
+
+test "a run waits while you visit another garden, and a stroke that you left rolling stands" {
+  tab = open_tab("/")
+  line_up(tab, gardeners_round(:vicarage)[0])
+  tab.click("Strike")
+  wait(500ms)
+  go_to(tab, :maze)
+  wait(4s)
+  expect score(tab) == ["0 of 5", "0", "6"] and badges(tab)[0] == "1/3" and badges(tab)[6] == "0/5"
+  go_to(tab, :vicarage)
+  expect score(tab) == ["1 of 3", "1", "3"] and verdict(tab)[0] == "Hoop 1 passed"
+}
+
+test "two tabs that play at once both keep their records" {
+  (first, second) = (open_tab("/"), open_tab("/"))
+  go_to(second, :maze)
+  line_up(first, gardeners_round(:vicarage)[0])
+  line_up(second, gardeners_round(:maze)[0])
+  first.click("Strike")
+  second.click("Strike")
+  wait(4s)
+  expect badges(first) == ["1/3", "0/4", "0/3", "0/6", "0/4", "0/4", "1/5"]
+  expect badges(second) == badges(first)
+}
+
+test "saved text is ruled on afresh, and nonsense is ignored" {
+  tab = open_tab("/")
+  var forged = Records {}
+  forged.shots["vicarage"] = [feeble_tap] + gardeners_round(:vicarage)
+  tab.store(:local, "longest-runs", json.encode(forged))
+  tab.store(:local, "garden", "moon")
+  tab.reload()
+  expect badges(tab)[0] == "0/3" and score(tab) == ["0 of 3", "0", "3"]
+
+  tab.store(:local, "longest-runs", "[not json")
+  tab.reload()
+  play_like_gardener(tab, :vicarage, 1)
+  expect badges(tab)[0] == "1/3"
+}
