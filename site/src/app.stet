@@ -4,6 +4,7 @@ import ./game
 import ./panel/controls { Buttons, Sliders }
 import ./panel/scorecard { Ruling, Score }
 import ./picker { GardenPicker }
+import ./record_book { RecordBook }
 import ./rules/par { par }
 
 view Page() {
@@ -20,6 +21,7 @@ view Page() {
         <Court/>
         <Panel/>
       </div>
+      <RecordBook garden={game.garden} key={game.garden}/>
     </tabs.Panel>
   </main>
 }

@@ -1,7 +1,7 @@
 // The hoops and the balls.
 import ../rules/lawn { Hoop, Placed, hoop_reach, leg_radius }
 import ../rules/solid { ball_radius }
-import ../rules/vector { heading }
+import ../rules/vector { Vector, heading }
 import ./svg
 
 pub type Progress = passed | next | later
@@ -10,16 +10,18 @@ pub fn progress(number: Int, hoops_passed: Int) -> Progress {
   if number <= hoops_passed { :passed } else if number == hoops_passed + 1 { :next } else { :later }
 }
 
+pub fn number_place(hoop: Hoop) -> Vector {
+  hoop.place + heading(hoop.bearing - 90.0) * (hoop_reach + 18.0)
+}
+
 // What's painted on the grass at a hoop: its number, and arrows that lead through it.
 pub view HoopMarking(hoop: Hoop, number: Int, progress: Progress) {
-  beside = hoop.place + heading(hoop.bearing - 90.0) * (hoop_reach + 18.0)
-
   <g class="marking {progress.name}">
     <g transform={svg.placing(hoop.place, bearing: hoop.bearing)}>
       <path class="approach" d="M -17 0 L -44 84 Q 0 98 44 84 L 17 0 Z"/>
       <path class="arrows" d="M -7 40 l 7 -7 l 7 7 M -7 24 l 7 -7 l 7 7 M -7 -14 l 7 -7 l 7 7"/>
     </g>
-    <text class="hoop-number" transform={svg.placing(beside)}>"{number}"</text>
+    <text class="hoop-number" transform={svg.placing(number_place(hoop))}>"{number}"</text>
   </g>
 }
 

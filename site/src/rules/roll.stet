@@ -66,10 +66,19 @@ pub fn Roll.path(self, ball: Ball, time: F64 = 1.0) -> List<Vector> {
   passed = @frames.filter(frame => frame.time < time).flat_map(frame => frame.balls)
   var path = List<Vector>()
   for placed in passed + @balls_at(time) {
-    if placed.ball == ball and path.last() != placed.place { path.push(placed.place) }
+    if placed.ball != ball or path.last() == placed.place { continue }
+    if goes_straight_on(path, placed.place) { _ = path.pop() }
+    path.push(placed.place)
   }
 
   path
+}
+
+// A collision between other balls makes a frame, but no corner in this one's path.
+fn goes_straight_on(path: [Vector], next: Vector) -> Bool {
+  if path.size < 2 { return false }
+  (before, last) = (path[path.size - 2], path[path.size - 1])
+  (last - before).unit().distance_to((next - last).unit()) < 1e-6
 }
 
 fn Rolling.frame(self) -> Frame {

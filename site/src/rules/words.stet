@@ -67,7 +67,7 @@ fn against_par(strokes: Int, par: Int) -> Text {
   "Every hoop in {strokes.with_noun("stroke", "strokes")}, {margin}."
 }
 
-pub fn explain(fault: Fault, next: Int) -> Text {
+fn explain(fault: Fault, next: Int) -> Text {
   match fault {
     :wrong_side => "Your ball went through hoop {next} from the wrong side. Follow the arrows."
     :out_of_order(hoop) if hoop < next =>
@@ -79,6 +79,25 @@ pub fn explain(fault: Fault, next: Int) -> Text {
     :clipped_hoop => "Your ball clipped a leg of hoop {next}, and didn't get through."
     :missed => "Your ball didn't pass hoop {next}, and hit no fresh ball."
   }
+}
+
+pub fn summary(run: Run) -> Text {
+  strokes = run.strokes.size.with_noun("stroke", "strokes")
+  if run.strokes.is_empty() { return "no run yet." }
+  if run.card.is_complete() { return "a full round in {strokes}." }
+  "{run.card.hoops} of {run.card.hoop_count} hoops in {strokes}."
+}
+
+// What a stroke earned, told afterward.
+pub fn account(stroke: Stroke) -> Text {
+  outcome: Text = match stroke.ruling {
+    :hoop(partner) => "The hoop earned a stroke from {partner.title}."
+    :fresh_ball(partner) => "{partner.title} was fresh, and was borrowed."
+    :complete => "That finished the round."
+    :ended(fault) => explain(fault, stroke.loan.hoops + 1)
+  }
+
+  "From {stroke.loan.ball.title}. {outcome}"
 }
 
 pub fn record(stroke: Stroke, hoop_count: Size) -> List<Entry> {

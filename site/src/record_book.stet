@@ -1,0 +1,50 @@
+// The longest run in this garden, as a diagram and stroke by stroke.
+import ./drawing/diagram { Diagram, Key }
+import ./panel/scorecard { Contacts }
+import ./records
+import ./rules/gardens { Garden }
+import ./rules/run { Run }
+import ./rules/words
+
+pub view RecordBook(garden: Garden) {
+  live longest = records.longest_in(garden)
+  var singled_out: Size? = none
+
+  <section class="book" aria-label="Longest run">
+    <figure>
+      <Diagram run={@longest} label="A diagram of the longest run" singled_out={@singled_out}/>
+      <figcaption>
+        <p>"Fig. {Int(garden) + 1}. {garden.title}: {words.summary(@longest)}"</p>
+        <Key/>
+      </figcaption>
+    </figure>
+    <div class="notes">
+      <h2>"Your longest run"</h2>
+      if @longest.strokes.is_empty() {
+        <p class="muted">
+          "Play a stroke, and your longest run in this garden will be drawn here."
+        </p>
+      } else {
+        <StrokeList run={@longest} singled_out={edit @singled_out}/>
+      }
+    </div>
+  </section>
+}
+
+// Pointing at a stroke, or giving it the focus, picks it out in the diagram.
+view StrokeList(run: Run, edit singled_out: Size?) {
+  <ol class="strokes">
+    for i, stroke in run.strokes key i {
+      <li
+        tabindex="0"
+        on.pointerenter={@singled_out = i}
+        on.pointerleave={if not event.touch { @singled_out = none }}
+        on.focus={@singled_out = i}
+        on.blur={@singled_out = none}
+      >
+        <p>{words.account(stroke)}</p>
+        <Contacts stroke={stroke} hoop_count={run.card.hoop_count}/>
+      </li>
+    }
+  </ol>
+}

@@ -1,0 +1,60 @@
+import test_tabs { BrowserTab, css, open_tab }
+import ./helpers { feeble_tap, go_to, play, play_like_gardener }
+import ./rules/shot { Shot }
+
+with test_tabs
+
+fn caption(tab: BrowserTab) -> List<Text> { tab.texts(css("figcaption p")) }
+
+fn line_of(tab: BrowserTab, ball: Str) -> Text? {
+  tab.attribute(css(".diagram .arrow.{ball} polyline"), "points")
+}
+
+test "before any run, the diagram is just the garden" {
+  tab = open_tab("/")
+  expect caption(tab) == ["Fig. 1. Vicarage: no run yet."]
+  expect tab.count(css(".diagram .hoop")) == 3 and tab.count(css(".diagram .stroke")) == 0
+}
+
+test "the diagram draws each ball's path, through a bounce, and where the run ended" {
+  tab = open_tab("/")
+
+  // Red has 190 units to roll west. It meets the boards after 119, and gets back 0.7 of the other
+  // 71. Your ball has 10 units to roll after it.
+  play(tab, Shot { line: 270.0, aim: 0.0, strength: 40.0, follow_through: 0.0 })
+  expect line_of(tab, "red") == "130.0,385.0 11.0,385.0 60.7,385.0"
+  expect line_of(tab, "white") == "152.0,385.0 142.0,385.0"
+  expect tab.attribute(css(".diagram .ending"), "transform") == "translate(142.0 385.0)"
+  expect caption(tab) == ["Fig. 1. Vicarage: 0 of 3 hoops in 1 stroke."]
+}
+
+test "the longest run stays drawn through a shorter one, with each stroke accounted for" {
+  tab = open_tab("/")
+  go_to(tab, :rectory)
+  play_like_gardener(tab, :rectory, 3)
+  play(tab, feeble_tap)
+  tab.click("Play again")
+  play_like_gardener(tab, :rectory, 1)
+  expect caption(tab) == ["Fig. 2. Rectory: 2 of 4 hoops in 4 strokes."]
+  expect tab.texts(css(".diagram .number")) == ["1", "2", "3", "4"]
+  expect tab.texts(css(".diagram .hoop.passed")) == ["1", "2"]
+  expect tab.count(css(".diagram .ending")) == 1
+  expect tab.texts(css(".strokes p")) == [
+    "From Red. The hoop earned a stroke from Red.",
+    "From Red. Yellow was fresh, and was borrowed.",
+    "From Yellow. The hoop earned a stroke from Yellow.",
+    "From Yellow. Your ball didn't pass hoop 3, and hit no fresh ball.",
+  ]
+  expect tab.texts(css(".strokes .counts")) == ["Through hoop 1", "Hit Yellow", "Through hoop 2"]
+}
+
+test "pointing at a stroke picks it out, until the garden changes" {
+  tab = open_tab("/")
+  play_like_gardener(tab, :vicarage, 3)
+  expect caption(tab) == ["Fig. 1. Vicarage: a full round in 3 strokes."]
+  tab.focus(css(".strokes > li:nth-child(2)"))
+  expect tab.texts(css(".diagram .faint .number")) == ["1", "3"]
+  go_to(tab, :maze)
+  go_to(tab, :vicarage)
+  expect tab.count(css(".diagram .faint")) == 0
+}
