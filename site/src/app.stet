@@ -28,11 +28,11 @@ view Page() {
 
 view Panel() {
   <aside aria-label="The run">
-    <Score run={game.current.run} par={par(game.garden)}/>
-    <Ruling run={game.current.run} par={par(game.garden)}>
+    <Score run={game.shown.run} par={par(game.garden)}/>
+    <Ruling run={game.shown.run} par={par(game.garden)}>
       if game.is_aiming and not game.has_room {
         <p class="note danger">"There's no room for your ball there. Move it round."</p>
-      } else if game.current.run.strokes.is_empty() {
+      } else if game.shown.run.strokes.is_empty() {
         <p class="note">{game.garden.advice}</p>
       }
     </Ruling>

@@ -5,16 +5,18 @@ import ./drawing/guides { Caption, Guide, Mallet, Tracks }
 import ./drawing/pieces { BallPiece, BallShine, HoopIron, HoopMarking }
 import ./drawing/scenery { Scenery }
 import ./drawing/svg
+import ./flying
 import ./game
 import ./rules/lawn { Placed }
 import ./rules/run { Run }
 import ./rules/shot { Shot }
 
 pub view Court() {
-  live run = game.current.run
-  live shot = game.current.shot
+  live run = game.shown.run
+  live shot = game.shown.shot
 
   <svg
+    id="court"
     class="court"
     class.aiming={game.is_aiming}
     class.dragging={dragging.is_dragging}
@@ -31,7 +33,7 @@ pub view Court() {
     for i, hoop in @run.lawn.hoops key i {
       <HoopMarking hoop={hoop} number={i + 1} progress={pieces.progress(i + 1, @run.card.hoops)}/>
     }
-    if game.in_flight is some(shown) {
+    if flying.shown is some(shown) {
       <InFlight shown={shown}/>
     } else {
       <AtRest run={@run} shot={@shot}/>
@@ -72,7 +74,7 @@ view LinedUp(run: Run, shot: Shot) {
   <Mallet shot={shot} ball={@starts.yours} backswing={0.0} opacity={1.0}/>
   for placed in run.partners { <BallPiece placed={placed}/> }
   <BallPiece placed={Placed { ball: :white, place: @starts.yours }}/>
-  if run.strokes.is_empty() and not dragging.has_dragged {
+  if game.is_aiming and run.strokes.is_empty() and not dragging.has_dragged {
     <Caption place={@landings.partner} text="Drag: Red stops here"/>
     <Caption place={@landings.yours} text="Drag: you stop here" is_below/>
   }

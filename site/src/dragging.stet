@@ -16,7 +16,7 @@ pub fn begin(event: PointerEvent) {
   if event.button != 0 or @is_dragging or not game.is_aiming { return }
 
   place = svg.place_of(event)
-  held = Grip(game.current.shot, game.current.run.partner_place(), place, event.touch)
+  held = Grip(game.shown.shot, game.shown.run.partner_place(), place, event.touch)
   game.line_up(held.shot_at(place))
   @drag = Drag { pointer: event.id, grip: held }
   @has_dragged = true
@@ -43,7 +43,7 @@ fn grip_of(event: PointerEvent) -> Grip? {
 
 // A key can move the game on in the middle of a drag, which then belongs to a stroke that's gone.
 task let_go {
-  restart on game.is_aiming, game.garden, game.current.run.strokes.size
+  restart on game.is_aiming, game.garden, game.shown.run.strokes.size
 
   @drag = none
 }

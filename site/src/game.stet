@@ -1,24 +1,28 @@
 // The player's game.
-import ./drawing/flight { Flight }
+import ./flying
 import ./records
 import ./rules/attempt { Attempt }
 import ./rules/gardens { Garden }
 import ./rules/shot { Shot }
+import ./watching
 
 const garden_key = "garden"
 
 pub var garden = last_garden()
-pub var current = Attempt(last_garden().lawn())
+var current = Attempt(last_garden().lawn())
 
 // The runs in the other gardens, which wait for the player to come back.
 var set_aside = Map<Garden, Attempt>()
 
-// While the balls roll, how the stroke turns out waits in `outcome`, so that nothing on the page
-// gives it away.
-pub var in_flight: Flight? = none
+// While the balls roll, how the stroke turns out waits here, so that nothing gives it away.
 var outcome: Attempt? = none
 
-pub live is_aiming = @outcome is none and not @current.run.card.is_over
+// What the lawn and the panel show.
+pub live shown = watching.replay?.attempt else @current
+
+pub live is_idle = @outcome is none and watching.replay is none
+pub live is_aiming = @is_idle and not @current.run.card.is_over
+pub live can_retake = @is_idle and @current.can_retake()
 pub live has_room = @current.run.has_room_for(@current.shot)
 
 fn last_garden() -> Garden {
@@ -33,37 +37,30 @@ pub action strike() {
   skip if running
 
   var after = copy @current
-  if not after.strike() { return }
+  if not @is_aiming or not after.strike() { return }
 
-  var shown = flight.of_last_stroke(after.run, after.shot)
-  (@in_flight, @outcome) = (shown, after)
-  var last_frame = await Window.next_frame()
-  while not shown.is_done() {
-    now = await Window.next_frame()
-
-    // A hidden tab gets no frames, so a long gap counts as a short one.
-    shown.elapsed += min(now - last_frame, 100.0)
-    last_frame = now
-    @in_flight = shown
-  }
-
+  @outcome = after
+  await flying.show(after)
   land()
 }
 
 fn land() {
   @current = @outcome else return
-  (@in_flight, @outcome) = (none, none)
+  @outcome = none
+  flying.clear()
   records.offer(@garden, @current.run)
 }
 
-// A stroke that has been played stands, even if the player doesn't stay to watch it.
+// Clears the lawn for something else. A stroke that has been played stands, even if the player
+// doesn't stay to watch it.
 fn hurry() {
+  watching.stop()
   strike.stop()
   land()
 }
 
 pub fn retake() {
-  if not strike.running { @current.retake() }
+  if @can_retake { @current.retake() }
 }
 
 pub fn start_again() {
@@ -77,4 +74,9 @@ pub fn go_to(chosen: Garden) {
   @garden = chosen
   @current = @set_aside.get(chosen) else Attempt(chosen.lawn())
   _ = Storage.set(:local, garden_key, chosen.name)
+}
+
+pub fn watch(title: Str, shots: [Shot]) {
+  hurry()
+  watching.watch(title, @garden.lawn(), shots)
 }

@@ -1,9 +1,13 @@
 // The longest run in this garden, as a diagram and stroke by stroke.
+import icons { Icon }
 import ./drawing/diagram { Diagram, Key }
+import ./game
 import ./panel/scorecard { Contacts }
 import ./records
 import ./rules/gardens { Garden }
+import ./rules/par { gardeners_round }
 import ./rules/run { Run }
+import ./rules/shot { Shot }
 import ./rules/words
 
 pub view RecordBook(garden: Garden) {
@@ -27,8 +31,24 @@ pub view RecordBook(garden: Garden) {
       } else {
         <StrokeList run={@longest} singled_out={edit @singled_out}/>
       }
+      <button
+        disabled={@longest.strokes.is_empty()}
+        on.click={watch("Your longest run", @longest.shots())}
+      >
+        <Icon name={icons.play}/>
+        "Replay it on the lawn"
+      </button>
+      <button class="ghost" on.click={watch("The gardener's round", gardeners_round(garden))}>
+        <Icon name={icons.eye}/>
+        "Watch the gardener's round"
+      </button>
     </div>
   </section>
+}
+
+fn watch(title: Str, shots: [Shot]) {
+  game.watch(title, shots)
+  Window.scroll_into_view("court")
 }
 
 // Pointing at a stroke, or giving it the focus, picks it out in the diagram.

@@ -6,3 +6,4 @@
 
 .buttons { display: grid; grid-template-columns: 1fr 1fr; gap: 0.5rem }
 .primary { grid-column: 1 / -1; min-height: 3rem; font-size: 1.1rem }
+.now-showing { grid-column: 1 / -1; margin: 0; font: italic 1rem / 2rem var(--font-heading); text-align: center }

@@ -2,9 +2,10 @@
 import icons { Icon }
 import ../game
 import ../rules/shot { Aim, Bearing, FollowThrough, Shot, Strength, least_strength, widest_aim }
+import ../watching
 
 pub view Sliders() {
-  live lined_up = game.current.shot
+  live lined_up = game.shown.shot
 
   <fieldset class="sliders" aria-label="Your stroke" disabled={not game.is_aiming}>
     <Slider
@@ -80,30 +81,39 @@ table follow_through_name(part: Int) -> Str {
 }
 
 pub view Buttons() {
-  live is_over = game.current.run.card.is_over
-
   <div class="buttons">
-    // It's one button, and isn't disabled while the balls roll, so that it keeps the focus.
-    <button
-      class="primary"
-      aria-disabled={game.strike.running or not (@is_over or game.has_room)}
-      on.click={if @is_over { game.start_again() } else { game.strike() }}
-    >
-      if @is_over { "Play again" } else { "Strike" }
-    </button>
-    <button
-      disabled={game.strike.running or not game.current.can_retake()}
-      on.click={game.retake()}
-    >
-      <Icon name={icons.undo_2}/>
-      "Retake ({game.current.retakes_left})"
-    </button>
-    <button
-      disabled={@is_over or game.current.run.strokes.is_empty()}
-      on.click={game.start_again()}
-    >
-      <Icon name={icons.rotate_ccw}/>
-      "Start over"
-    </button>
+    if watching.replay is some(replay) {
+      <button class="primary" autofocus on.click={stop_watching()}>"Stop watching"</button>
+      <p class="now-showing">{replay.title}</p>
+    } else {
+      <PlayButtons/>
+    }
   </div>
+}
+
+fn stop_watching() {
+  watching.stop()
+  Window.focus("strike")
+}
+
+view PlayButtons() {
+  live is_over = game.shown.run.card.is_over
+
+  // It's one button, and isn't disabled while the balls roll, so that it keeps the focus.
+  <button
+    id="strike"
+    class="primary"
+    aria-disabled={game.strike.running or not (@is_over or game.has_room)}
+    on.click={if @is_over { game.start_again() } else { game.strike() }}
+  >
+    if @is_over { "Play again" } else { "Strike" }
+  </button>
+  <button disabled={not game.can_retake} on.click={game.retake()}>
+    <Icon name={icons.undo_2}/>
+    "Retake ({game.shown.retakes_left})"
+  </button>
+  <button disabled={@is_over or game.shown.run.strokes.is_empty()} on.click={game.start_again()}>
+    <Icon name={icons.rotate_ccw}/>
+    "Start over"
+  </button>
 }

@@ -1,0 +1,22 @@
+// The stroke that's on the lawn now, whether it's the player's or part of a replay.
+import ./drawing/flight { Flight }
+import ./rules/attempt { Attempt }
+
+pub var shown: Flight? = none
+
+// Shows the last stroke of `after`, and returns when it's over. The caller then clears it.
+pub fn show(after: Attempt) {
+  var moving = flight.of_last_stroke(after.run, after.shot)
+  @shown = moving
+  var last_frame = await Window.next_frame()
+  while not moving.is_done() {
+    now = await Window.next_frame()
+
+    // A hidden tab gets no frames, so a long gap counts as a short one.
+    moving.elapsed += min(now - last_frame, 100.0)
+    last_frame = now
+    @shown = moving
+  }
+}
+
+pub fn clear() { @shown = none }
