@@ -1,20 +1,37 @@
+import icons { Icon }
+import widgets/shortcuts
 import widgets/tabs
+import widgets/tooltips
 import ./court { Court }
 import ./game
+import ./help { Help }
 import ./panel/controls { Buttons, Sliders }
 import ./panel/scorecard { Ruling, Score }
 import ./picker { GardenPicker }
 import ./record_book { RecordBook }
 import ./rules/par { par }
+import ./sound
+
+var shows_help = false
+var listener = shortcuts.Listener()
+
+fn press(event: KeyEvent) {
+  // A key that's held down would play stroke after stroke, or use up every retake.
+  if event.repeat { return }
+
+  shortcut = @listener.press(event, help.commands) else return
+  match shortcut {
+    :strike => game.strike()
+    :retake => game.retake()
+    :start_again => game.start_again()
+    :mute => sound.toggle()
+    :help => @shows_help = true
+  }
+}
 
 view Page() {
-  <main>
-    <header>
-      <hgroup>
-        <h1>"Croquet on Borrowed Balls"</h1>
-        <p>"Every stroke splits two balls. Leave yourself a partner farther on."</p>
-      </hgroup>
-    </header>
+  <main on.keydown={press(event)}>
+    <Masthead/>
     <GardenPicker/>
     <tabs.Panel id="gardens">
       <div class="game">
@@ -23,7 +40,32 @@ view Page() {
       </div>
       <RecordBook garden={game.garden} key={game.garden}/>
     </tabs.Panel>
+    if @shows_help { <Help on.close={@shows_help = false}/> }
+    <tooltips.Tooltips/>
   </main>
+}
+
+view Masthead() {
+  <header>
+    <hgroup>
+      <h1>"Croquet on Borrowed Balls"</h1>
+      <p>"Every stroke splits two balls. Leave yourself a partner farther on."</p>
+    </hgroup>
+    <button class="ghost" aria-label="How to play" on.click={@shows_help = true}>
+      <Icon name={icons.book_open}/>
+      <span class="wide-only">"How to play"</span>
+    </button>
+    <button
+      class="ghost icon"
+      aria-label="Mute"
+      aria-pressed={sound.is_muted}
+      data-tip="Mute"
+      data-tip-keys="M"
+      on.click={sound.toggle()}
+    >
+      if sound.is_muted { <Icon name={icons.volume_x}/> } else { <Icon name={icons.volume_2}/> }
+    </button>
+  </header>
 }
 
 view Panel() {

@@ -1,6 +1,6 @@
-import test_tabs { css, open_tab, wait }
+import test_tabs { css, wait }
 import ./helpers {
-  feeble_tap, line_up, place_of, play, play_like_gardener, readings, score, verdict,
+  feeble_tap, line_up, open_muted, place_of, play, play_like_gardener, readings, score, verdict,
 }
 import ./rules/shot { Shot }
 
@@ -10,7 +10,7 @@ with test_tabs
 const straight_roll = Shot { line: 93.0, aim: 0.0, strength: 60.0, follow_through: 100.0 }
 
 test "the first screen has the hoops, the balls and what to do" {
-  tab = open_tab("/")
+  tab = open_muted()
   expect tab.texts(css(".court .hoop-number")) == ["1", "2", "3"]
   expect tab.texts(css(".court .next .hoop-number")) == ["1"]
   expect place_of(tab, ".ball.red") == "130.0 385.0"
@@ -21,7 +21,7 @@ test "the first screen has the hoops, the balls and what to do" {
 }
 
 test "the sliders place your ball and the rings, and the balls stop on the rings" {
-  tab = open_tab("/")
+  tab = open_muted()
   line_up(tab, Shot { line: 0.0, aim: 30.0, strength: 40.0, follow_through: 50.0 })
   expect readings(tab) == ["0.0°", "30.0° right", "half roll, 50%", "40%"]
   expect place_of(tab, ".ball.white") == "130.0 407.0"
@@ -39,7 +39,7 @@ test "the sliders place your ball and the rings, and the balls stop on the rings
 }
 
 test "a hoop earns a stroke, but only once the balls have stopped" {
-  tab = open_tab("/")
+  tab = open_muted()
   line_up(tab, straight_roll)
   tab.click("Strike")
   wait(1s)
@@ -54,7 +54,7 @@ test "a hoop earns a stroke, but only once the balls have stopped" {
 }
 
 test "a full round is played to the end, and then again" {
-  tab = open_tab("/")
+  tab = open_muted()
   play_like_gardener(tab, :vicarage, 3)
   expect verdict(tab) == ["A full round!", "Every hoop in 3 strokes, which is par."]
   expect score(tab) == ["3 of 3", "3", "3"] and tab.is_disabled("Retake (3)")
@@ -63,7 +63,7 @@ test "a full round is played to the end, and then again" {
 }
 
 test "a run that ends says why, and a retake brings back the same stroke" {
-  tab = open_tab("/")
+  tab = open_muted()
   play(tab, feeble_tap)
   expect verdict(tab) == ["The run is over", "Your ball didn't pass hoop 1, and hit no fresh ball."]
   expect tab.texts(css(".verdict .contacts li")) == ["No contacts"]
@@ -78,7 +78,7 @@ test "a run that ends says why, and a retake brings back the same stroke" {
 }
 
 test "starting over while the balls roll leaves nothing of that run on the lawn" {
-  tab = open_tab("/")
+  tab = open_muted()
   play_like_gardener(tab, :vicarage, 1)
   tab.click("Strike")
   wait(1s)
@@ -89,7 +89,7 @@ test "starting over while the balls roll leaves nothing of that run on the lawn"
 }
 
 test "a double click plays one stroke" {
-  tab = open_tab("/")
+  tab = open_muted()
   line_up(tab, straight_roll)
   tab.double_click("Strike")
   wait(8s)

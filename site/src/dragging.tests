@@ -1,5 +1,5 @@
-import test_tabs { BrowserTab, css, open_blank_tab, open_tab, wait }
-import ./helpers { line_up, place_of, readings, verdict }
+import test_tabs { BrowserTab, css, open_blank_tab, wait }
+import ./helpers { line_up, open_muted, place_of, readings, verdict }
 import ./rules/shot { Shot }
 
 with test_tabs
@@ -22,7 +22,7 @@ fn ring_is_near(tab: BrowserTab, ball: Str, x: F64, y: F64) -> Bool {
 }
 
 test "two drags send your ball through the hoop and Red to the next" {
-  tab = open_tab("/")
+  tab = open_muted()
   line_up(tab, split)
   expect tab.count(css(".caption")) == 2
   pull(tab, (130.0, 255.1), (360.0, 265.0))
@@ -38,7 +38,7 @@ test "two drags send your ball through the hoop and Red to the next" {
 }
 
 test "a drag that's still held when the stroke is played doesn't move the next one" {
-  tab = open_tab("/")
+  tab = open_muted()
   line_up(tab, Shot { line: 93.0, aim: 0.0, strength: 60.0, follow_through: 100.0 })
   point(tab, 295.0, 394.0)
   tab.pointer_down()

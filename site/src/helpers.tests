@@ -1,7 +1,14 @@
-import test_tabs { BrowserTab, css, wait }
+import test_tabs { BrowserTab, css, open_tab, wait }
 import ./rules/gardens { Garden }
 import ./rules/par { gardeners_round }
 import ./rules/shot { Shot }
+
+// Sound needs a real browser, where a test has to sit through every frame.
+pub fn open_muted() -> BrowserTab {
+  tab = open_tab("/")
+  tab.store(:local, "muted", "true")
+  tab
+}
 
 pub fn go_to(tab: BrowserTab, garden: Garden) {
   tab.click(css(".gardens .title", text: garden.title))

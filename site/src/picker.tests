@@ -1,6 +1,8 @@
 import json
-import test_tabs { BrowserTab, css, open_tab, wait }
-import ./helpers { feeble_tap, go_to, line_up, play, play_like_gardener, score, verdict }
+import test_tabs { BrowserTab, css, wait }
+import ./helpers {
+  feeble_tap, go_to, line_up, open_muted, play, play_like_gardener, score, verdict,
+}
 import ./rules/longest { Records }
 import ./rules/par { gardeners_round }
 
@@ -9,7 +11,7 @@ with test_tabs
 fn badges(tab: BrowserTab) -> List<Text> { tab.texts(css(".progress")) }
 
 test "each garden shows its own best, which lasts through a reload and a worse run" {
-  tab = open_tab("/")
+  tab = open_muted()
   expect badges(tab) == ["0/3", "0/4", "0/3", "0/6", "0/4", "0/4", "0/5"]
   go_to(tab, :rectory)
   play_like_gardener(tab, :rectory, 3)
@@ -20,13 +22,13 @@ test "each garden shows its own best, which lasts through a reload and a worse r
 }
 
 test "a round in par earns a star" {
-  tab = open_tab("/")
+  tab = open_muted()
   play_like_gardener(tab, :vicarage, 3)
   expect tab.count(css(".progress.star")) == 1 and tab.count(css(".progress.done")) == 0
 }
 
 test "the balls are fresh, on loan or used, until a hoop" {
-  tab = open_tab("/")
+  tab = open_muted()
   go_to(tab, :rose_garden)
   expect tab.texts(css(".standing")) == ["On loan", "Fresh", "Fresh"]
   play(tab, gardeners_round(:rose_garden)[0])
@@ -37,7 +39,7 @@ test "the balls are fresh, on loan or used, until a hoop" {
 }
 
 test "a run waits while you visit another garden, and a stroke that you left rolling stands" {
-  tab = open_tab("/")
+  tab = open_muted()
   line_up(tab, gardeners_round(:vicarage)[0])
   tab.click("Strike")
   wait(500ms)
@@ -49,7 +51,7 @@ test "a run waits while you visit another garden, and a stroke that you left rol
 }
 
 test "two tabs that play at once both keep their records" {
-  (first, second) = (open_tab("/"), open_tab("/"))
+  (first, second) = (open_muted(), open_muted())
   go_to(second, :maze)
   line_up(first, gardeners_round(:vicarage)[0])
   line_up(second, gardeners_round(:maze)[0])
@@ -61,7 +63,7 @@ test "two tabs that play at once both keep their records" {
 }
 
 test "saved text is ruled on afresh, and nonsense is ignored" {
-  tab = open_tab("/")
+  tab = open_muted()
   var forged = Records {}
   forged.shots["vicarage"] = [feeble_tap] + gardeners_round(:vicarage)
   tab.store(:local, "longest-runs", json.encode(forged))

@@ -1,5 +1,5 @@
-import test_tabs { BrowserTab, css, open_tab }
-import ./helpers { feeble_tap, go_to, play, play_like_gardener }
+import test_tabs { BrowserTab, css }
+import ./helpers { feeble_tap, go_to, open_muted, play, play_like_gardener }
 import ./rules/shot { Shot }
 
 with test_tabs
@@ -11,13 +11,13 @@ fn line_of(tab: BrowserTab, ball: Str) -> Text? {
 }
 
 test "before any run, the diagram is just the garden" {
-  tab = open_tab("/")
+  tab = open_muted()
   expect caption(tab) == ["Fig. 1. Vicarage: no run yet."]
   expect tab.count(css(".diagram .hoop")) == 3 and tab.count(css(".diagram .stroke")) == 0
 }
 
 test "the diagram draws each ball's path, through a bounce, and where the run ended" {
-  tab = open_tab("/")
+  tab = open_muted()
 
   // Red has 190 units to roll west. It meets the boards after 119, and gets back 0.7 of the other
   // 71. Your ball has 10 units to roll after it.
@@ -29,7 +29,7 @@ test "the diagram draws each ball's path, through a bounce, and where the run en
 }
 
 test "the longest run stays drawn through a shorter one, with each stroke accounted for" {
-  tab = open_tab("/")
+  tab = open_muted()
   go_to(tab, :rectory)
   play_like_gardener(tab, :rectory, 3)
   play(tab, feeble_tap)
@@ -49,7 +49,7 @@ test "the longest run stays drawn through a shorter one, with each stroke accoun
 }
 
 test "pointing at a stroke picks it out, until the garden changes" {
-  tab = open_tab("/")
+  tab = open_muted()
   play_like_gardener(tab, :vicarage, 3)
   expect caption(tab) == ["Fig. 1. Vicarage: a full round in 3 strokes."]
   tab.focus(css(".strokes > li:nth-child(2)"))

@@ -1,13 +1,14 @@
-import test_tabs { css, open_tab, wait }
+import test_tabs { css, wait }
 import ./helpers {
-  feeble_tap, go_to, line_up, place_of, play, play_like_gardener, readings, score, verdict,
+  feeble_tap, go_to, line_up, open_muted, place_of, play, play_like_gardener, readings, score,
+  verdict,
 }
 import ./rules/par { gardeners_round }
 
 with test_tabs
 
 test "the gardener's round is played to the end, and earns the player nothing" {
-  tab = open_tab("/")
+  tab = open_muted()
   line_up(tab, feeble_tap)
   tab.click("Watch the gardener's round")
   expect readings(tab) == ["64.5°", "8.0° right", "half roll, 70%", "89%"]
@@ -21,7 +22,7 @@ test "the gardener's round is played to the end, and earns the player nothing" {
 }
 
 test "the longest run is replayed, and stopping brings back the run in hand" {
-  tab = open_tab("/")
+  tab = open_muted()
   expect tab.is_disabled("Replay it on the lawn")
   play_like_gardener(tab, :vicarage, 2)
   tab.click("Start over")
@@ -36,7 +37,7 @@ test "the longest run is replayed, and stopping brings back the run in hand" {
 }
 
 test "a stroke that's rolling stands when a replay begins, and another garden ends the replay" {
-  tab = open_tab("/")
+  tab = open_muted()
   line_up(tab, gardeners_round(:vicarage)[0])
   tab.click("Strike")
   wait(1s)

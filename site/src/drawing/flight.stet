@@ -40,6 +40,12 @@ pub fn Flight.backswing(self) -> F64 {
 // The time on the roll's own clock, which slows down as the balls do.
 pub fn Flight.time(self) -> F64 { 1.0 - (1.0 - @part_of(swing_time, @roll_time())).pow(2.5) }
 
+// If the mallet or a collision has come since `time`, this is about how hard it was, from 0 to 1.
+pub fn Flight.knock_since(self, time: F64) -> F64? {
+  frame = try @stroke.roll.frames.first_where(it => time <= it.time < @time())
+  (1.0 - frame.time) * @stroke.shot.strength / 100.0
+}
+
 pub fn Flight.balls(self) -> List<Placed> {
   var balls = @stroke.roll.balls_at(@time())
   start = @next_start else return balls

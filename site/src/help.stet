@@ -1,0 +1,50 @@
+// The rules, and the keys.
+import widgets/dialog
+import widgets/shortcuts { Command }
+import ./rules/attempt { retakes_allowed }
+
+pub type Shortcut = strike | retake | start_again | mute | help
+
+pub const commands: List<Command<Shortcut>> = [
+  Command { id: Shortcut.strike, label: "Strike", keys: "s" },
+  Command { id: Shortcut.retake, label: "Retake the last stroke", keys: "r" },
+  Command { id: Shortcut.start_again, label: "Start a new run", keys: "n" },
+  Command { id: Shortcut.mute, label: "Turn the sound off or on", keys: "m" },
+  Command { id: Shortcut.help, label: "Show this page", keys: "?" },
+]
+
+pub view Help(on.close) {
+  <dialog.Dialog class="help" aria-label="How to play" on.close={on.close()}>
+    <h2 tabindex="-1" autofocus>"How to play"</h2>
+    <ol>
+      <li>
+        <strong>"Every stroke is a split. "</strong>
+        "Your white ball is set against the ball it last hit, and the mallet drives the two apart."
+      </li>
+      <li>
+        <strong>"Keep the run alive. "</strong>
+        "Your ball must pass the next hoop, the way its arrows point, or hit a fresh ball."
+      </li>
+      <li>
+        <strong>"Borrow each ball once between hoops. "</strong>
+        "A hoop makes them all fresh again. If you hit nothing on the way, you borrow the same "
+        "partner, wherever you sent it. So send it somewhere useful."
+      </li>
+    </ol>
+    <h3>"Lining up"</h3>
+    <p>
+      "Drag the two rings to where the balls should stop, and drag your ball to turn the whole "
+      "stroke. The rings allow for no collisions, so those are yours to judge."
+    </p>
+    <p>
+      "Or use the sliders. Placement sets your partner's line. Aiming off that line sends your ball "
+      "out to that side, and following through carries it farther forward."
+    </p>
+    <p>"You have {retakes_allowed} retakes in a run. Finish in par to earn the garden's star."</p>
+    <div class="wide-only">
+      <h3>"Keys"</h3>
+      <shortcuts.Sheet commands={commands}/>
+    </div>
+    <button class="primary" on.click={on.close()}>"To the lawn"</button>
+  </dialog.Dialog>
+}

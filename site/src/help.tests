@@ -1,0 +1,46 @@
+import test_tabs { open_tab, wait }
+import ./helpers { feeble_tap, line_up, open_muted, score, verdict }
+
+with test_tabs
+
+test "the keys strike, retake and start a new run" {
+  tab = open_muted()
+  line_up(tab, feeble_tap)
+  tab.press("s")
+  tab.press("r")
+  wait(4s)
+  expect verdict(tab)[0] == "The run is over" and tab.is_visible("Retake (3)")
+  tab.press("s")
+  wait(4s)
+  expect score(tab) == ["0 of 3", "1", "3"]
+  tab.press("r")
+  expect score(tab) == ["0 of 3", "0", "3"] and tab.is_visible("Retake (2)")
+  tab.press("n")
+  expect tab.is_visible("Retake (3)")
+}
+
+test "no key plays the player's run during a replay, or behind the rules" {
+  tab = open_muted()
+  tab.click("Watch the gardener's round")
+  tab.press("s")
+  wait(4s)
+  tab.click("Stop watching")
+  tab.press("?")
+  expect tab.is_visible("To the lawn")
+  tab.press("s")
+  wait(4s)
+  tab.click("To the lawn")
+  expect score(tab) == ["0 of 3", "0", "3"] and not tab.is_visible("To the lawn")
+}
+
+test "a stroke plays with the sound on, and the sound stays off after a reload" {
+  tab = open_tab("/")
+  tab.click("Strike")
+  wait(3s)
+  expect score(tab)[1] == "1"
+  tab.click("Mute")
+  tab.reload()
+  expect tab.attribute("Mute", "aria-pressed") == "true"
+  tab.press("m")
+  expect tab.attribute("Mute", "aria-pressed") == "false"
+}
