@@ -23,6 +23,7 @@ aside {
   background: var(--panel);
 }
 
+.onward { justify-self: start; margin-top: 0.3rem; border: 1px solid var(--rule); background: var(--panel) }
 .note { margin: 0; font-size: 0.87rem }
 .note:not(.danger) { color: var(--muted-foreground) }
 

@@ -9,6 +9,7 @@ import ./panel/controls { Buttons, Sliders }
 import ./panel/scorecard { Ruling, Score }
 import ./picker { GardenPicker }
 import ./record_book { RecordBook }
+import ./rules/gardens { Garden }
 import ./rules/par { par }
 import ./sound
 
@@ -76,9 +77,21 @@ view Panel() {
         <p class="note danger">"There's no room for your ball there. Move it round."</p>
       } else if game.shown.run.strokes.is_empty() {
         <p class="note">{game.garden.advice}</p>
+      } else if game.is_idle
+          and game.shown.run.card.is_complete()
+          and game.garden.next() is some(next) {
+        <button class="onward" on.click={go_on_to(next)}>
+          "Next: {next.title}"<Icon name={icons.arrow_right}/>
+        </button>
       }
     </Ruling>
     <Sliders/>
     <Buttons/>
   </aside>
+}
+
+// The button that was pressed is about to go, so the focus needs another place.
+fn go_on_to(garden: Garden) {
+  game.go_to(garden)
+  Window.focus("strike")
 }

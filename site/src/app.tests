@@ -1,6 +1,7 @@
 import test_tabs { css, wait }
 import ./helpers {
-  feeble_tap, line_up, open_muted, place_of, play, play_like_gardener, readings, score, verdict,
+  feeble_tap, go_to, line_up, open_muted, place_of, play, play_like_gardener, readings, score,
+  verdict,
 }
 import ./rules/shot { Shot }
 
@@ -95,3 +96,65 @@ test "a double click plays one stroke" {
   wait(8s)
   expect score(tab) == ["1 of 3", "1", "3"]
 }
+
+test "a full round is showered with petals, and leads on to the next garden" {
+  tab = open_muted()
+  play_like_gardener(tab, :vicarage, 2)
+  expect tab.count(css(".petals")) == 0
+  play(tab, par.gardeners_round(:vicarage)[2])
+  expect tab.count(css(".petals")) == 1
+  tab.click("Next: Rectory")
+  expect score(tab) == ["0 of 4", "0", "5"] and tab.is_focused("Strike")
+
+  go_to(tab, :maze)
+  play_like_gardener(tab, :maze, 6)
+  expect verdict(tab)[0] == "A full round!" and tab.count(css(".onward")) == 0
+}
+
+test "a borrowed ball, a leg and a hoop out of order each end the run, until the retakes are gone" {
+  tab = open_muted()
+  play(tab, Shot { line: 310.0, aim: 5.0, strength: 100.0, follow_through: 100.0 })
+  expect verdict(tab)[1] == "You hit Red, but you'd already borrowed it on the way to hoop 1."
+  expect tab.texts(css(".verdict .contacts li")) == ["Hit Red"]
+  expect tab.count(css(".verdict .counts")) == 0
+
+  tab.click("Retake (3)")
+  play(tab, Shot { line: 195.0, aim: -35.0, strength: 90.0, follow_through: 50.0 })
+  expect verdict(tab)[1] == "Your ball clipped a leg of hoop 1, and didn't get through."
+
+  tab.click("Retake (2)")
+  play(tab, Shot { line: 125.0, aim: -45.0, strength: 100.0, follow_through: 100.0 })
+  expect verdict(tab)[1] == "Hoop 2 doesn't count yet. Hoop 1 was next."
+  expect score(tab) == ["0 of 3", "1", "3"]
+
+  tab.click("Retake (1)")
+  play(tab, feeble_tap)
+  expect tab.is_disabled("Retake (0)")
+}
+
+test "a hoop doesn't count from the wrong side" {
+  tab = open_muted()
+  go_to(tab, :rectory)
+  play(tab, Shot { line: 150.0, aim: -45.0, strength: 90.0, follow_through: 50.0 })
+  expect verdict(tab)[0] == "Yellow was fresh"
+  play(tab, Shot { line: 320.0, aim: -45.0, strength: 90.0, follow_through: 100.0 })
+  expect verdict(tab)[1] == "Your ball went through hoop 1 from the wrong side. Follow the arrows."
+  expect tab.texts(css(".verdict .contacts li")).has("Backward through hoop 1")
+  expect score(tab) == ["0 of 4", "2", "5"]
+}
+
+test "a stroke is refused while there's no room for your ball" {
+  tab = open_muted()
+  warning = "There's no room for your ball there. Move it round."
+
+  // This passes the hoop, and leaves Red close to the bottom boards.
+  play(tab, Shot { line: 185.0, aim: -45.0, strength: 60.0, follow_through: 50.0 })
+  expect not tab.is_visible(warning) and not tab.is_disabled("Strike")
+  tab.type("Placement", "0")
+  expect tab.is_visible(warning) and tab.is_disabled("Strike") and tab.count(css(".no-room")) == 1
+  tab.press("s")
+  wait(4s)
+  expect score(tab) == ["1 of 3", "1", "3"]
+}
+
+test "nothing that's clicked or typed breaks the page" { open_muted().run_random_steps(60) }

@@ -2,6 +2,7 @@
 import ./dragging
 import ./drawing/flight { Flight }
 import ./drawing/guides { Caption, Guide, Mallet, Tracks }
+import ./drawing/petals { Petals }
 import ./drawing/pieces { BallPiece, BallShine, HoopIron, HoopMarking }
 import ./drawing/scenery { Scenery }
 import ./drawing/svg
@@ -39,6 +40,7 @@ pub view Court() {
       <AtRest run={@run} shot={@shot}/>
     }
     for i, hoop in @run.lawn.hoops key i { <HoopIron hoop={hoop}/> }
+    if @run.card.is_complete() { <Petals/> }
   </svg>
 }
 

@@ -23,6 +23,8 @@ pub table Garden.lawn(self) -> Lawn {
   :maze        => maze
 }
 
+pub fn Garden.next(self) -> Garden? { Garden.all.get(Int(self) + 1) }
+
 const north = 0.0
 const east = 90.0
 const south = 180.0
