@@ -16,15 +16,21 @@ hgroup p { margin: 0; color: var(--muted-foreground); font: italic 1.05rem var(-
 aside {
   display: grid;
   grid-template-rows: auto 1fr;
-  gap: 0.8rem;
+  gap: clamp(0.6rem, 3.5dvh - 0.9rem, 1.4rem);
   padding: 1rem;
   border: 1px solid var(--rule);
   border-radius: 10px;
   background: var(--panel);
 }
 
-.onward { justify-self: start; margin-top: 0.3rem; border: 1px solid var(--rule); background: var(--panel) }
-.note { margin: 0; font-size: 0.87rem }
+.onward {
+  justify-self: start;
+  margin-top: 0.3rem;
+  border: 1px solid var(--rule);
+  background: var(--panel);
+}
+
+.note { margin: 0; font-size: 0.93em }
 .note:not(.danger) { color: var(--muted-foreground) }
 
 @media (width < 52rem) {
@@ -36,4 +42,5 @@ aside {
   aside { grid-template-rows: none; padding: 0.7rem }
   aside > :global(.buttons) { order: -2 }
   aside > :global(.verdict) { order: -1 }
+  aside > :global(.scorecard) { order: 1 }
 }

@@ -1,5 +1,6 @@
 .court {
   display: block;
+  align-self: start;
   width: 100%;
   border-radius: 10px;
   box-shadow: 0 10px 30px -12px #1c2a1488;

@@ -10,7 +10,7 @@ pub const commands: List<Command<Shortcut>> = [
   Command { id: Shortcut.retake, label: "Retake the last stroke", keys: "r" },
   Command { id: Shortcut.start_again, label: "Start a new run", keys: "n" },
   Command { id: Shortcut.mute, label: "Turn the sound off or on", keys: "m" },
-  Command { id: Shortcut.help, label: "Show this page", keys: "?" },
+  Command { id: Shortcut.help, label: "Show these rules", keys: "?" },
 ]
 
 pub view Help(on.close) {
@@ -27,14 +27,14 @@ pub view Help(on.close) {
       </li>
       <li>
         <strong>"Borrow each ball once between hoops. "</strong>
-        "A hoop makes them all fresh again. If you hit nothing on the way, you borrow the same "
-        "partner, wherever you sent it. So send it somewhere useful."
+        "A hoop starts the count again. Unless that stroke also hit a ball, you go on from the "
+        "same partner, wherever you sent it. So send it somewhere useful."
       </li>
     </ol>
     <h3>"Lining up"</h3>
     <p>
-      "Drag the two rings to where the balls should stop, and drag your ball to turn the whole "
-      "stroke. The rings allow for no collisions, so those are yours to judge."
+      "The two rings show where the balls would stop on open grass, and collisions are yours to "
+      "judge. Drag either ring, or drag your ball to turn the whole stroke."
     </p>
     <p>
       "Or use the sliders. Placement sets your partner's line. Aiming off that line sends your ball "

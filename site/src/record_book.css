@@ -1,4 +1,10 @@
-.book { display: grid; grid-template-columns: 1fr var(--panel-width); align-items: start; gap: 1.25rem; margin-top: 2rem }
+.book {
+  display: grid;
+  grid-template-columns: 1fr var(--panel-width);
+  align-items: start;
+  gap: 1.25rem;
+  margin-top: 2rem;
+}
 
 /* The figure is printed on the same paper in light and dark. */
 figure {
@@ -20,7 +26,15 @@ figcaption p { margin: 0.3rem 0; font: italic 1.1rem var(--font-heading) }
 .notes p { margin: 0 }
 
 .strokes { margin: 0; padding: 0; list-style: none }
-.strokes > li { position: relative; margin: 0; padding: 0.5rem 0.3rem 0.55rem 2.3rem; border-top: 1px solid var(--rule); counter-increment: stroke }
+
+.strokes > li {
+  position: relative;
+  margin: 0;
+  padding: 0.5rem 0.3rem 0.55rem 2.3rem;
+  border-top: 1px solid var(--rule);
+  counter-increment: stroke;
+}
+
 .strokes > li:is(:hover, :focus) { background: var(--panel) }
 .strokes p { margin-bottom: 0.25rem }
 

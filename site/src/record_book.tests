@@ -40,9 +40,9 @@ test "the longest run stays drawn through a shorter one, with each stroke accoun
   expect tab.texts(css(".diagram .hoop.passed")) == ["1", "2"]
   expect tab.count(css(".diagram .ending")) == 1
   expect tab.texts(css(".strokes p")) == [
-    "From Red. The hoop earned a stroke from Red.",
-    "From Red. Yellow was fresh, and was borrowed.",
-    "From Yellow. The hoop earned a stroke from Yellow.",
+    "From Red. Scored, and borrowed it again.",
+    "From Red. Borrowed Yellow, which was fresh.",
+    "From Yellow. Scored, and borrowed it again.",
     "From Yellow. Your ball didn't pass hoop 3, and hit no fresh ball.",
   ]
   expect tab.texts(css(".strokes .counts")) == ["Through hoop 1", "Hit Yellow", "Through hoop 2"]

@@ -14,16 +14,40 @@ text { font-family: var(--font-heading); text-anchor: middle; dominant-baseline:
 .stroke { transition: opacity 0.2s }
 .faint { opacity: 0.13 }
 .arrow { fill: var(--ink) }
-.arrow polyline { fill: none; stroke: var(--ink); stroke-width: 2; stroke-linecap: round; stroke-linejoin: round; stroke-dasharray: 8 6 }
+
+.arrow polyline {
+  fill: none;
+  stroke: var(--ink);
+  stroke-width: 2;
+  stroke-linecap: round;
+  stroke-linejoin: round;
+  stroke-dasharray: 8 6;
+}
+
 .arrow.white polyline { stroke-width: 2.5; stroke-dasharray: none }
 .arrow.knocked polyline { stroke-dasharray: 0.1 5; stroke-width: 2.5 }
 .ending { stroke: #c0160a; stroke-width: 3.5; stroke-linecap: round }
 
-.disc circle { fill: color-mix(in srgb, var(--ball) 35%, var(--plate)); stroke: var(--ink); stroke-width: 1.5 }
+.disc circle {
+  fill: color-mix(in srgb, var(--ball) 35%, var(--plate));
+  stroke: var(--ink);
+  stroke-width: 1.5;
+}
+
 .disc text { fill: var(--print); font-size: 11px }
 .number circle { fill: var(--print) }
 .number text { fill: var(--plate); font-size: 14px; font-weight: 700 }
 
-.key { display: flex; flex-wrap: wrap; justify-content: center; gap: 0 1.2rem; margin: 0; padding: 0; font-size: 0.85rem; list-style: none }
+.key {
+  display: flex;
+  flex-wrap: wrap;
+  justify-content: center;
+  gap: 0 1.2rem;
+  margin: 0;
+  padding: 0;
+  font-size: 0.85rem;
+  list-style: none;
+}
+
 .key li { display: flex; align-items: center; gap: 0.4rem; margin: 0 }
 .key svg { width: 36px }

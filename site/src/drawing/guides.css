@@ -5,7 +5,15 @@ polyline { fill: none; stroke: var(--trace); stroke-linecap: round; stroke-linej
 .center { stroke-width: 2; stroke-dasharray: 0.1 7 }
 .ring { cursor: grab }
 .ring circle { fill: #fff3; stroke: var(--ball); stroke-width: 3.5 }
-.ring .halo { fill: transparent; stroke: #fff; stroke-width: 1.2; stroke-dasharray: 3 3.6; opacity: 0.75 }
+
+.ring .halo {
+  fill: transparent;
+  stroke: #fff;
+  stroke-width: 1.2;
+  stroke-dasharray: 3 3.6;
+  opacity: 0.75;
+}
+
 .ring:hover .halo { fill: #fff4 }
 
 .caption { pointer-events: none }
@@ -24,3 +32,7 @@ polyline { fill: none; stroke: var(--trace); stroke-linecap: round; stroke-linej
 
 @keyframes appear { from { opacity: 0 } }
 @keyframes ripple { from { opacity: 1; transform: scale(0.3) } }
+
+@media (width < 32rem) {
+  .caption > * { transform: scale(1.6) }
+}

@@ -22,11 +22,11 @@ pub view Guide(ball: Ball, from: Vector, to: Vector) {
 
 // A label over or under a ring, for a player who hasn't yet found that they can be dragged.
 pub view Caption(place: Vector, text: Str, is_below: Bool = false) {
-  x = place.x.clamp(75.0, lawn.width - 75.0)
+  x = place.x.clamp(110.0, lawn.width - 110.0)
 
   <g
     class="caption"
-    transform={svg.placing(Vector { x, y: place.y + (if is_below { 36.0 } else { -36.0 }) })}
+    transform={svg.placing(Vector { x, y: place.y + (if is_below { 40.0 } else { -40.0 }) })}
   >
     <rect x="-76" y="-12" width="152" height="24" rx="12"/>
     <text>{text}</text>

@@ -17,6 +17,7 @@ pub view Scenery(obstacles: [Obstacle]) {
     <radialGradient id="sunlight" cx="0.3" cy="0.2" r="1">
       <stop offset="0" stop-color="#f4ffb0" stop-opacity="0.22"/>
       <stop offset="0.55" stop-color="#f4ffb0" stop-opacity="0"/>
+      <stop offset="0.55" stop-color="#06240f" stop-opacity="0"/>
       <stop offset="1" stop-color="#06240f" stop-opacity="0.3"/>
     </radialGradient>
   </defs>

@@ -1,6 +1,13 @@
 .scorecard { display: grid; gap: 0.7rem }
 .score { display: flex; justify-content: space-between; margin: 0 }
-.score dt { color: var(--muted-foreground); font-size: 0.72rem; letter-spacing: 0.08em; text-transform: uppercase }
+
+.score dt {
+  color: var(--muted-foreground);
+  font-size: 0.72rem;
+  letter-spacing: 0.08em;
+  text-transform: uppercase;
+}
+
 .score dd { margin: 0; font: 700 1.5rem / 1.2 var(--font-heading) }
 
 .loans { display: flex; gap: 1rem; margin: 0; padding: 0; list-style: none }
@@ -20,8 +27,17 @@
 .spent .dot { background: none; color: inherit }
 .spent .standing { color: var(--muted-foreground) }
 
-.verdict { display: grid; align-content: start; gap: 0.35rem; padding: 0.75rem 0.9rem; border-radius: 8px; background: var(--paper) }
-.verdict h2 { margin: 0; font-size: 1.3rem }
+.verdict {
+  display: grid;
+  align-content: center;
+  gap: 0.4em;
+  padding: 0.75rem 0.9rem;
+  border-radius: 8px;
+  background: var(--paper);
+  font-size: clamp(0.9rem, 2dvh, 1.15rem);
+}
+
+.verdict h2 { margin: 0; font-size: 1.45em }
 .verdict p { margin: 0 }
 .good { background: light-dark(#e6f1dc, #253a27) }
 .bad { background: light-dark(#f9e3da, #452a25) }
@@ -38,4 +54,9 @@
   background: var(--panel);
   font-size: 0.8rem;
 }
-.contacts .counts { border-color: var(--primary-text); color: var(--primary-text); font-weight: 600 }
+
+.contacts .counts {
+  border-color: var(--primary-text);
+  color: var(--primary-text);
+  font-weight: 600;
+}

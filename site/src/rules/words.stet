@@ -91,9 +91,10 @@ pub fn summary(run: Run) -> Text {
 // What a stroke earned, told afterward.
 pub fn account(stroke: Stroke) -> Text {
   outcome: Text = match stroke.ruling {
-    :hoop(partner) => "The hoop earned a stroke from {partner.title}."
-    :fresh_ball(partner) => "{partner.title} was fresh, and was borrowed."
-    :complete => "That finished the round."
+    :hoop(partner) if partner == stroke.loan.ball => "Scored, and borrowed it again."
+    :hoop(partner) => "Scored, and borrowed {partner.title}."
+    :fresh_ball(partner) => "Borrowed {partner.title}, which was fresh."
+    :complete => "Finished the round."
     :ended(fault) => explain(fault, stroke.loan.hoops + 1)
   }
 

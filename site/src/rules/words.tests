@@ -33,6 +33,11 @@ test "a hoop that's out of order is either behind you or ahead" {
   expect explain(:out_of_order(3), 2) == "Hoop 3 doesn't count yet. Hoop 2 was next."
 }
 
+test "an account tells a new partner from the same one" {
+  expect account(gardeners(:six_hoops, 1).strokes[0]) == "From Red. Scored, and borrowed Yellow."
+  expect account(gardeners(:vicarage, 1).strokes[0]) == "From Red. Scored, and borrowed it again."
+}
+
 test "the record lists the contacts in order, and marks those that counted" {
   expect record(gardeners(:six_hoops, 1).strokes[0], 6)
     == [Entry { text: "Through hoop 1", counts: true }, Entry { text: "Hit Yellow", counts: true }]
