@@ -89,6 +89,14 @@ test "starting over while the balls roll leaves nothing of that run on the lawn"
   expect score(tab) == ["0 of 3", "0", "3"] and place_of(tab, ".ball.red") == "130.0 385.0"
 }
 
+test "a double click on Play again doesn't play the first stroke too" {
+  tab = open_muted()
+  play(tab, feeble_tap)
+  tab.double_click("Play again")
+  wait(4s)
+  expect score(tab) == ["0 of 3", "0", "3"]
+}
+
 test "a double click plays one stroke" {
   tab = open_muted()
   line_up(tab, straight_roll)

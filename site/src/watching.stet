@@ -23,9 +23,8 @@ pub action watch(title: Text, lawn: Lawn, shots: List<Shot>) {
     flying.clear()
   }
 
+  // This stays until it's dismissed, or Strike might appear under a click that was meant for Stop.
   @replay = Replay { title, attempt: played }
-  await sleep(2.5s)
-  @replay = none
 }
 
 pub fn stop() {

@@ -13,9 +13,9 @@ test "the gardener's round is played to the end, and earns the player nothing" {
   tab.click("Watch the gardener's round")
   expect readings(tab) == ["64.5°", "8.0° right", "half roll, 70%", "89%"]
   expect tab.is_disabled("Aim") and not tab.is_visible("Strike")
-  wait(13s)
-  expect verdict(tab)[0] == "A full round!"
-  wait(3s)
+  wait(30s)
+  expect verdict(tab)[0] == "A full round!" and not tab.is_visible("Next: Rectory")
+  tab.click("Stop watching")
   expect score(tab) == ["0 of 3", "0", "3"] and tab.is_visible("Strike")
   expect readings(tab) == ["0.0°", "straight", "stop shot, 0%", "10%"]
   expect tab.texts(css(".progress"))[0] == "0/3" and tab.count(css(".diagram .stroke")) == 0

@@ -96,6 +96,12 @@ fn stop_watching() {
   Window.focus("strike")
 }
 
+fn press_main_button(event: PointerEvent) {
+  // The first click of a double click may have changed what the button does.
+  if event.click_count > 1 { return }
+  if game.shown.run.card.is_over { game.start_again() } else { game.strike() }
+}
+
 view PlayButtons() {
   live is_over = game.shown.run.card.is_over
 
@@ -104,7 +110,7 @@ view PlayButtons() {
     id="strike"
     class="primary"
     aria-disabled={game.strike.running or not (@is_over or game.has_room)}
-    on.click={if @is_over { game.start_again() } else { game.strike() }}
+    on.click={press_main_button(event)}
   >
     if @is_over { "Play again" } else { "Strike" }
   </button>
