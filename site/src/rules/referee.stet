@@ -80,6 +80,8 @@ pub fn Card.judge(edit self, contacts: [Contact]) -> Ruling {
     @loans == old @loans
   }
 
+  claim if result is :fresh_ball(partner) { (old self).is_fresh(partner) }
+
   // The new partner is the last ball hit that may be borrowed, or else the one just played from.
   claim if result is :hoop(partner) | :fresh_ball(partner) {
     contacts.has(:hit(partner)) or (passed_next_hoop and partner == (old self).partner())

@@ -23,6 +23,15 @@ pub type Run {
     every earlier in 0..later { @strokes[earlier].loan != @strokes[later].loan }
   }
 
+  // Each ruling rests on the contacts that were recorded for that stroke.
+  claim every stroke in @strokes {
+    (stroke.ruling is :hoop(_) | :complete)
+      == stroke.roll.contacts().has(:passed(stroke.loan.hoops + 1, :front))
+  }
+  claim every stroke in @strokes {
+    if stroke.ruling is :fresh_ball(ball) { stroke.roll.contacts().has(:hit(ball)) }
+  }
+
   // Nothing is played after a stroke that ended the run.
   claim every i, stroke in @strokes {
     (stroke.ruling is :ended(_) | :complete) == (@card.is_over and i == @strokes.size - 1)
