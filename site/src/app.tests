@@ -14,6 +14,8 @@ test "the first screen has the hoops, the balls and what to do" {
   tab = open_muted()
   expect tab.texts(css(".court .hoop-number")) == ["1", "2", "3"]
   expect tab.texts(css(".court .next .hoop-number")) == ["1"]
+  expect tab.attribute(css(".court .next > g"), "transform")
+    == "translate(220.0 390.0) rotate(90.0)"
   expect place_of(tab, ".ball.red") == "130.0 385.0"
   expect score(tab) == ["0 of 3", "0", "3"]
   expect verdict(tab)
@@ -52,6 +54,23 @@ test "a hoop earns a stroke, but only once the balls have stopped" {
   expect tab.texts(css(".verdict .contacts li")) == ["Red through hoop 1", "Through hoop 1"]
   expect tab.texts(css(".verdict .counts")) == ["Through hoop 1"]
   expect tab.texts(css(".court .next .hoop-number")) == ["2"]
+}
+
+test "the balls wait for the mallet, and afterward only yours is carried" {
+  tab = open_muted()
+  line_up(tab, straight_roll)
+  tab.click("Strike")
+  wait(300ms)
+  expect place_of(tab, ".ball.red") == "130.0 385.0" and tab.count(css(".tracks *")) == 0
+
+  // The roll is over by now. Red has gone 165 units at a bearing of 93, and your ball 135.
+  wait(1750ms)
+  expect place_of(tab, ".ball.red") == "294.8 393.6"
+    and place_of(tab, ".ball.white") == "242.8 390.9"
+  expect tab.count(css(".tracks polyline")) == 2 and tab.count(css(".tracks .mark")) == 2
+  wait(300ms)
+  expect place_of(tab, ".ball.red") == "294.8 393.6"
+    and place_of(tab, ".ball.white") != "242.8 390.9"
 }
 
 test "a full round is played to the end, and then again" {

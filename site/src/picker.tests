@@ -5,6 +5,7 @@ import ./helpers {
 }
 import ./rules/longest { Records }
 import ./rules/par { gardeners_round }
+import ./rules/shot { Shot }
 
 with test_tabs
 
@@ -21,8 +22,15 @@ test "each garden shows its own best, which lasts through a reload and a worse r
   expect badges(tab) == ["0/3", "2/4", "0/3", "0/6", "0/4", "0/4", "0/5"]
 }
 
-test "a round in par earns a star" {
+test "a round that's one over par earns a tick, and then one in par earns a star" {
   tab = open_muted()
+  play_like_gardener(tab, :vicarage, 2)
+  play(tab, Shot { line: 270.0, aim: 45.0, strength: 10.0, follow_through: 100.0 })
+  play(tab, Shot { line: 155.0, aim: 5.0, strength: 100.0, follow_through: 100.0 })
+  expect verdict(tab) == ["A full round!", "Every hoop in 4 strokes, 1 over par."]
+  expect tab.count(css(".progress.star")) == 0 and tab.count(css(".progress.done")) == 1
+
+  tab.click("Play again")
   play_like_gardener(tab, :vicarage, 3)
   expect tab.count(css(".progress.star")) == 1 and tab.count(css(".progress.done")) == 0
 }

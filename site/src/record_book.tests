@@ -13,6 +13,8 @@ fn line_of(tab: BrowserTab, ball: Str) -> Text? {
 test "before any run, the diagram is just the garden" {
   tab = open_muted()
   expect caption(tab) == ["Fig. 1. Vicarage: no run yet."]
+  expect tab.attribute(css(".diagram .hoop:nth-of-type(2) > g"), "transform")
+    == "translate(400.0 200.0) rotate(30.0)"
   expect tab.count(css(".diagram .hoop")) == 3 and tab.count(css(".diagram .stroke")) == 0
 }
 
@@ -24,6 +26,7 @@ test "the diagram draws each ball's path, through a bounce, and where the run en
   play(tab, Shot { line: 270.0, aim: 0.0, strength: 40.0, follow_through: 0.0 })
   expect line_of(tab, "red") == "130.0,385.0 11.0,385.0 60.7,385.0"
   expect line_of(tab, "white") == "152.0,385.0 142.0,385.0"
+  expect tab.attribute(css(".diagram .number"), "transform") == "translate(152.0 385.0)"
   expect tab.attribute(css(".diagram .ending"), "transform") == "translate(142.0 385.0)"
   expect caption(tab) == ["Fig. 1. Vicarage: 0 of 3 hoops in 1 stroke."]
 }
@@ -39,6 +42,8 @@ test "the longest run stays drawn through a shorter one, with each stroke accoun
   expect tab.texts(css(".diagram .number")) == ["1", "2", "3", "4"]
   expect tab.texts(css(".diagram .hoop.passed")) == ["1", "2"]
   expect tab.count(css(".diagram .ending")) == 1
+  expect tab.count(css(".diagram .knocked")) == 1
+    and tab.count(css(".diagram .knocked.yellow")) == 1
   expect tab.texts(css(".strokes p")) == [
     "From Red. Scored, and borrowed it again.",
     "From Red. Borrowed Yellow, which was fresh.",

@@ -1,6 +1,7 @@
 import ./gardens { Garden }
 import ./par { gardeners_round }
 import ./run { replay }
+import ./shot { Shot }
 
 fn gardeners(garden: Garden, strokes: Int) -> Run {
   replay(garden.lawn(), gardeners_round(garden)[..strokes])
@@ -41,4 +42,11 @@ test "an account tells a new partner from the same one" {
 test "the record lists the contacts in order, and marks those that counted" {
   expect record(gardeners(:six_hoops, 1).strokes[0], 6)
     == [Entry { text: "Through hoop 1", counts: true }, Entry { text: "Hit Yellow", counts: true }]
+}
+
+test "a borrowed ball that's hit after a fresh one is on the record, but doesn't count" {
+  var played = gardeners(:vicarage, 2)
+  expect played.play(Shot { line: 85.0, aim: -25.0, strength: 80.0, follow_through: 75.0 })
+  expect record(played.strokes[2], 3)
+    == [Entry { text: "Hit Yellow", counts: true }, Entry { text: "Hit Red", counts: false }]
 }
