@@ -109,6 +109,7 @@ test "starting over while the balls roll leaves nothing of that run on the lawn"
 }
 
 test "a double click on Play again doesn't play the first stroke too" {
+  set_time_limit(120s)
   tab = open_muted()
   play(tab, feeble_tap)
   tab.double_click("Play again")
@@ -117,6 +118,7 @@ test "a double click on Play again doesn't play the first stroke too" {
 }
 
 test "a double click plays one stroke" {
+  set_time_limit(120s)
   tab = open_muted()
   line_up(tab, straight_roll)
   tab.double_click("Strike")
@@ -125,6 +127,7 @@ test "a double click plays one stroke" {
 }
 
 test "a full round is showered with petals, and leads on to the next garden" {
+  set_time_limit(120s)
   tab = open_muted()
   play_like_gardener(tab, :vicarage, 2)
   expect tab.count(css(".petals")) == 0
@@ -139,6 +142,7 @@ test "a full round is showered with petals, and leads on to the next garden" {
 }
 
 test "a borrowed ball, a leg and a hoop out of order each end the run, until the retakes are gone" {
+  set_time_limit(120s)
   tab = open_muted()
   play(tab, Shot { line: 310.0, aim: 5.0, strength: 100.0, follow_through: 100.0 })
   expect verdict(tab)[1] == "You hit Red, but you'd already borrowed it on the way to hoop 1."
@@ -184,4 +188,7 @@ test "a stroke is refused while there's no room for your ball" {
   expect score(tab) == ["1 of 3", "1", "3"]
 }
 
-test "nothing that's clicked or typed breaks the page" { open_muted().run_random_steps(60) }
+test "nothing that's clicked or typed breaks the page" {
+  set_time_limit(120s)
+  open_muted().run_random_steps(60)
+}

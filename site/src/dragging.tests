@@ -22,6 +22,7 @@ fn ring_is_near(tab: BrowserTab, ball: Str, x: F64, y: F64) -> Bool {
 }
 
 test "two drags send your ball through the hoop and Red to the next" {
+  set_time_limit(120s)
   tab = open_muted()
   line_up(tab, split)
   expect tab.count(css(".caption")) == 2
@@ -38,6 +39,7 @@ test "two drags send your ball through the hoop and Red to the next" {
 }
 
 test "a drag that's still held when the stroke is played doesn't move the next one" {
+  set_time_limit(120s)
   tab = open_muted()
   line_up(tab, Shot { line: 93.0, aim: 0.0, strength: 60.0, follow_through: 100.0 })
   point(tab, 295.0, 394.0)

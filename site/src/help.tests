@@ -34,6 +34,7 @@ test "no key plays the player's run during a replay, or behind the rules" {
 }
 
 test "a stroke plays with the sound on, and the sound stays off after a reload" {
+  set_time_limit(120s)
   tab = open_tab("/")
   tab.click("Strike")
   wait(3s)

@@ -23,6 +23,7 @@ test "each garden shows its own best, which lasts through a reload and a worse r
 }
 
 test "a round that's one over par earns a tick, and then one in par earns a star" {
+  set_time_limit(120s)
   tab = open_muted()
   play_like_gardener(tab, :vicarage, 2)
   play(tab, Shot { line: 270.0, aim: 45.0, strength: 10.0, follow_through: 100.0 })

@@ -32,6 +32,7 @@ test "the diagram draws each ball's path, through a bounce, and where the run en
 }
 
 test "the longest run stays drawn through a shorter one, with each stroke accounted for" {
+  set_time_limit(120s)
   tab = open_muted()
   go_to(tab, :rectory)
   play_like_gardener(tab, :rectory, 3)

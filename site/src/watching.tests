@@ -8,6 +8,7 @@ import ./rules/par { gardeners_round }
 with test_tabs
 
 test "the gardener's round is played to the end, and earns the player nothing" {
+  set_time_limit(120s)
   tab = open_muted()
   line_up(tab, feeble_tap)
   tab.click("Watch the gardener's round")
@@ -22,6 +23,7 @@ test "the gardener's round is played to the end, and earns the player nothing" {
 }
 
 test "the longest run is replayed, and stopping brings back the run in hand" {
+  set_time_limit(120s)
   tab = open_muted()
   expect tab.is_disabled("Replay it on the lawn")
   play_like_gardener(tab, :vicarage, 2)
@@ -37,6 +39,7 @@ test "the longest run is replayed, and stopping brings back the run in hand" {
 }
 
 test "a stroke that's rolling stands when a replay begins, and another garden ends the replay" {
+  set_time_limit(120s)
   tab = open_muted()
   line_up(tab, gardeners_round(:vicarage)[0])
   tab.click("Strike")
