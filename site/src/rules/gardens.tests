@@ -1,3 +1,5 @@
+import ./run { Run }
+import ./shot { Shot }
 import ./solid { ball_radius }
 import ./vector { heading }
 
@@ -21,4 +23,22 @@ test "a ball fits in every hoop, and in front of it and behind it" {
       }
     }
   }
+}
+
+test "in the Maze, a partner that was left against the hedge rolls along it and past the corner" {
+  var run = Run(Garden.maze.lawn())
+
+  // This is the shot that comes of dragging Red's ring to (355, 404), where it touches the hedge.
+  expect run.play(Shot {
+    line: 63.987624087870174,
+    aim: 12.724924969289624,
+    strength: 51.851683964302694,
+    follow_through: 100.0,
+  })
+
+  expect run.partner_place().distance_to(at(355, 404)) < 1e-9
+
+  // Red takes three quarters of 400 cos 20°, which is 281.9. The corner is at 500.
+  expect run.play(Shot { line: 90.0, aim: 20.0, strength: 80.0, follow_through: 50.0 })
+  expect run.partners[0].place.distance_to(Vector { x: 636.9, y: 404.0 }) < 0.1
 }

@@ -19,9 +19,11 @@ pub fn Solid.gap(self, place: Vector) -> F64 {
 
 // The velocity of a ball that touches this at `place`, once it has bounced.
 pub fn Solid.rebound(self, place: Vector, velocity: Vector) -> Vector {
-  outward = (place - place.nearest_on(@from, @to)).unit()
+  outward = @outward(place)
   velocity - outward * (velocity.along(outward) * (1.0 + @bounce))
 }
+
+fn Solid.outward(self, place: Vector) -> Vector { (place - place.nearest_on(@from, @to)).unit() }
 
 pub fn Solid.time_to_meet(self, place: Vector, velocity: Vector) -> F64? {
   reach = @radius + ball_radius
@@ -30,7 +32,13 @@ pub fn Solid.time_to_meet(self, place: Vector, velocity: Vector) -> F64? {
     time_to_close(place - @to, velocity, reach),
     @time_to_side(place, velocity, reach),
   ]
-  times.filter_map(time => time).min_by(time => time)
+
+  // A ball that rolls along a side grazes the end. A bounce wouldn't turn it, so it would meet the
+  // end again and again.
+  times
+    .filter_map(time => time)
+    .filter(time => -velocity.along(@outward(place + velocity * time)) >= least_closing_speed)
+    .min_by(time => time)
 }
 
 fn Solid.time_to_side(self, place: Vector, velocity: Vector, reach: F64) -> F64? {

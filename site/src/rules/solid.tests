@@ -26,3 +26,11 @@ test "a bounce gives back part of the speed toward the hedge, and all of the spe
   expect hedge.rebound(Vector { x: 80.0, y: 50.0 }, Vector { x: 40.0, y: 10.0 })
     == Vector { x: -20.0, y: 10.0 }
 }
+
+test "a ball that rolls along a hedge, just touching it, isn't stopped by the hedge's end" {
+  for x in [80.0, 80.0000001] { expect time_from(x, 50.0, Vector { y: 200.0 }) is none }
+}
+
+test "a ball that comes square on, where a hedge's side joins its end, still meets it" {
+  for y in [0.0, 200.0] { expect time_from(0.0, y, Vector { x: 40.0 }) == 2.0 }
+}
