@@ -110,6 +110,9 @@ fn play_and_measure(edit run: Run, shot: Shot) -> Bool {
   // The balls came to rest, and weren't stopped by the limit on collisions.
   expect roll.frames.size < 200
   expect_no_overlap(run.lawn, roll)
+  expect_passes_recorded(run.lawn, roll)
+  expect_touches_real(run.lawn, roll)
+  expect_turns_recorded(roll)
   true
 }
 
@@ -129,6 +132,71 @@ fn expect_no_overlap(lawn: Lawn, roll: Roll) {
         expect apart.distance_to(Vector {}) > 22.0 - tolerance
       }
     }
+  }
+}
+
+// The record has each time that a ball went between a hoop's legs, in order, and no others.
+fn expect_passes_recorded(lawn: Lawn, roll: Roll) {
+  var passes = List<(F64, Contact)>()
+  for index in 1..roll.frames.size {
+    (began, ended) = (roll.frames[index - 1].time, roll.frames[index].time)
+    for ball in roll.frames[0].balls.map(placed => placed.ball) {
+      way = way_to(roll, index, ball)
+      for i, gate in lawn.hoops.map(hoop => mouth(hoop)) {
+        // Rounding decides whether a ball that's right on the line has crossed it.
+        if min(gate.distance_to(way.from), gate.distance_to(way.to)) < 1e-9 { return }
+        if not way.crosses(gate) { continue }
+
+        (before, after) = (gate.side_of(way.from), gate.side_of(way.to))
+        time = began + (ended - began) * before / (before - after)
+        side: Side = if before > 0.0 { :front } else { :back }
+        passes.push(
+          (time, if ball == :white { :passed(i + 1, side) } else { :sent_through(ball, i + 1) })
+        )
+      }
+    }
+  }
+
+  expect roll.contacts().filter(contact => is_pass(contact))
+    == passes.sorted_by(pass => pass.0).map(pass => pass.1)
+}
+
+fn is_pass(contact: Contact) -> Bool { contact is :passed(_, _) | :sent_through(_, _) }
+
+// At each hit or bounce on the record, the player's ball was touching the thing that's named.
+fn expect_touches_real(lawn: Lawn, roll: Roll) {
+  expect roll.marks == roll.marks.sorted_by(mark => mark.time)
+  for mark in roll.marks.filter(it => not is_pass(it.contact)) {
+    balls = roll.balls_at(mark.time)
+    yours = place_of(balls, :white)
+    expect mark.place.distance_to(yours) < tolerance
+    if mark.contact is :hit(ball) {
+      expect place_of(balls, ball).distance_to(yours).is_near(22.0, tolerance)
+    } else {
+      expect fixtures(lawn).any(
+        fixture => fixture.contact == mark.contact
+          and fixture.line.distance_to(yours).is_near(fixture.reach, tolerance)
+      )
+    }
+  }
+}
+
+// Nothing turned or slowed the player's ball without going on the record.
+fn expect_turns_recorded(roll: Roll) {
+  touches = roll.marks.filter(mark => not is_pass(mark.contact))
+  var last: (F64, Vector)? = none
+  for index in 1..roll.frames.size {
+    (began, ended) = (roll.frames[index - 1].time, roll.frames[index].time)
+
+    // A shorter way than this is too short to take a speed from.
+    if ended - began < 1e-6 { continue }
+    way = way_to(roll, index, :white)
+    velocity = (way.to - way.from) / (ended - began)
+    if last is some((since, earlier)) and velocity.distance_to(earlier) > 1e-3 {
+      expect touches.any(mark => since <= mark.time <= began)
+    }
+
+    last = (ended, velocity)
   }
 }
 
