@@ -21,5 +21,10 @@ test "every shot starts with the balls touching, moves both, and leaves them apa
   partner = Vector { x: 350.0, y: 280.0 }
   expect shot.starts(partner).yours.distance_to(partner).is_near(22.0, 1e-9)
   expect shot.split().yours.length() > 2.0 and shot.split().partner.length() > 15.0
-  expect shot.landings(partner).yours.distance_to(shot.landings(partner).partner) > 27.0
+  expect shot.landings(partner).yours.distance_to(shot.landings(partner).partner) > 27.0 - 1e-9
+}
+
+test "the gentlest straight roll parts the balls least, by five units" {
+  landings = Shot { line: 0.0, aim: 0.0, strength: 10.0, follow_through: 100.0 }.landings(Vector {})
+  expect is_near(landings.yours, 0.0, -0.5) and is_near(landings.partner, 0.0, -27.5)
 }
