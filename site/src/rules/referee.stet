@@ -1,7 +1,7 @@
 // The referee keeps the card of a run, and awards each next stroke from the recorded contacts.
 import ./ball { Ball }
 import ./contact { Contact, scoring_passes }
-import ./fault { Fault, find_fault }
+import ./fault { Fault, find_fault, is_borne_out }
 
 // A ball that was borrowed, and how many hoops had been passed by then.
 pub data Loan { ball: Ball, hoops: Size }
@@ -27,6 +27,9 @@ pub type Card {
 // Every run begins with the red ball on loan.
 pub fn Card.new(hoop_count: Size) -> Card {
   require hoop_count > 0
+
+  claim result.hoop_count == hoop_count and result.hoops == 0 and not result.is_over
+  claim result.loans == [Loan { ball: :red, hoops: 0 }]
 
   Card { hoop_count, hoops: 0, loans: [Loan { ball: :red, hoops: 0 }], is_over: false }
 }
@@ -65,6 +68,9 @@ pub fn Card.judge(edit self, contacts: [Contact]) -> Ruling {
   claim (result == :complete) == (@hoops == @hoop_count)
   claim @is_over == (result is :ended(_) | :complete)
   claim if result is :ended(fault) { fault == find_fault(contacts, old @hoops + 1) }
+
+  // The player is never told that a fresh ball had been borrowed.
+  claim if result is :ended(:already_borrowed(ball)) { not (old self).is_fresh(ball) }
 
   // Hoops count only in order, and from the front.
   claim @hoop_count == old @hoop_count

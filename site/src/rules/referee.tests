@@ -49,3 +49,12 @@ test "each way of ending has its own reason" {
   expect first_ruling([:sent_through(:red, 1)]) == :ended(:wrong_ball(:red))
   expect first_ruling([:clipped(1)]) == :ended(:clipped_hoop)
 }
+
+test "of several reasons, the one that came closest to counting is given" {
+  expect first_ruling([:passed(2, :front), :passed(1, :back)]) == :ended(:wrong_side)
+  expect first_ruling([:clipped(1), :passed(1, :back)]) == :ended(:wrong_side)
+  expect first_ruling([:clipped(1), :hit(:red), :passed(3, :back)])
+    == :ended(:already_borrowed(:red))
+  expect first_ruling([:clipped(1), :passed(3, :back), :hit(:red)]) == :ended(:out_of_order(3))
+  expect first_ruling([:sent_through(:red, 1), :clipped(1)]) == :ended(:clipped_hoop)
+}
