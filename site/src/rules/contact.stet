@@ -27,6 +27,12 @@ pub fn scoring_passes(contacts: [Contact], passed_so_far: Size, hoop_count: Size
 
   claim every k in 1..result.size { result[k - 1] < result[k] }
 
+  // Each is the first that could score, so that none is put off until the next hoop has gone by.
+  claim every k, at in result {
+    from = if k == 0 { 0 } else { result[k - 1] + 1 }
+    every earlier in from..at { contacts[earlier] != :passed(passed_so_far + k + 1, :front) }
+  }
+
   // No later contact would have scored one more.
   claim if passed_so_far + result.size < hoop_count {
     every at, contact in contacts {

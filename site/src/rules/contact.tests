@@ -11,3 +11,8 @@ test "a hoop scores at the first pass from its front, and only once" {
 test "a hoop doesn't score when another ball goes through it, or when it's clipped" {
   expect scoring_passes([:sent_through(:red, 1), :clipped(1)], 0, 3).is_empty()
 }
+
+test "going through a hoop again doesn't undo the next one" {
+  expect scoring_passes([:passed(1, :front), :passed(2, :front), :passed(1, :front)], 0, 3)
+    == [0, 1]
+}

@@ -49,11 +49,43 @@ fn is_fresh(loans: [Loan], hoops: Size, ball: Ball) -> Bool {
 }
 
 fn last_fresh_hit(contacts: [Contact], loans: [Loan], hoops: Size) -> Ball? {
+  spec last_fresh = contacts.last_where(contact => is_fresh_hit(contact, loans, hoops))
+  claim if result is some(ball) { last_fresh == some(:hit(ball)) } else { last_fresh is none }
+
   for contact in reverse contacts {
     if contact is :hit(ball) and is_fresh(loans, hoops, ball) { return ball }
   }
 
   none
+}
+
+// The rules of a stroke. The last of `loans` is the one that it was played from, and `hoops` had
+// been passed when it was over.
+pub spec fn is_fairly_ruled(
+  contacts: [Contact],
+  ruling: Ruling,
+  loans: [Loan],
+  hoops: Size,
+  hoop_count: Size,
+) -> Bool {
+  loan = loans.last() else return false
+  if loan.hoops >= hoop_count { return false }
+
+  passed_next_hoop = contacts.has(:passed(loan.hoops + 1, :front))
+  last_fresh = contacts.last_where(contact => is_fresh_hit(contact, loans, hoops))
+
+  hoops == loan.hoops + scoring_passes(contacts, loan.hoops, hoop_count).size and match ruling {
+    :complete => passed_next_hoop and hoops == hoop_count
+    :hoop(partner) =>
+      passed_next_hoop and hoops < hoop_count and (last_fresh else :hit(loan.ball)) == :hit(partner)
+    :fresh_ball(partner) => not passed_next_hoop and last_fresh == some(:hit(partner))
+    :ended(fault) =>
+      not passed_next_hoop and last_fresh is none and is_borne_out(fault, contacts, loan.hoops + 1)
+  }
+}
+
+spec fn is_fresh_hit(contact: Contact, loans: [Loan], hoops: Size) -> Bool {
+  contact is :hit(ball) and ball != :white and not loans.has(Loan { ball, hoops })
 }
 
 // Rules on one stroke, and enters it on the card.
@@ -62,6 +94,9 @@ pub fn Card.judge(edit self, contacts: [Contact]) -> Ruling {
 
   spec passed_next_hoop = contacts.has(:passed(old @hoops + 1, :front))
   spec hit_fresh_ball = any ball: Ball { contacts.has(:hit(ball)) and (old self).is_fresh(ball) }
+
+  // A run carries this claim on, for each of its strokes. The rest spell it out for the card.
+  claim is_fairly_ruled(contacts, result, old @loans, @hoops, @hoop_count)
 
   // The run ends if, and only if, the stroke neither passed the next hoop nor hit a fresh ball.
   claim (result is :ended(_)) == not (passed_next_hoop or hit_fresh_ball)

@@ -1,6 +1,6 @@
 // A run: the strokes played so far on one lawn, and where they've left the balls.
 import ./lawn { Lawn, Placed }
-import ./referee { Card, Loan, Ruling }
+import ./referee { Card, Loan, Ruling, is_fairly_ruled }
 import ./roll { Body, Roll }
 import ./shot { Shot }
 import ./vector { Vector }
@@ -14,6 +14,11 @@ pub type Run {
   pub readonly partners: List<Placed>,
   pub readonly strokes: List<Stroke>,
 }
+  // The card is for this lawn, and begins with Red on loan and no hoop passed.
+  claim @card.hoop_count == @lawn.hoops.size
+  claim @card.loans[0] == Loan { ball: :red, hoops: 0 }
+  claim if @strokes.is_empty() { @card.hoops == 0 and not @card.is_over }
+
   // Every stroke was played from the ball that the referee awarded for it.
   claim @card.loans.size == @strokes.size + (if @card.is_over { 0 } else { 1 })
   claim every i, stroke in @strokes { stroke.loan == @card.loans[i] }
@@ -32,10 +37,31 @@ pub type Run {
     if stroke.ruling is :fresh_ball(ball) { stroke.roll.contacts().has(:hit(ball)) }
   }
 
+  // Every stroke got the ruling that the rules give it, and the card went on from there.
+  claim every i, stroke in @strokes {
+    is_fairly_ruled(
+      stroke.roll.contacts(),
+      stroke.ruling,
+      @card.loans[..i + 1],
+      hoops_after(@card, i),
+      @card.hoop_count,
+    )
+  }
+  claim every i, stroke in @strokes {
+    if stroke.ruling is :hoop(partner) | :fresh_ball(partner) {
+      i + 1 < @card.loans.size and @card.loans[i + 1].ball == partner
+    }
+  }
+
   // Nothing is played after a stroke that ended the run.
   claim every i, stroke in @strokes {
     (stroke.ruling is :ended(_) | :complete) == (@card.is_over and i == @strokes.size - 1)
   }
+
+// How many hoops had been passed once the stroke at `index` was over.
+spec fn hoops_after(card: Card, index: Size) -> Size {
+  card.loans.get(index + 1)?.hoops else card.hoops
+}
 
 pub fn Run.new(lawn: Lawn) -> Run {
   Run { lawn: copy lawn, card: Card(lawn.hoops.size), partners: copy lawn.partners, strokes: [] }
@@ -67,6 +93,11 @@ pub fn Run.play(edit self, shot: Shot) -> Bool {
   claim result == (not old @card.is_over and (old self).has_room_for(shot))
   claim if not result { identical(self, old self) }
   claim if result { @strokes.size == old @strokes.size + 1 }
+
+  // The stroke goes down as it was played, and the earlier ones stand.
+  claim if result { identical(@strokes[@strokes.size - 1].shot, shot) }
+  claim every i, earlier in old @strokes { identical(@strokes[i], earlier) }
+  claim identical(@lawn, old @lawn)
 
   if @card.is_over or not @has_room_for(shot) { return false }
 
