@@ -23,8 +23,12 @@ pub type Obstacle =
 
 pub data Placed { key ball: Ball, place: Vector }
 
-// The white ball isn't among `partners`, since it's picked up before every stroke.
+// Red is among `partners`, since every run begins with it. The white ball isn't, since it's picked
+// up before every stroke.
 pub data Lawn { hoops: List<Hoop>, obstacles: List<Obstacle> = [], partners: List<Placed> }
+  where hoops.size > 0
+    and partners.any(placed => placed.ball == :red)
+    and partners.all(placed => placed.ball != :white)
 
 pub fn Hoop.legs(self) -> List<Vector> {
   across = heading(@bearing).turned_right() * hoop_reach

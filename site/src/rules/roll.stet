@@ -23,17 +23,42 @@ pub data Frame { time: F64, balls: List<Placed> }
 pub data Mark { time: F64, place: Vector, contact: Contact }
 
 pub type Roll { pub readonly frames: List<Frame>, pub readonly marks: List<Mark> }
+  // No ball comes or goes during a roll, and only a ball that's there can be hit.
+  claim @frames.size > 0
+  claim every frame in @frames { names(frame.balls) == names(@frames[0].balls) }
+  claim hits_only(@marks, names(@frames[0].balls))
+
+pub spec fn names(balls: [Placed]) -> [Ball] { balls.map(placed => placed.ball) }
+
+spec fn hits_only(marks: [Mark], balls: [Ball]) -> Bool {
+  every mark in marks {
+    if mark.contact is :hit(ball) { balls.has(ball) }
+  }
+}
 
 type Other = body(index: Size) | solid(Solid)
 data Collision { delay: F64, index: Size, other: Other }
 
 type Rolling { bodies: List<Body>, time: F64 = 0.0, marks: List<Mark> = [] }
+  claim hits_only(@marks, @bodies.map(body => body.ball))
+
+spec fn Rolling.names(self) -> [Ball] { @bodies.map(body => body.ball) }
 
 pub fn Roll.new(lawn: Lawn, take bodies: List<Body>) -> Roll {
+  claim identical(result.frames[0].balls, (old bodies).map(body => Placed {
+    ball: body.ball,
+    place: body.place,
+  }))
+
   solids = lawn.solids()
   var rolling = Rolling { bodies }
   var frames: List<Frame> = [rolling.frame()]
+  spec start = frames[0]
   for _ in 0..most_collisions {
+    invariant frames.size > 0 and identical(frames[0], start)
+    invariant rolling.names() == names(start.balls)
+    invariant every frame in frames { names(frame.balls) == names(start.balls) }
+
     collision = rolling.next_collision(solids) else {
       rolling.advance(1.0 - rolling.time, lawn.hoops)
       break
@@ -49,9 +74,18 @@ pub fn Roll.new(lawn: Lawn, take bodies: List<Body>) -> Roll {
   Roll { frames, marks: rolling.marks }
 }
 
-pub fn Roll.contacts(self) -> List<Contact> { @marks.map(mark => mark.contact) }
+pub fn Roll.contacts(self) -> List<Contact> {
+  claim result.size == @marks.size and every i, mark in @marks { result[i] == mark.contact }
+  claim every ball: Ball {
+    if result.has(:hit(ball)) { names(@frames[0].balls).has(ball) }
+  }
+
+  @marks.map(mark => mark.contact)
+}
 
 pub fn Roll.balls_at(self, time: F64) -> List<Placed> {
+  claim names(result) == names(@frames[0].balls)
+
   next = @frames.find_where(frame => frame.time > time) else return @frames[@frames.size - 1].balls
   (from, to) = (@frames[max(next - 1, 0)], @frames[next])
   part = if next == 0 { 0.0 } else { (time - from.time) / (to.time - from.time) }
@@ -105,6 +139,8 @@ fn Rolling.next_collision(self, solids: [Solid]) -> Collision? {
 
 // Moves every ball straight on, and notes the hoops that they pass through.
 fn Rolling.advance(edit self, delay: F64, hoops: [Hoop]) {
+  claim @names() == (old self).names()
+
   for edit body in @bodies {
     step = body.velocity * delay
     for i, hoop in hoops {
@@ -125,6 +161,8 @@ fn Rolling.advance(edit self, delay: F64, hoops: [Hoop]) {
 }
 
 fn Rolling.collide(edit self, collision: Collision) {
+  claim @names() == (old self).names()
+
   match collision.other {
     :solid(solid) => @bounce(collision.index, solid)
     :body(other) => @knock(collision.index, other)
@@ -150,6 +188,8 @@ fn Rolling.knock(edit self, first: Size, second: Size) {
 
 // What the other balls touch doesn't go on the record.
 fn Rolling.mark(edit self, body: Body, contact: Contact) {
+  proved require if contact is :hit(ball) { @names().has(ball) }
+
   if body.ball == :white {
     @marks.push(Mark { time: @time, place: body.place, contact })
   }

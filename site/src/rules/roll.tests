@@ -8,7 +8,7 @@ const court = Lawn {
     Hoop { place: at(200.0, 300.0), bearing: 270.0 },
   ],
   obstacles: [:bed(at(550.0, 420.0), 50.0), :hedge(at(100.0, 420.0), at(300.0, 480.0))],
-  partners: [],
+  partners: [Placed { ball: :red, place: at(50.0, 50.0) }],
 }
 
 fn white(place: Vector, velocity: Vector) -> Body { Body { ball: :white, place, velocity } }

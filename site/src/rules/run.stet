@@ -1,7 +1,8 @@
 // A run: the strokes played so far on one lawn, and where they've left the balls.
+import ./ball { Ball }
 import ./lawn { Lawn, Placed }
 import ./referee { Card, Loan, Ruling, is_fairly_ruled }
-import ./roll { Body, Roll }
+import ./roll { Body, Roll, names }
 import ./shot { Shot }
 import ./vector { Vector }
 
@@ -53,6 +54,10 @@ pub type Run {
     }
   }
 
+  // The lawn keeps all of its balls, and only those are ever lent.
+  claim names(@partners) == names(@lawn.partners)
+  claim every loan in @card.loans { names(@lawn.partners).has(loan.ball) }
+
   // Nothing is played after a stroke that ended the run.
   claim every i, stroke in @strokes {
     (stroke.ruling is :ended(_) | :complete) == (@card.is_over and i == @strokes.size - 1)
@@ -80,6 +85,11 @@ pub fn replay(lawn: Lawn, shots: [Shot]) -> Run {
 pub fn Run.shots(self) -> List<Shot> { @strokes.map(stroke => stroke.shot) }
 
 pub fn Run.partner_place(self) -> Vector {
+  claim never panics
+  claim any placed in @partners {
+    placed.ball == @card.partner() and identical(placed.place, result)
+  }
+
   found = @partners.first_where(placed => placed.ball == @card.partner())
   found?.place else panic("the referee lent a ball that isn't on the lawn")
 }
@@ -99,12 +109,22 @@ pub fn Run.play(edit self, shot: Shot) -> Bool {
   claim every i, earlier in old @strokes { identical(@strokes[i], earlier) }
   claim identical(@lawn, old @lawn)
 
+  // It starts with the player's ball set down at the partner that was awarded, and the others where
+  // they lay. They stay where it leaves them.
+  claim if result {
+    played = @strokes[@strokes.size - 1].roll
+    yours = Placed { ball: :white, place: shot.starts((old self).partner_place()).yours }
+    identical(played.frames[0].balls, [yours] + old @partners)
+      and identical(@partners, played.balls_at(1.0)[1..])
+  }
+
   if @card.is_over or not @has_room_for(shot) { return false }
 
   loan = Loan { ball: @card.partner(), hoops: @card.hoops }
   rolled = Roll(@lawn, @bodies_struck_by(shot))
+  prove names(rolled.frames[0].balls) == [Ball.white] + names(@partners)
   ruling = @card.judge(rolled.contacts())
-  @partners = rolled.balls_at(1.0).filter(placed => placed.ball != :white)
+  @partners = rolled.balls_at(1.0)[1..]  // The player's ball comes first, and is picked up.
   @strokes.push(Stroke { shot, loan, roll: rolled, ruling })
   true
 }

@@ -11,6 +11,7 @@ const least_closing_speed = 1e-6
 // Every point within `radius` of a line. One shape serves for boards, hedges, beds and hoops' legs.
 // `bounce` is the part of a ball's speed toward it that comes back.
 pub data Solid { from: Vector, to: Vector, radius: F64, bounce: F64, contact: Contact }
+  where contact is :bounced(_) | :clipped(_)
 
 // How much grass lies between this and a ball. It's negative if they overlap.
 pub fn Solid.gap(self, place: Vector) -> F64 {
