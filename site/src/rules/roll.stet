@@ -39,6 +39,10 @@ spec fn hits_only(marks: [Mark], balls: [Ball]) -> Bool {
 type Other = body(index: Size) | solid(Solid)
 data Collision { delay: F64, index: Size, other: Other }
 
+spec fn Collision.is_among(self, body_count: Size) -> Bool {
+  @index < body_count and if @other is :body(other) { other < body_count }
+}
+
 type Rolling { bodies: List<Body>, time: F64 = 0.0, marks: List<Mark> = [] }
   claim hits_only(@marks, @bodies.map(body => body.ball))
 
@@ -120,14 +124,22 @@ fn Rolling.frame(self) -> Frame {
 }
 
 fn Rolling.next_collision(self, solids: [Solid]) -> Collision? {
+  claim if result is some(collision) { collision.is_among(@bodies.size) }
+
   var coming = List<Collision>()
   for index, body in @bodies {
+    invariant every next in coming { next.is_among(@bodies.size) }
+
     for solid in solids {
+      invariant every next in coming { next.is_among(@bodies.size) }
+
       delay = solid.time_to_meet(body.place, body.velocity) else continue
       coming.push(Collision { delay, index, other: :solid(solid) })
     }
 
     for earlier, other in @bodies[..index] {
+      invariant every next in coming { next.is_among(@bodies.size) }
+
       (offset, velocity) = (body.place - other.place, body.velocity - other.velocity)
       delay = time_to_close(offset, velocity, 2.0 * ball_radius) else continue
       coming.push(Collision { delay, index, other: :body(earlier) })
@@ -161,6 +173,8 @@ fn Rolling.advance(edit self, delay: F64, hoops: [Hoop]) {
 }
 
 fn Rolling.collide(edit self, collision: Collision) {
+  proved require collision.is_among(@bodies.size)
+
   claim @names() == (old self).names()
 
   match collision.other {

@@ -74,6 +74,16 @@ pub fn Run.new(lawn: Lawn) -> Run {
 
 // Plays the shots from the start, as far as they're allowed.
 pub fn replay(lawn: Lawn, shots: [Shot]) -> Run {
+  // Saved shots come here each time that the page opens, and none of them can break it.
+  claim never panics
+  claim terminates
+  claim identical(result.lawn, lawn)
+  claim result.strokes.size <= shots.size
+  claim every i, stroke in result.strokes { identical(stroke.shot, shots[i]) }
+  claim if shots.get(result.strokes.size) is some(next) {
+    result.card.is_over or not result.has_room_for(next)
+  }
+
   var run = Run(lawn)
   for shot in shots {
     if not run.play(shot) { break }
