@@ -4,7 +4,7 @@ import widgets/tabs
 import ./game
 import ./records
 import ./rules/gardens { Garden }
-import ./rules/par { par }
+import ./rules/longest { earns_star }
 
 pub view GardenPicker() {
   <tabs.Tabs
@@ -27,7 +27,7 @@ view Badge(garden: Garden) {
 
   if not @longest.card.is_complete() {
     <span class="progress">"{@longest.card.hoops}/{@longest.card.hoop_count}"</span>
-  } else if @longest.strokes.size <= par(garden) {
+  } else if earns_star(@longest, garden) {
     <span class="progress star" role="img" aria-label="Made par"><Icon name={icons.star}/></span>
   } else {
     <span class="progress done" role="img" aria-label="Finished"><Icon name={icons.check}/></span>

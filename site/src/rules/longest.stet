@@ -1,6 +1,7 @@
 // The longest run in each garden.
 import json { Json }
 import ./gardens { Garden }
+import ./par { par }
 import ./run { Run, replay }
 import ./shot { Shot }
 
@@ -8,6 +9,8 @@ import ./shot { Shot }
 pub data Length { hoops: Size, strokes: Size, is_complete: Bool }
 
 pub fn length(run: Run) -> Length {
+  claim result.strokes == live_strokes(run)
+
   Length {
     hoops: run.card.hoops,
     strokes: run.strokes.count(stroke => stroke.ruling is not :ended(_)),
@@ -22,6 +25,24 @@ pub fn Length.is_at_least(self, other: Length) -> Bool {
   if @is_complete { @strokes <= other.strokes } else { @strokes >= other.strokes }
 }
 
+// Only a run's last stroke can have earned nothing.
+spec fn live_strokes(run: Run) -> Int {
+  run.strokes.size - (if run.card.is_over and not run.card.is_complete() { 1 } else { 0 })
+}
+
+// The rule for which of two runs in one garden is the longer.
+spec fn is_longer(a: Run, b: Run) -> Bool {
+  if a.card.hoops != b.card.hoops { return a.card.hoops > b.card.hoops }
+  if a.card.hoops == a.lawn.hoops.size { return a.strokes.size < b.strokes.size }
+  live_strokes(a) > live_strokes(b)
+}
+
+pub fn earns_star(run: Run, garden: Garden) -> Bool {
+  claim result == (run.card.hoops == run.lawn.hoops.size and run.strokes.size <= par(garden))
+
+  run.card.is_complete() and run.strokes.size <= par(garden)
+}
+
 // Only the shots are saved, under each garden's name. What they earned is ruled on afresh whenever
 // they're read, so the saved text can't claim a hoop that wasn't passed.
 pub data Records { shots: Map<Text, List<Shot>> = Map() }
@@ -34,10 +55,31 @@ pub fn Records.longest(self, garden: Garden) -> Run {
 // A run is offered after each of its strokes. A tie goes to the newer one, so that the stroke that
 // ends a run is kept with the rest of it.
 pub fn Records.offer(edit self, garden: Garden, shots: [Shot]) {
+  spec offered = replay(garden.lawn(), shots)
+  spec record = (old self).longest(garden)
+
+  // The record stands if it's the longer, and otherwise the new run takes its place.
+  claim if is_longer(record, offered) {
+    identical(self, old self)
+  } else {
+    identical(@longest(garden), offered)
+  }
+
   // A record is never replaced by a run with fewer hoops, and a run with more is never turned away.
-  claim @longest(garden).card.hoops
-    == max((old self).longest(garden).card.hoops, replay(garden.lawn(), shots).card.hoops)
-  claim every name, kept in old @shots { name == garden.name or identical(@shots.get(name), kept) }
+  claim @longest(garden).card.hoops == max(record.card.hoops, offered.card.hoops)
+
+  // A star is never taken away, withheld, or given for nothing.
+  claim earns_star(@longest(garden), garden)
+    == (earns_star(record, garden) or earns_star(offered, garden))
+
+  // Every other garden keeps its record, or stays without one.
+  claim every name: Text {
+    name == garden.name or identical(@shots.get(name), (old @shots).get(name))
+  }
+
+  claim every other: Garden {
+    other == garden or identical(@longest(other), (old self).longest(other))
+  }
 
   if length(replay(garden.lawn(), shots)).is_at_least(length(@longest(garden))) {
     @shots[garden.name] = shots

@@ -26,3 +26,31 @@ test "the stroke that ends a run is kept with it, and a shorter run changes noth
   expect records.longest(:rectory).shots() == two_strokes + [miss]
   expect records.longest(:vicarage).strokes.is_empty()
 }
+
+// The first two strokes are the gardener's, and it takes two more to finish.
+const one_over_par: List<Shot> = gardeners_round(:vicarage)[..2] + [
+  Shot { line: 270.0, aim: 45.0, strength: 10.0, follow_through: 100.0 },
+  Shot { line: 155.0, aim: 5.0, strength: 100.0, follow_through: 100.0 },
+]
+
+test "a round over par is the record only until there's one in par, and never takes its star" {
+  var records = Records {}
+  records.offer(:vicarage, one_over_par)
+  expect records.longest(:vicarage).card.is_complete()
+  expect not earns_star(records.longest(:vicarage), :vicarage)
+
+  for shots in [gardeners_round(:vicarage), one_over_par] {
+    records.offer(:vicarage, shots)
+    expect records.longest(:vicarage).shots() == gardeners_round(:vicarage)
+    expect earns_star(records.longest(:vicarage), :vicarage)
+  }
+
+  expect records.shots.keys() == ["vicarage"]
+}
+
+// A dragged shot has long fractions, and a run that's ruled on afresh can turn on the last digit.
+test "saved shots read back exactly" (shots: List<Shot>) {
+  var records = Records {}
+  records.shots["maze"] = shots
+  expect json.decode<Records>(json.encode(records)) == records
+}
