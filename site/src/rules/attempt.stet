@@ -1,6 +1,6 @@
 // A player's go at a garden: the run so far, the shot being lined up, and the retakes in hand.
 import ./lawn { Lawn }
-import ./run { Run, replay }
+import ./run { Run, played, replay }
 import ./shot { Shot }
 
 pub const retakes_allowed = 3
@@ -12,13 +12,34 @@ pub type Attempt {
 }
   claim 0 <= @retakes_left <= retakes_allowed
 
+  // The run is just what its shots make, so they're all that a retake or a record needs.
+  claim identical(played(@run.lawn, @run.shots()), some(@run))
+
+// What's saved of a run reads back as the very run that was played.
+pub proof fn shots_replay_exactly(attempt: Attempt) {
+  claim identical(replay(attempt.run.lawn, attempt.run.shots()), attempt.run)
+}
+
 pub fn Attempt.new(lawn: Lawn) -> Attempt {
+  claim result.retakes_left == retakes_allowed
+    and result.run.strokes.is_empty()
+    and identical(result.run.lawn, lawn)
+
   fresh = Run(lawn)
   Attempt { shot: opening_shot(fresh), run: fresh }
 }
 
 // Plays the shot that's lined up, and lines up the next. Returns false if it isn't allowed.
 pub fn Attempt.strike(edit self) -> Bool {
+  claim result == (not old @run.card.is_over and (old @run).has_room_for(old @shot))
+  claim if result {
+    identical(some(@run), (old @run).after(old @shot))
+  } else {
+    identical(self, old self)
+  }
+
+  claim @retakes_left == old @retakes_left
+
   if not @run.play(@shot) { return false }
   if not @run.card.is_over { @shot = opening_shot(@run) }
   true
@@ -30,6 +51,21 @@ pub fn Attempt.can_retake(self) -> Bool {
 
 // Puts the balls back as they were before the last stroke, with that stroke lined up to adjust.
 pub fn Attempt.retake(edit self) {
+  spec before = old self
+  spec is_allowed = before.retakes_left > 0
+    and before.run.strokes.size > 0
+    and before.run.card.hoops < before.run.lawn.hoops.size
+  claim if not is_allowed { identical(self, before) }
+  claim if is_allowed { @retakes_left == before.retakes_left - 1 }
+
+  // The run is as it was one stroke ago, and striking again would bring back the one just undone.
+  claim if is_allowed {
+    earlier = before.run.shots()[..before.run.strokes.size - 1]
+    identical(some(@run), played(before.run.lawn, earlier))
+  }
+
+  claim if is_allowed { identical(@run.after(@shot), some(before.run)) }
+
   if not @can_retake() { return }
 
   var shots = @run.shots()

@@ -38,8 +38,13 @@ pub fn Card.new(hoop_count: Size) -> Card {
 pub fn Card.partner(self) -> Ball { @loans[@loans.size - 1].ball }
 
 pub fn Card.next_hoop(self) -> Int { @hoops + 1 }
-pub fn Card.is_complete(self) -> Bool { @hoops == @hoop_count }
 pub fn Card.is_fresh(self, ball: Ball) -> Bool { is_fresh(@loans, @hoops, ball) }
+
+pub fn Card.is_complete(self) -> Bool {
+  claim result == (@is_over and @hoops >= @hoop_count)
+
+  @hoops == @hoop_count
+}
 
 fn is_fresh(loans: [Loan], hoops: Size, ball: Ball) -> Bool {
   claim result

@@ -69,7 +69,34 @@ spec fn hoops_after(card: Card, index: Size) -> Size {
 }
 
 pub fn Run.new(lawn: Lawn) -> Run {
+  claim identical(result.lawn, lawn) and identical(result.partners, lawn.partners)
+  claim result.strokes.is_empty()
+
   Run { lawn: copy lawn, card: Card(lawn.hoops.size), partners: copy lawn.partners, strokes: [] }
+}
+
+// The run that comes of playing each shot in turn, if all of them are allowed.
+pub spec fn played(lawn: Lawn, shots: [Shot]) -> Run? {
+  last = shots.last() else return started(lawn)
+  (try played(lawn, shots[..shots.size - 1])).after(last)
+}
+
+// A proof takes an optional result as none if the call runs out of memory, which `played` needs.
+fn started(lawn: Lawn) -> Run? { Run(lawn) }
+
+// This is for claims, which can't call `play`.
+pub fn Run.after(self, shot: Shot) -> Run? {
+  var next = copy self
+  if next.play(shot) { next } else { none }
+}
+
+// If all of the shots are allowed, then so are the first few.
+proof fn allows_each(lawn: Lawn, shots: [Shot], count: Size) {
+  require count <= shots.size and played(lawn, shots) is not none
+
+  claim played(lawn, shots[..count]) is not none
+
+  if count < shots.size { allows_each(lawn, shots[..shots.size - 1], count) }
 }
 
 // Plays the shots from the start, as far as they're allowed.
@@ -84,8 +111,18 @@ pub fn replay(lawn: Lawn, shots: [Shot]) -> Run {
     result.card.is_over or not result.has_room_for(next)
   }
 
+  claim if played(lawn, shots) is some(whole) { identical(result, whole) }
+
   var run = Run(lawn)
-  for shot in shots {
+  for at, shot in shots {
+    invariant run.strokes.size == at
+    invariant if played(lawn, shots[..at]) is some(so_far) { identical(run, so_far) }
+
+    prove identical(shots[..at + 1][..at], shots[..at])
+    prove if played(lawn, shots) is not none { played(lawn, shots[..at + 1]) is not none } by {
+      allows_each(lawn, shots, at + 1)
+    }
+
     if not run.play(shot) { break }
   }
 
@@ -122,10 +159,10 @@ pub fn Run.play(edit self, shot: Shot) -> Bool {
   // It starts with the player's ball set down at the partner that was awarded, and the others where
   // they lay. They stay where it leaves them.
   claim if result {
-    played = @strokes[@strokes.size - 1].roll
+    roll = @strokes[@strokes.size - 1].roll
     yours = Placed { ball: :white, place: shot.starts((old self).partner_place()).yours }
-    identical(played.frames[0].balls, [yours] + old @partners)
-      and identical(@partners, played.balls_at(1.0)[1..])
+    identical(roll.frames[0].balls, [yours] + old @partners)
+      and identical(@partners, roll.balls_at(1.0)[1..])
   }
 
   if @card.is_over or not @has_room_for(shot) { return false }
