@@ -7,6 +7,9 @@ with test_tabs
 // Your ball starts at (130, 407) and would stop at (230, 363.7), and Red at (130, 255.1).
 const split = Shot { line: 0.0, aim: 30.0, strength: 40.0, follow_through: 50.0 }
 
+// This passes the first hoop, and Red's ring is at (294.8, 393.6).
+const straight_roll = Shot { line: 93.0, aim: 0.0, strength: 60.0, follow_through: 100.0 }
+
 fn point(tab: BrowserTab, x: F64, y: F64) { tab.point_at(css(".court"), x, y) }
 
 fn pull(tab: BrowserTab, from: (F64, F64), to: (F64, F64)) {
@@ -41,7 +44,7 @@ test "two drags send your ball through the hoop and Red to the next" {
 test "a drag that's still held when the stroke is played doesn't move the next one" {
   set_time_limit(120s)
   tab = open_muted()
-  line_up(tab, Shot { line: 93.0, aim: 0.0, strength: 60.0, follow_through: 100.0 })
+  line_up(tab, straight_roll)
   point(tab, 295.0, 394.0)
   tab.pointer_down()
   tab.press_in("Strike", "enter")
@@ -54,15 +57,77 @@ test "a drag that's still held when the stroke is played doesn't move the next o
   expect readings(tab) == before
 }
 
-test "on a phone the page fits, and a finger moves a ring from a distance" {
+fn open_phone() -> BrowserTab {
   tab = open_blank_tab()
   tab.add_touch_screen()
   tab.resize(390, 800)
   tab.visit("/")
-  expect not tab.overflows_horizontally(css("html"))
   line_up(tab, split)
+  tab
+}
+
+fn shows_split(tab: BrowserTab) -> Bool {
+  readings(tab) == ["0.0°", "30.0° right", "half roll, 50%", "40%"]
+    and place_of(tab, ".guide.white .ring") == "230.0 363.7"
+    and place_of(tab, ".guide.red .ring") == "130.0 255.1"
+}
+
+test "on a phone the page fits, and a finger moves a ring from a distance" {
+  set_time_limit(120s)
+  tab = open_phone()
+  expect not tab.overflows_horizontally(css("html"))
   tab.finger_down(css(".court"), 330.0, 400.0)
   tab.finger_move(css(".court"), 360.0, 380.0)
   tab.finger_up()
   expect ring_is_near(tab, "white", 260.0, 343.7)
+}
+
+test "a drag that the browser cancels puts the shot back, and the next drag works" {
+  set_time_limit(120s)
+  tab = open_phone()
+
+  // These take hold of your ring, Red's ring and your ball.
+  for (x, y) in [(230.0, 363.7), (130.0, 255.1), (130.0, 407.0)] {
+    tab.finger_down(css(".court"), x, y)
+    tab.finger_move(css(".court"), x + 60.0, y - 30.0)
+    expect not shows_split(tab) and tab.count(css(".court.dragging")) == 1
+    tab.cancel_touch()
+    expect shows_split(tab) and tab.count(css(".court.dragging")) == 0
+  }
+}
+
+test "a drag that's cancelled after its stroke was played doesn't touch the next one" {
+  set_time_limit(120s)
+  tab = open_phone()
+  line_up(tab, straight_roll)
+  tab.finger_down(css(".court"), 295.0, 394.0)
+  tab.press_in("Strike", "enter")
+  wait(4s)
+  expect verdict(tab)[0] == "Hoop 1 passed"
+
+  line_up(tab, split)
+  before = readings(tab)
+  tab.cancel_touch()
+  expect readings(tab) == before
+}
+
+test "a second finger neither moves the shot nor ends the drag" {
+  set_time_limit(120s)
+  tab = open_phone()
+  tab.finger_down(css(".court"), 230.0, 363.7)
+  tab.finger_down(css(".court"), 130.0, 255.1, finger: 2)
+  tab.finger_move(css(".court"), 200.0, 200.0, finger: 2)
+  tab.finger_up(finger: 2)
+  expect ring_is_near(tab, "white", 230.0, 363.7) and ring_is_near(tab, "red", 130.0, 255.1)
+  tab.finger_move(css(".court"), 260.0, 343.7)
+  expect ring_is_near(tab, "white", 260.0, 343.7)
+}
+
+test "a right click on the lawn leaves the shot alone" {
+  set_time_limit(120s)
+  tab = open_muted()
+  line_up(tab, split)
+  point(tab, 300.0, 400.0)
+  tab.right_click(css(".court"))
+  expect shows_split(tab)
 }
