@@ -192,3 +192,13 @@ test "nothing that's clicked or typed breaks the page" {
   set_time_limit(120s)
   open_muted().run_random_steps(60)
 }
+
+test "hedges, beds and the fountain are drawn where the balls meet them" {
+  tab = open_muted()
+  expect tab.count(css(".court [transform='translate(105.0 105.0)'] > .cast-shadow[r='58']")) == 1
+  go_to(tab, :fountain)
+  expect tab.count(css(".court [transform='translate(350.0 280.0)'] > .stone[r='70']")) == 1
+  go_to(tab, :maze)
+  expect tab.count(css(".court .hedge[stroke-width='26']")) == 3
+  expect tab.count(css(".court .hedge :not(.shadow)[points='500.0,380.0 500.0,170.0']")) == 1
+}

@@ -1,5 +1,5 @@
 import test_tabs { open_tab, wait }
-import ./helpers { feeble_tap, line_up, open_muted, score, verdict }
+import ./helpers { feeble_tap, line_up, open_muted, play_like_gardener, score, verdict }
 
 with test_tabs
 
@@ -17,6 +17,15 @@ test "the keys strike, retake and start a new run" {
   expect score(tab) == ["0 of 3", "0", "3"] and tab.is_visible("Retake (2)")
   tab.press("n")
   expect tab.is_visible("Retake (3)")
+}
+
+test "a key that's held down takes back only one stroke" {
+  tab = open_muted()
+  play_like_gardener(tab, :vicarage, 2)
+  tab.key_down("r")
+  tab.key_repeat("r")
+  tab.key_up("r")
+  expect score(tab) == ["1 of 3", "1", "3"] and tab.is_visible("Retake (2)")
 }
 
 test "no key plays the player's run during a replay, or behind the rules" {

@@ -3,6 +3,7 @@ import test_tabs { BrowserTab, css, wait }
 import ./helpers {
   feeble_tap, go_to, line_up, open_muted, play, play_like_gardener, score, verdict,
 }
+import ./rules/gardens { Garden }
 import ./rules/longest { Records }
 import ./rules/par { gardeners_round }
 import ./rules/shot { Shot }
@@ -22,18 +23,36 @@ test "each garden shows its own best, which lasts through a reload and a worse r
   expect badges(tab) == ["0/3", "2/4", "0/3", "0/6", "0/4", "0/4", "0/5"]
 }
 
-test "a round that's one over par earns a tick, and then one in par earns a star" {
-  set_time_limit(120s)
-  tab = open_muted()
+fn play_one_over_par(tab: BrowserTab) {
   play_like_gardener(tab, :vicarage, 2)
   play(tab, Shot { line: 270.0, aim: 45.0, strength: 10.0, follow_through: 100.0 })
   play(tab, Shot { line: 155.0, aim: 5.0, strength: 100.0, follow_through: 100.0 })
   expect verdict(tab) == ["A full round!", "Every hoop in 4 strokes, 1 over par."]
+}
+
+test "a round that's one over par earns a tick, and one in par earns a star that stays" {
+  set_time_limit(120s)
+  tab = open_muted()
+  play_one_over_par(tab)
   expect tab.count(css(".progress.star")) == 0 and tab.count(css(".progress.done")) == 1
 
   tab.click("Play again")
   play_like_gardener(tab, :vicarage, 3)
   expect tab.count(css(".progress.star")) == 1 and tab.count(css(".progress.done")) == 0
+
+  tab.click("Play again")
+  play_one_over_par(tab)
+  expect tab.count(css(".progress.star")) == 1 and tab.count(css(".progress.done")) == 0
+}
+
+// par.tests runs as native code, whose sines needn't round as the page's do.
+test "the page itself finds that each garden's par round earns its star" {
+  set_time_limit(120s)
+  tab = open_muted()
+  var saved = Records {}
+  for garden in Garden.all { saved.shots[garden.name] = gardeners_round(garden) }
+  tab.store(:local, "longest-runs", json.encode(saved))
+  expect tab.count(css(".progress.star")) == 7
 }
 
 test "the balls are fresh, on loan or used, until a hoop" {
@@ -84,4 +103,24 @@ test "saved text is ruled on afresh, and nonsense is ignored" {
   tab.reload()
   play_like_gardener(tab, :vicarage, 1)
   expect badges(tab)[0] == "1/3"
+}
+
+test "a run that's shorter than another tab's record leaves that record alone" {
+  set_time_limit(120s)
+  (first, second) = (open_muted(), open_muted())
+  play_like_gardener(first, :vicarage, 1)
+  line_up(first, gardeners_round(:vicarage)[1])
+  line_up(second, feeble_tap)
+  first.click("Strike")
+  second.click("Strike")
+  wait(4s)
+  expect badges(first)[0] == "2/3" and badges(second)[0] == "2/3"
+}
+
+test "the game goes on when nothing can be saved" {
+  tab = open_muted()
+  tab.set_storage_full(true)
+  go_to(tab, :rectory)
+  play_like_gardener(tab, :rectory, 2)
+  expect score(tab) == ["1 of 4", "2", "5"]
 }

@@ -120,7 +120,7 @@ fn follow(steps: [Step]) {
 }
 
 test "strokes, retakes, visits, replays and reloads agree with a plain model" (steps: Steps) {
-  set_time_limit(10m)
+  set_time_limit(120s)
   follow([Step.play_well, :pause] + steps + [:visit(:rectory), :visit(:vicarage)])
 }
 

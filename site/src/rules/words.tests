@@ -50,3 +50,11 @@ test "a borrowed ball that's hit after a fresh one is on the record, but doesn't
   expect record(played.strokes[2], 3)
     == [Entry { text: "Hit Yellow", counts: true }, Entry { text: "Hit Red", counts: false }]
 }
+
+test describe {
+  :bounced(:boards)   => "Off the boards"
+  :bounced(:hedge)    => "Off a hedge"
+  :bounced(:bed)      => "Off a rose bed"
+  :bounced(:fountain) => "Off the fountain"
+  :clipped(2)         => "Clipped hoop 2"
+}
