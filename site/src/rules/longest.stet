@@ -11,6 +11,11 @@ pub data Length { hoops: Size, strokes: Size, is_complete: Bool }
 pub fn length(run: Run) -> Length {
   claim result.strokes == live_strokes(run)
 
+  // The strokes that count are all at the start. Saying so saves the prover a long search.
+  spec kept = live_strokes(run)
+  prove run.strokes[..kept].count(stroke => stroke.ruling is not :ended(_)) == kept
+  prove run.strokes[kept..].count(stroke => stroke.ruling is not :ended(_)) == 0
+
   Length {
     hoops: run.card.hoops,
     strokes: run.strokes.count(stroke => stroke.ruling is not :ended(_)),
