@@ -131,15 +131,11 @@ fn Rolling.next_collision(self, solids: [Solid]) -> Collision? {
     invariant every next in coming { next.is_among(@bodies.size) }
 
     for solid in solids {
-      invariant every next in coming { next.is_among(@bodies.size) }
-
       delay = solid.time_to_meet(body.place, body.velocity) else continue
       coming.push(Collision { delay, index, other: :solid(solid) })
     }
 
     for earlier, other in @bodies[..index] {
-      invariant every next in coming { next.is_among(@bodies.size) }
-
       (offset, velocity) = (body.place - other.place, body.velocity - other.velocity)
       delay = time_to_close(offset, velocity, 2.0 * ball_radius) else continue
       coming.push(Collision { delay, index, other: :body(earlier) })
