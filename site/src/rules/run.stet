@@ -155,6 +155,9 @@ pub fn Run.play(edit self, shot: Shot) -> Bool {
   claim if result { identical(@strokes[@strokes.size - 1].shot, shot) }
   claim every i, earlier in old @strokes { identical(@strokes[i], earlier) }
   claim identical(@lawn, old @lawn)
+  claim if result {
+    identical(@strokes[@strokes.size - 1].roll, Roll(@lawn, (old self).bodies_struck_by(shot)))
+  }
 
   // It starts with the player's ball set down at the partner that was awarded, and the others where
   // they lay. They stay where it leaves them.
@@ -177,6 +180,16 @@ pub fn Run.play(edit self, shot: Shot) -> Bool {
 }
 
 fn Run.bodies_struck_by(self, shot: Shot) -> List<Body> {
+  // The mallet drives the player's ball and the awarded partner, and no other.
+  claim result.size == @partners.size + 1
+  claim result[0].ball == :white and identical(result[0].velocity, shot.split().yours)
+  claim every body in result[1..] {
+    identical(
+      body.velocity,
+      if body.ball == @card.partner() { shot.split().partner } else { Vector {} },
+    )
+  }
+
   split = shot.split()
   yours = Body { ball: :white, place: shot.starts(@partner_place()).yours, velocity: split.yours }
   [yours] + @partners.map(placed => Body {
