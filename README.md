@@ -41,30 +41,65 @@ The brief left these open, so they were decided here.
 
 ## What's proved
 
-These hold for every list of contacts that the referee could be given.
+**The rulings.** These hold for every stroke of every run, whatever contacts the physics records for
+it. That those contacts are the true ones is only tested.
 
 - A run ends if, and only if, a stroke neither passed the next hoop nor hit a fresh ball, or else it
   finished the round. Nothing is played after that.
 - No two strokes between the same hoops are played from the same ball.
 - Every hoop that's scored was the next in order and was passed from its front, and a pass of the
   next hoop from its front always scores.
-- The next partner is the last ball hit that may be borrowed. It's the same partner without a hit
-  only after a hoop.
-- The reason that's picked for an ending is borne out by that stroke's contacts. Putting it into
-  words is only tested.
-- Offering a run to the records keeps whichever has more hoops, and leaves other gardens' records
-  alone. The tie-break by strokes is only tested.
+- The first partner is Red, and the next is the last ball hit that may be borrowed. It's the same
+  partner without a hit only after a hoop.
+- The reason that's picked for an ending is borne out by that stroke's contacts. Going backward
+  through the next hoop is always given as the reason, a fresh ball is never called borrowed, and a
+  miss means that your ball hit no ball and passed no hoop, and that it didn't clip the next hoop or
+  send another ball through it. Putting the reason into words is only tested.
+
+**The strokes.** These proofs follow which ball is which, and stop short of any distance or angle.
+
+- The partner that's awarded is a ball on the lawn, and no ball is lost or added.
+- A stroke sets your ball down by that partner's place, leaves the others where they lay, and drives
+  just those two. That the two touch, and that they part, is only tested.
+- A stroke is refused only if the run is over or there's no room, and then nothing changes. Telling
+  whether there's room is only tested.
+
+**Retakes and records.** That the page calls these at the right times is only tested.
+
+- A retake undoes exactly the last stroke, lines it up again, and costs one of the run's retakes.
+  It's refused just when none is left, no stroke has been played, or the round is full. No stroke
+  wins one back.
+- A run's shots replay as the very run that was played, and replaying any list of shots ends without
+  a panic. Writing them to the browser and reading them back is only tested.
+- A run that's offered becomes the record unless the record is longer, by the whole rule above.
+  Every other garden keeps its record, or stays without one.
+- A garden's record earns its star once a full round in par or better has been offered, and no
+  later run takes that away.
+
+The proofs suppose that memory doesn't run out.
+
+## What's checked as it runs
+
+- A shot's four settings are in range, even when they come from saved text.
+- A lawn has a hoop and a Red, and no second white ball. For the gardens, the build checks that.
+- A stroke has at most 200 collisions, and then the balls stop where they are. No tested stroke gets
+  that far, though balls that are jammed between the Vicarage's beds can come close.
 
 ## What's only tested
 
 - **The physics, which makes the list of contacts.** Collisions, bounces and hoop crossings are
-  compared with figures worked by hand. Generated strokes check that your ball starts against the
-  partner that was awarded, that the two part, and that no ball leaves the lawn or overlaps anything.
-- **That each garden can be finished in par.** Par is a round that a search found, and may be beaten.
-- **The page:** dragging, the sliders and keys, retakes, replays, saved records, and what the panel
-  and the diagram show.
+  compared with figures worked by hand. Generated strokes are played in all seven gardens: from each
+  point of the gardener's round, among crowded balls, and wherever a hedge joins another or the
+  boards. Separate geometry checks that your ball starts against the awarded partner, that both
+  roll, that no ball leaves the lawn or overlaps anything on its way, and that the record has every
+  pass and touch that happened and no others.
+- **That each garden can be finished in par,** both natively and in the page. Par is a round that a
+  search found, and may be beaten.
+- **The page:** dragging, a drag that's cancelled, the sliders and keys, and what the panel and the
+  diagram show. Generated sessions of strokes, retakes, visits, replays and reloads are compared
+  with a plain model, in two of the gardens.
 
-No test listens to the sound, or cancels a drag as a browser can.
+No test listens to the sound.
 
 ## The code
 
