@@ -92,7 +92,7 @@ The proofs suppose that memory doesn't run out.
   point of the gardener's round, among crowded balls, and wherever a hedge joins another or the
   boards. Separate geometry checks that your ball starts against the awarded partner, that both
   roll, that no ball leaves the lawn or overlaps anything on its way, and that the record has every
-  pass and touch that happened and no others.
+  hoop crossing, everything that turned your ball, and nothing that didn't happen.
 - **That each garden can be finished in par,** both natively and in the page. Par is a round that a
   search found, and may be beaten.
 - **The page:** dragging, a drag that's cancelled, the sliders and keys, and what the panel and the
