@@ -188,6 +188,26 @@ test "a stroke is refused while there's no room for your ball" {
   expect score(tab) == ["1 of 3", "1", "3"]
 }
 
+test "a partner that's boxed in is said to be, and the stroke can be retaken" {
+  set_time_limit(120s)
+  tab = open_muted()
+  go_to(tab, :rose_garden)
+
+  // These leave Red in a corner, with Yellow across the way out.
+  play(tab, Shot { line: 242.0, aim: 24.0, strength: 98.0, follow_through: 87.0 })
+  play(tab, Shot { line: 290.5, aim: 37.5, strength: 72.0, follow_through: 32.0 })
+  play(tab, Shot { line: 124.5, aim: 31.5, strength: 100.0, follow_through: 34.0 })
+  expect verdict(tab) == [
+    "Red is boxed in",
+    "There's no room for your ball anywhere round it, so the run can go no farther.",
+  ]
+  expect tab.count(css(".verdict .note")) == 0 and tab.is_disabled("Strike")
+  expect tab.is_enabled("Start over")
+
+  tab.click("Retake (3)")
+  expect score(tab) == ["1 of 4", "2", "5"] and tab.is_enabled("Strike")
+}
+
 test "nothing that's clicked or typed breaks the page" {
   set_time_limit(120s)
   open_muted().run_random_steps(60)
