@@ -1,7 +1,7 @@
 // A player's go at a garden: the run so far, the shot being lined up, and the retakes in hand.
 import ./lawn { Lawn }
 import ./run { Run, played, replay }
-import ./shot { Shot }
+import ./shot { Shot, placements }
 
 pub const retakes_allowed = 3
 
@@ -39,6 +39,11 @@ pub fn Attempt.strike(edit self) -> Bool {
   }
 
   claim @retakes_left == old @retakes_left
+
+  // If any setting of the Placement slider has room, the shot that's lined up next has room.
+  claim if result and not @run.card.is_over and not @run.has_room_for(@shot) {
+    every line in placements { not @run.has_room_for(Shot { ..@shot, line }) }
+  }
 
   if not @run.play(@shot) { return false }
   if not @run.card.is_over { @shot = opening_shot(@run) }

@@ -1,7 +1,8 @@
 import ./gardens { Garden }
 import ./lawn { Hoop, Placed }
 import ./par { gardeners_round }
-import ./vector { Vector }
+import ./vector { Vector, heading }
+import ./words
 
 fn after_strokes(count: Int) -> Attempt {
   var attempt = Attempt(Garden.vicarage.lawn())
@@ -60,4 +61,29 @@ test "whatever is played or retaken, the next shot that's offered can be played"
 
     expect attempt.run.card.is_over or attempt.run.has_room_for(attempt.shot)
   }
+}
+
+// Red is `gap` from both boards of a corner, and Yellow is `apart` from Red.
+fn cornered(gap: F64, apart: Vector) -> Attempt {
+  red = Placed { ball: :red, place: Vector { x: 11.0 + gap, y: 11.0 + gap } }
+  yellow = Placed { ball: :yellow, place: red.place + apart }
+  Attempt(Lawn { ..Garden.fountain.lawn(), partners: [red, yellow] })
+}
+
+test "the player is told to play on just when there's room, and is offered a shot that has it" {
+  set_time_limit(120s)
+  var boxed_in = 0, free = 0
+  for gap in [0.1, 1.0, 4.0] {
+    for bearing in 105..=135 by 5 {
+      for distance in 22..=40 {
+        Attempt { run, shot, .. } = cornered(gap, heading(F64(bearing)) * F64(distance))
+        has_room = any step in 0..720 { run.has_room_for(Shot { ..shot, line: F64(step) / 2.0 }) }
+        expect words.verdict(run, 1).detail.starts_with("Play from") == has_room
+        expect run.has_room_for(shot) == has_room
+        if has_room { free += 1 } else { boxed_in += 1 }
+      }
+    }
+  }
+
+  expect boxed_in > 10 and free > 10
 }

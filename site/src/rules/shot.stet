@@ -17,6 +17,9 @@ pub type Aim = F64 where -widest_aim <= it <= widest_aim
 pub type Strength = F64 where least_strength <= it <= 100.0
 pub type FollowThrough = F64 where 0.0 <= it <= 100.0
 
+// Every setting of the Placement slider, which goes round in half degrees.
+pub const placements: List<Bearing> = List.filled_by(720, step => F64(step) / 2.0)
+
 // `line` is the bearing from the player's ball to its partner, and `aim` is how many degrees to the
 // right of that the mallet swings. The other two are percentages.
 pub data Shot { line: Bearing, aim: Aim, strength: Strength, follow_through: FollowThrough }
