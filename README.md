@@ -33,7 +33,8 @@ The brief left these open, so they were decided here.
 - **A hoop is passed** when your ball's center crosses the line between its legs. One stroke can pass
   several, and the last one finishes the round.
 - **Nothing goes out of play.** Balls bounce off the boards, hedges, beds and hoops. A stroke is
-  refused while there's no room to put your ball down.
+  refused while there's no room to put your ball down. If no setting of the Placement slider has
+  room, the page says that your partner is boxed in, and you can only retake or start over.
 - **The longest run** has the most hoops, and then the most strokes that kept it alive. Of two full
   rounds, the one with fewer strokes is kept. A tie goes to the newer run.
 - **A run has three retakes,** each of which undoes a stroke. A run in progress waits while you visit

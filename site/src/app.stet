@@ -73,7 +73,7 @@ view Panel() {
   <aside aria-label="The run">
     <Score run={game.shown.run} par={par(game.garden)}/>
     <Ruling run={game.shown.run} par={par(game.garden)}>
-      if game.is_aiming and not game.has_room {
+      if game.is_aiming and not game.has_room and not game.shown.run.is_boxed_in() {
         <p class="note danger">"There's no room for your ball there. Move it round."</p>
       } else if game.shown.run.strokes.is_empty() {
         <p class="note">{game.garden.advice}</p>

@@ -82,13 +82,11 @@ pub fn Attempt.retake(edit self) {
 // A gentle split that straddles the way to the next hoop, so that there's something to adjust. It's
 // turned as far as it takes to find room for the player's ball.
 fn opening_shot(run: Run) -> Shot {
-  toward_hoop = (run.lawn.hoops[run.card.hoops].place - run.partner_place()).bearing().round()
-  choices = List.filled_by(180, step => Shot {
-    line: (toward_hoop - 30.0 - 2.0 * F64(step)).floor_mod(360.0),
-    aim: 30.0,
-    strength: 40.0,
-    follow_through: 50.0,
-  })
+  claim run.has_room_for(result) or every line in placements { not run.has_room_at(line) }
 
-  choices.first_where(shot => run.has_room_for(shot)) else choices[0]
+  toward_hoop = (run.lawn.hoops[run.card.hoops].place - run.partner_place()).bearing().round()
+  wanted = (toward_hoop - 30.0).floor_mod(360.0)
+  choices = placements.sorted_by(line => (wanted - line).floor_mod(360.0))
+  nearest = choices.first_where(line => run.has_room_at(line))
+  Shot { line: nearest else wanted, aim: 30.0, strength: 40.0, follow_through: 50.0 }
 }

@@ -3,7 +3,7 @@ import ./ball { Ball }
 import ./lawn { Lawn, Placed }
 import ./referee { Card, Loan, Ruling, is_fairly_ruled }
 import ./roll { Body, Roll, names }
-import ./shot { Shot }
+import ./shot { Bearing, Shot, place_against, placements }
 import ./vector { Vector }
 
 // `loan` is the ball that the stroke was played from.
@@ -141,8 +141,15 @@ pub fn Run.partner_place(self) -> Vector {
   found?.place else panic("the referee lent a ball that isn't on the lawn")
 }
 
-pub fn Run.has_room_for(self, shot: Shot) -> Bool {
-  @lawn.has_room(shot.starts(@partner_place()).yours, @partners)
+pub fn Run.has_room_for(self, shot: Shot) -> Bool { @has_room_at(shot.line) }
+
+pub fn Run.has_room_at(self, line: Bearing) -> Bool {
+  @lawn.has_room(place_against(@partner_place(), line), @partners)
+}
+
+// Another stroke has been awarded, but there's nowhere to play it from.
+pub fn Run.is_boxed_in(self) -> Bool {
+  not @card.is_over and not placements.any(line => @has_room_at(line))
 }
 
 // Returns false if the run is over, or if there's no room to put the player's ball down.

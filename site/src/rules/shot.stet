@@ -37,7 +37,11 @@ pub fn Shot.swing_bearing(self) -> F64 { @line + @aim }
 
 // Where the two balls stand for the stroke, touching.
 pub fn Shot.starts(self, partner: Vector) -> Pair {
-  Pair { yours: partner - heading(@line) * (2.0 * ball_radius), partner }
+  Pair { yours: place_against(partner, @line), partner }
+}
+
+pub fn place_against(partner: Vector, line: Bearing) -> Vector {
+  partner - heading(line) * (2.0 * ball_radius)
 }
 
 // How far each ball would roll on open grass. The two add up to the swing, which gives the

@@ -10,6 +10,14 @@ pub data Verdict { mood: Mood, headline: Text, detail: Text }
 pub data Entry { text: Text, counts: Bool }
 
 pub fn verdict(run: Run, par: Int) -> Verdict {
+  if run.is_boxed_in() {
+    return Verdict {
+      mood: :bad,
+      headline: "{run.card.partner().title} is boxed in",
+      detail: "There's no room for your ball anywhere round it, so the run can go no farther.",
+    }
+  }
+
   stroke = run.strokes.last()
     else return Verdict { mood: :plain, headline: "Red is on loan", detail: next_task(run) }
 
