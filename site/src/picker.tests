@@ -78,6 +78,18 @@ test "a run waits while you visit another garden, and a stroke that you left rol
   expect score(tab) == ["1 of 3", "1", "3"] and verdict(tab)[0] == "Hoop 1 passed"
 }
 
+test "a winning stroke earns its star even if the page is left before the balls stop" {
+  set_time_limit(120s)
+  tab = open_muted()
+  play_like_gardener(tab, :vicarage, 2)
+  line_up(tab, gardeners_round(:vicarage)[2])
+  tab.click("Strike")
+  tab.hide()
+  wait(1m)
+  tab.close()
+  expect open_muted().count(css(".progress.star")) == 1
+}
+
 test "two tabs that play at once both keep their records" {
   (first, second) = (open_muted(), open_muted())
   go_to(second, :maze)
