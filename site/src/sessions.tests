@@ -52,7 +52,9 @@ fn Model.come_to_rest(edit self) {
 fn Model.take_step(edit self, step: Step) {
   // The garden that's open already can't be chosen again.
   if step == :visit(@place) { return }
-  if step is :pause | :restart | :visit(_) | :watch_gardener { @come_to_rest() }
+
+  // However the player leaves a stroke that's rolling, it stands.
+  if step is not :play_well | :miss | :undo { @come_to_rest() }
   if step is :restart | :visit(_) | :reopen { @is_watching = false }
 
   run = @here().run
@@ -67,7 +69,6 @@ fn Model.take_step(edit self, step: Step) {
     :visit(place) => @place = place
     :watch_gardener => @is_watching = true
     :reopen => {
-      @rolling = none
       for edit standing in @standings { standing = Standing { record: standing.record } }
     }
     else => {}
