@@ -38,7 +38,8 @@ The brief left these open, so they were decided here.
 - **The longest run** has the most hoops, and then the most strokes that kept it alive. Of two full
   rounds, the one with fewer strokes is kept. A tie goes to the newer run.
 - **A run has three retakes,** each of which undoes a stroke. A run in progress waits while you visit
-  another garden, but a reload starts it again.
+  another garden, but a reload starts it again. A stroke counts toward the record as soon as it's
+  struck, even if you leave before the balls stop.
 
 ## What's proved
 

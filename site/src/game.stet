@@ -40,6 +40,7 @@ pub action strike() {
   if not @is_aiming or not after.strike() { return }
 
   @outcome = after
+  records.offer(@garden, after.run)
   await flying.show(after)
   land()
 }
@@ -48,7 +49,7 @@ fn land() {
   @current = @outcome else return
   @outcome = none
   flying.clear()
-  records.offer(@garden, @current.run)
+  records.uncover()
 }
 
 // Clears the lawn for something else. A stroke that has been played stands, even if the player

@@ -6,9 +6,16 @@ import ./rules/run { Run }
 
 live saved = storage.slot("longest-runs", Records {})
 
-pub fn longest_in(garden: Garden) -> Run { @saved.value.longest(garden) }
+// The records as they were before the stroke that's rolling, so that they don't give it away.
+var before_stroke: Records? = none
 
+pub fn longest_in(garden: Garden) -> Run { (@before_stroke else @saved.value).longest(garden) }
+
+// This saves at once, since the page may be left before the balls stop. It shows from `uncover` on.
 pub fn offer(garden: Garden, run: Run) {
+  @before_stroke = @saved.value
   shots = run.shots()
   @saved.change(it => it.offer(garden, shots))
 }
+
+pub fn uncover() { @before_stroke = none }

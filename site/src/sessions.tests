@@ -141,3 +141,8 @@ test "a stroke that's rolling goes on the record when you start over, and a full
     :pause, :play_well, :pause, :play_well, :pause, :undo, :miss, :pause, :reopen,
   ])
 }
+
+test "a stroke that's rolling goes on the record when you reload" {
+  set_time_limit(120s)
+  follow([:play_well, :pause, :miss, :reopen])
+}
