@@ -21,6 +21,7 @@ data Fixture { line: Line, reach: F64, contact: Contact }
 
 fn at(x: F64, y: F64) -> Vector { Vector { x, y } }
 fn dot(place: Vector) -> Line { Line { from: place, to: place } }
+fn Line.length(self) -> F64 { @from.distance_to(@to) }
 
 // This is positive if the place is to the right of the line, and negative if it's to the left.
 fn Line.side_of(self, place: Vector) -> F64 {
@@ -287,4 +288,16 @@ test "strokes measure up wherever a hedge joins another, or the boards" {
 
     expect bounces > 100
   }
+}
+
+test "balls that jam between a bed and the boards roll on when they come free" {
+  run = replay(Garden.vicarage.lawn(), [
+    Shot { line: 54.0, aim: 12.5, strength: 94.0, follow_through: 91.5 },
+    Shot { line: 335.0, aim: 29.0, strength: 84.0, follow_through: 50.0 },
+    Shot { line: 209.0, aim: 45.0, strength: 98.0, follow_through: 76.0 },
+  ])
+
+  roll = run.strokes[2].roll
+  expect roll.marks.size > 100
+  expect way_to(roll, roll.frames.size - 1, :red).length().is_near(74.0, 1.0)
 }
