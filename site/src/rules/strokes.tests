@@ -108,8 +108,8 @@ fn play_and_measure(edit run: Run, shot: Shot) -> Bool {
   expect place_of(first, :white).distance_to(place_of(before, partner)).is_near(22.0, 1e-6)
   expect roll.path(:white).size > 1 and roll.path(partner).size > 1
 
-  // The balls came to rest, and weren't stopped by the limit on collisions.
-  expect roll.frames.size < 200
+  // The balls rolled on after their last collision, so no limit stopped them.
+  expect last != roll.frames[roll.frames.size - 2].balls
   expect_no_overlap(run.lawn, roll)
   expect_passes_recorded(run.lawn, roll)
   expect_touches_real(run.lawn, roll)
@@ -300,4 +300,60 @@ test "balls that jam between a bed and the boards roll on when they come free" {
   roll = run.strokes[2].roll
   expect roll.marks.size > 100
   expect way_to(roll, roll.frames.size - 1, :red).length().is_near(74.0, 1.0)
+}
+
+data Setup { lawn: Lawn, shot: Shot }
+
+fn Setup.collisions(self) -> Int {
+  var run = Run(@lawn)
+  if run.play(@shot) { run.strokes[0].roll.frames.size - 2 } else { 0 }
+}
+
+// Moves a ball a little if there's room, and turns the shot, which is played as hard as it can be.
+fn Setup.nudged(self, edit rng: random.Rng) -> Setup {
+  size = [0.3, 2.0, 12.0][rng.below(3)]
+  var partners = copy @lawn.partners
+  index = rng.below(partners.size)
+  moved = partners.remove(index)
+  place = moved.place + at(rng.normal(), rng.normal()) * size
+  partners.insert(
+    index,
+    if @lawn.has_room(place, partners) { Placed { ..moved, place } } else { moved },
+  )
+  Setup {
+    lawn: Lawn { ..@lawn, partners },
+    shot: Shot {
+      line: (@shot.line + rng.normal() * size).floor_mod(360.0),
+      aim: (@shot.aim + rng.normal() * size).clamp(-45.0, 45.0),
+      strength: 100.0,
+      follow_through: 100.0,
+    },
+  }
+}
+
+// A random stroke hardly ever jams, so this hunts for the ones that rattle longest.
+test "strokes measure up where balls jam, in gaps that are a little too narrow for them" {
+  set_time_limit(120s)
+  gaps: List<(Garden, Vector)> = [(:vicarage, at(215.0, 20.0)), (:rectory, at(18.0, 270.0))]
+  var rng = random.new(1), jams = 0
+  for (garden, gap) in gaps {
+    for _ in 0..120 {
+      var worst = Setup {
+        lawn: gathered(garden.lawn(), gap, 10, edit rng),
+        shot: any_shot(edit rng),
+      }
+
+      var most = 0
+      for _ in 0..1000 {
+        tried = worst.nudged(edit rng)
+        collisions = tried.collisions()
+        if collisions >= most { (worst, most) = (tried, collisions) }
+      }
+
+      var run = Run(worst.lawn)
+      if play_and_measure(edit run, worst.shot) and most >= 100 { jams += 1 }
+    }
+  }
+
+  expect jams >= 5
 }
