@@ -84,17 +84,17 @@ The proofs suppose that memory doesn't run out.
 
 - A shot's four settings are in range, even when they come from saved text.
 - A lawn has a hoop and a Red, and no second white ball. For the gardens, the build checks that.
-- A stroke has at most 200 collisions, and then the balls stop where they are. No tested stroke gets
-  that far, though balls that are jammed between the Vicarage's beds can come close.
+- A stroke has at most 10,000 collisions, and then the balls stop where they are. The longest jam
+  that a search has found, with the balls put anywhere, has about 2,300.
 
 ## What's only tested
 
 - **The physics, which makes the list of contacts.** Collisions, bounces and hoop crossings are
   compared with figures worked by hand. Generated strokes are played in all seven gardens: from each
-  point of the gardener's round, among crowded balls, and wherever a hedge joins another or the
-  boards. Separate geometry checks that your ball starts against the awarded partner, that both
-  roll, that no ball leaves the lawn or overlaps anything on its way, and that the record has every
-  hoop crossing, everything that turned your ball, and nothing that didn't happen.
+  point of the gardener's round, among crowded balls, where balls jam, and wherever a hedge joins
+  another or the boards. Separate geometry checks that your ball starts against the awarded partner,
+  that both roll, that no ball leaves the lawn or overlaps anything on its way, and that the record
+  has every hoop crossing, everything that turned your ball, and nothing that didn't happen.
 - **That each garden can be finished in par,** both natively and in the page. Par is a round that a
   search found, and may be beaten.
 - **The page:** dragging, a drag that's cancelled, the sliders and keys, and what the panel and the

@@ -11,8 +11,9 @@ import ./vector { Vector }
 
 const ball_bounce = 0.7
 
-// A ball that's wedged between others could rattle for ever, so after this many, everything stops.
-const most_collisions = 200
+// Balls that jam in a narrow gap can rattle a couple of thousand times before they come free. In
+// case some never do, everything stops after this many.
+const most_collisions = 10_000
 
 // `velocity` is how far the ball would go in a whole stroke.
 pub data Body { ball: Ball, place: Vector, velocity: Vector = Vector {} }

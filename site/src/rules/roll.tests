@@ -67,7 +67,7 @@ test "no ball ever leaves the lawn or overlaps anything" (pushes: [(u8, u8); 4])
   })
 
   roll = Roll(court, bodies)
-  expect roll.frames.size < most_collisions
+  expect roll.frames.size < 200
   for step in 0..=50 {
     balls = roll.balls_at(F64(step) / 50.0)
     for i, placed in balls { expect court.has_room(placed.place, balls[..i]) }
