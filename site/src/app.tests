@@ -208,6 +208,18 @@ test "a partner that's boxed in is said to be, and the stroke can be retaken" {
   expect score(tab) == ["1 of 4", "2", "5"] and tab.is_enabled("Strike")
 }
 
+test "the buttons stay on the screen after your ball has rattled in a narrow gap" {
+  set_time_limit(120s)
+  tab = open_muted()
+  play(tab, Shot { line: 50.5, aim: 13.5, strength: 90.5, follow_through: 83.5 })
+  play(tab, Shot { line: 336.0, aim: 43.0, strength: 84.5, follow_through: 18.5 })
+  play(tab, Shot { line: 223.0, aim: 31.0, strength: 82.5, follow_through: 93.5 })
+  expect verdict(tab)[1] == "You hit Red, but you'd already borrowed it on the way to hoop 3."
+
+  (top, button) = (tab.bounding_box(css("main")), tab.bounding_box("Play again"))
+  expect button.y + button.height - top.y < 800.0
+}
+
 test "nothing that's clicked or typed breaks the page" {
   set_time_limit(120s)
   open_muted().run_random_steps(60)
