@@ -58,3 +58,35 @@ test describe {
   :bounced(:fountain) => "Off the fountain"
   :clipped(2)         => "Clipped hoop 2"
 }
+
+// How many contacts an entry stands for, and what they are.
+fn unpack(entry: Entry) -> (Text, Int) {
+  (what, times) = entry.text.cut_text(" ×")
+  (what, times?.to_int() else 1)
+}
+
+test "however your ball rattles, the record is short and accounts for every contact" {
+  before = replay(Garden.vicarage.lawn(), [
+    Shot { line: 54.0, aim: 12.5, strength: 94.0, follow_through: 91.5 },
+    Shot { line: 335.0, aim: 29.0, strength: 84.0, follow_through: 50.0 },
+  ])
+
+  var rattles = 0
+  for line in 0..360 by 3 {
+    for aim in -45..=45 by 5 {
+      shot = Shot { line: F64(line), aim: F64(aim), strength: 100.0, follow_through: 80.0 }
+      run = before.after(shot) else continue
+      contacts = run.strokes[2].roll.contacts()
+      entries = record(run.strokes[2], 3).map(entry => unpack(entry))
+      expect entries.size <= 12 and entries.sum(entry => entry.1) == contacts.size
+      for contact in contacts {
+        expect entries.filter(entry => entry.0 == describe(contact)).sum(entry => entry.1)
+          == contacts.count(other => other == contact)
+      }
+
+      if contacts.size > 12 { rattles += 1 }
+    }
+  }
+
+  expect rattles > 10
+}
