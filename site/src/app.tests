@@ -215,6 +215,7 @@ test "the buttons stay on the screen after your ball has rattled in a narrow gap
   play(tab, Shot { line: 336.0, aim: 43.0, strength: 84.5, follow_through: 18.5 })
   play(tab, Shot { line: 223.0, aim: 31.0, strength: 82.5, follow_through: 93.5 })
   expect verdict(tab)[1] == "You hit Red, but you'd already borrowed it on the way to hoop 3."
+  expect tab.texts(css(".verdict .contacts li")) == ["Hit Red ×65", "Off the boards ×57"]
 
   (top, button) = (tab.bounding_box(css("main")), tab.bounding_box("Play again"))
   expect button.y + button.height - top.y < 800.0

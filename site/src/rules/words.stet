@@ -9,6 +9,10 @@ pub data Verdict { mood: Mood, headline: Text, detail: Text }
 // One line of a stroke's record. `counts` is true of what earned the next stroke or its partner.
 pub data Entry { text: Text, counts: Bool }
 
+// A ball that jams has the same few contacts hundreds of times. One that comes more often than this
+// gets a single line, with its count.
+const most_repeats = 3
+
 pub fn verdict(run: Run, par: Int) -> Verdict {
   if run.is_boxed_in() {
     return Verdict {
@@ -118,10 +122,21 @@ pub fn record(stroke: Stroke, hoop_count: Size) -> List<Entry> {
     }
   }
 
-  List.filled_by(contacts.size, at => Entry {
-    text: describe(contacts[at]),
-    counts: counting.has(at),
-  })
+  var repeats = Map<Contact, List<Size>>()
+  for at, contact in contacts {
+    if not counting.has(at) { repeats.get_or_insert(contact, []).push(at) }
+  }
+
+  var entries = List<Entry>()
+  for at, contact in contacts {
+    if counting.has(at) or repeats[contact].size <= most_repeats {
+      entries.push(Entry { text: describe(contact), counts: counting.has(at) })
+    } else if repeats[contact][0] == at {
+      entries.push(Entry { text: "{describe(contact)} ×{repeats[contact].size}", counts: false })
+    }
+  }
+
+  entries
 }
 
 table describe(contact: Contact) -> Text {
