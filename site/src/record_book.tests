@@ -1,4 +1,4 @@
-import test_tabs { BrowserTab, css }
+import test_tabs { BrowserTab, css, open_blank_tab }
 import ./helpers { feeble_tap, go_to, open_muted, play, play_like_gardener }
 import ./rules/shot { Shot }
 
@@ -62,5 +62,20 @@ test "pointing at a stroke picks it out, until the garden changes" {
   expect tab.texts(css(".diagram .faint .number")) == ["1", "3"]
   go_to(tab, :maze)
   go_to(tab, :vicarage)
+  expect tab.count(css(".diagram .faint")) == 0
+}
+
+test "a finger that scrolls past the strokes picks none out" {
+  set_time_limit(120s)
+  tab = open_blank_tab()
+  tab.add_touch_screen()
+  tab.resize(390, 800)
+  tab.store(:local, "muted", "true")
+  tab.visit("/")
+  play_like_gardener(tab, :vicarage, 2)
+  second = css(".strokes > li:nth-child(2)")
+  tab.finger_down(second, 100.0, 10.0)
+  tab.finger_move(second, 100.0, -100.0)
+  tab.finger_up()
   expect tab.count(css(".diagram .faint")) == 0
 }
