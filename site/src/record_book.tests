@@ -1,5 +1,8 @@
+import json
 import test_tabs { BrowserTab, css, open_blank_tab }
 import ./helpers { feeble_tap, go_to, open_muted, play, play_like_gardener }
+import ./rules/longest { Records }
+import ./rules/par { gardeners_round }
 import ./rules/shot { Shot }
 
 with test_tabs
@@ -77,5 +80,45 @@ test "a finger that scrolls past the strokes picks none out" {
   tab.finger_down(second, 100.0, 10.0)
   tab.finger_move(second, 100.0, -100.0)
   tab.finger_up()
+  expect tab.count(css(".diagram .faint")) == 0
+}
+
+type Pointing = hover | focus | tap | swipe
+type Leaving = moving_on | new_record
+
+fn store_record(tab: BrowserTab, strokes: Int) {
+  var saved = Records {}
+  saved.shots["vicarage"] = gardeners_round(:vicarage)[..strokes]
+  tab.store(:local, "longest-runs", json.encode(saved))
+}
+
+test "a stroke is picked out only while it's pointed at, however that begins and ends" {
+  set_time_limit(120s)
+  (pointing, leaving) = (each(Pointing.all), each(Leaving.all))
+  tab = open_muted()
+  tab.resize(1280, 2000)
+  store_record(tab, 3)
+  third = css(".strokes > li:nth-child(3)")
+  match pointing {
+    :hover => tab.hover(third)
+    :focus => tab.focus(third)
+    :tap => tab.tap(third)
+    :swipe => {
+      tab.finger_down(third, 100.0, 10.0)
+      tab.finger_move(third, 100.0, -100.0)
+      tab.finger_up()
+    }
+  }
+
+  if pointing != :swipe {
+    expect tab.texts(css(".diagram .faint .number")) == ["1", "2"]
+  }
+
+  match leaving {
+    :moving_on if pointing is :tap | :swipe => tab.tap(css("h1"))
+    :moving_on => tab.click(css("h1"))
+    :new_record => store_record(tab, 2)
+  }
+
   expect tab.count(css(".diagram .faint")) == 0
 }
