@@ -14,6 +14,13 @@ pub view RecordBook(garden: Garden) {
   live longest = records.longest_in(garden)
   var singled_out: Size? = none
 
+  // A new record may take away the row that was pointed at, and no event says so.
+  task forget_row {
+    restart on @longest.strokes.size
+
+    @singled_out = none
+  }
+
   <section class="book" aria-label="Longest run">
     <figure>
       <Diagram run={@longest} label="A diagram of the longest run" singled_out={@singled_out}/>
@@ -51,13 +58,14 @@ fn watch(title: Str, shots: [Shot]) {
   Window.scroll_into_view("court")
 }
 
-// Pointing at a stroke, or giving it the focus, picks it out in the diagram.
+// Pointing at a stroke, or giving it the focus, picks it out in the diagram. A finger does that by
+// the focus alone, since it also lands on a row to scroll.
 view StrokeList(run: Run, edit singled_out: Size?) {
   <ol class="strokes">
     for i, stroke in run.strokes key i {
       <li
         tabindex="0"
-        on.pointerenter={@singled_out = i}
+        on.pointerenter={if not event.touch { @singled_out = i }}
         on.pointerleave={if not event.touch { @singled_out = none }}
         on.focus={@singled_out = i}
         on.blur={@singled_out = none}
