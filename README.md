@@ -16,6 +16,20 @@ It's written in Stet, whose pages are experimental. It has been tried only in Ch
     stet prove          # proves the claims
     stet release        # writes the site to site/dist
 
+## Open questions
+
+- **Should a boxed-in partner be moved clear?** A stroke can earn a ball that has no room round it.
+  Today the run can go no farther. The ball could be moved out, so that the earned stroke is played.
+- **Is it a hit when the other ball runs into yours?** Today any touch counts, so a fresh ball that's
+  knocked into yours keeps the run alive, and a partner that rebounds into it reads "You hit Red".
+- **Should Start over work before the first stroke, once retakes are spent?** Today only the N key
+  gets them back from there, and with a mouse or a finger you have to play a stroke first.
+- **Should a double click count once everywhere?** It does on Strike. On Retake it spends two
+  retakes, and on the rules' "To the lawn" its second press lands on the grass and moves a ring.
+- **Should a record outlast a change to the physics or a garden?** Only its shots are saved, so such
+  a change can shorten it or take its star. And if one saved shot is damaged, every garden starts
+  without a record, though the old text is kept in the browser.
+
 ## The rules
 
 - Every stroke starts with your ball touching its partner, which is Red at first.
@@ -47,7 +61,7 @@ The brief left these open, so they were decided here.
 it. That those contacts are the true ones is only tested.
 
 - A run ends if, and only if, a stroke neither passed the next hoop nor hit a fresh ball, or else it
-  finished the round. Nothing is played after that.
+  finished the round. Nothing is played after that. A run that's boxed in doesn't count as ended.
 - No two strokes between the same hoops are played from the same ball.
 - Every hoop that's scored was the next in order and was passed from its front, and a pass of the
   next hoop from its front always scores.
@@ -63,8 +77,9 @@ it. That those contacts are the true ones is only tested.
 - The partner that's awarded is a ball on the lawn, and no ball is lost or added.
 - A stroke sets your ball down by that partner's place, leaves the others where they lay, and drives
   just those two. That the two touch, and that they part, is only tested.
-- A stroke is refused only if the run is over or there's no room, and then nothing changes. Telling
-  whether there's room is only tested.
+- A stroke is refused only if the run is over or there's no room, and then nothing changes. After a
+  stroke, the shot that's lined up has room if any setting of the Placement slider has. Telling
+  whether there's room is only tested, and so is saying that a partner is boxed in.
 
 **Retakes and records.** That the page calls these at the right times is only tested.
 
