@@ -41,6 +41,11 @@ pub fn score(tab: BrowserTab) -> List<Text> { tab.texts(css(".score dd")) }
 
 pub fn readings(tab: BrowserTab) -> List<Text> { tab.texts(css(".reading")) }
 
+// A star or a tick has no text.
+pub fn badges(tab: BrowserTab) -> List<Text> { tab.texts(css(".progress")) }
+
+pub fn caption(tab: BrowserTab) -> List<Text> { tab.texts(css("figcaption p")) }
+
 // Where something on the lawn is drawn, as "x y".
 pub fn place_of(tab: BrowserTab, selector: Str) -> Text {
   transform = tab.attribute(css(".court {selector}"), "transform") else panic("it has no transform")

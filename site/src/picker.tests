@@ -1,7 +1,7 @@
 import json
 import test_tabs { BrowserTab, css, wait }
 import ./helpers {
-  feeble_tap, go_to, line_up, open_muted, play, play_like_gardener, score, verdict,
+  badges, feeble_tap, go_to, line_up, open_muted, play, play_like_gardener, score, verdict,
 }
 import ./rules/gardens { Garden }
 import ./rules/longest { Records }
@@ -9,8 +9,6 @@ import ./rules/par { gardeners_round }
 import ./rules/shot { Shot }
 
 with test_tabs
-
-fn badges(tab: BrowserTab) -> List<Text> { tab.texts(css(".progress")) }
 
 test "each garden shows its own best, which lasts through a reload and a worse run" {
   tab = open_muted()

@@ -1,13 +1,11 @@
 import json
 import test_tabs { BrowserTab, css, open_blank_tab }
-import ./helpers { feeble_tap, go_to, open_muted, play, play_like_gardener }
+import ./helpers { caption, feeble_tap, go_to, open_muted, play, play_like_gardener }
 import ./rules/longest { Records }
 import ./rules/par { gardeners_round }
 import ./rules/shot { Shot }
 
 with test_tabs
-
-fn caption(tab: BrowserTab) -> List<Text> { tab.texts(css("figcaption p")) }
 
 fn line_of(tab: BrowserTab, ball: Str) -> Text? {
   tab.attribute(css(".diagram .arrow.{ball} polyline"), "points")
