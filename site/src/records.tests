@@ -1,6 +1,6 @@
 import json
 import test_tabs { BrowserTab, css }
-import ./helpers { badges, caption, go_to, open_muted, play }
+import ./helpers { badges, caption, feeble_tap, go_to, line_up, open_muted, play }
 import ./rules/par { gardeners_round }
 import ./rules/shot { Shot }
 
@@ -52,4 +52,98 @@ test "a garden whose entry isn't a list has no record, and the others keep their
   tab = open_with_rectory("7")
   go_to(tab, :rectory)
   expect has_star(tab, :vicarage) and caption(tab) == ["Fig. 2. Rectory: no run yet."]
+}
+
+table Setting    | too_low: Str | too_high: Str {
+  line           | "-0.5"       | "360.5"
+  aim            | "-45.5"      | "45.5"
+  strength       | "9.5"        | "100.5"
+  follow_through | "-0.5"       | "100.5"
+}
+
+// None of these is a setting, a shot or a list that starts with a shot.
+const junk: List<Text> = [
+  "null",
+  "true",
+  `"50"`,
+  `"NaN"`,
+  `"\ud800"`,
+  "1e999",
+  "[50]",
+  "\{}",
+  `{"a":1,"a":2}`,
+  "[".repeat(200) + "]".repeat(200),
+]
+
+type Junk = Size where it < 10
+
+type Harm =
+  | missing(Setting)
+  | too_low(Setting)
+  | too_high(Setting)
+  | as_setting(Setting, Junk)
+  | as_shot(Junk)
+  | as_list(Junk)
+
+data Damage { garden: Garden, at: u8, harm: Harm }
+type Damages = List<Damage> where it.size <= 4
+
+// The shot's text with another value for one setting, or without that setting.
+fn rewritten(shot: Shot, changed: Setting, value: Str?) -> Text {
+  values = [shot.line, shot.aim, shot.strength, shot.follow_through]
+  var members = List<Text>()
+  for setting in Setting.all {
+    written: Text = if setting == changed { value else continue } else { "{values[Int(setting)]}" }
+    members.push("\"{setting.name}\":{written}")
+  }
+
+  "\{{members.join(",")}}"
+}
+
+// The gardener's round as damaged text, and how many of its shots come before any damage.
+fn damaged_round(garden: Garden, damages: [Damage]) -> (Text, Int) {
+  round = gardeners_round(garden)
+  var shots = round.map(shot => json.encode(shot)), whole = round.size
+  for damage in damages.filter(it => it.garden == garden) {
+    at = Int(damage.at) % round.size
+    whole = min(whole, at)
+    shots[at] = match damage.harm {
+      :missing(setting) => rewritten(round[at], setting, none)
+      :too_low(setting) => rewritten(round[at], setting, setting.too_low)
+      :too_high(setting) => rewritten(round[at], setting, setting.too_high)
+      :as_setting(setting, which) => rewritten(round[at], setting, junk[which])
+      :as_shot(which) => junk[which]
+      :as_list(which) => return (junk[which], 0)
+    }
+  }
+
+  ("[{shots.join(",")}]", whole)
+}
+
+fn expect_records(tab: BrowserTab, strokes: [Int]) {
+  for garden in Garden.all {
+    go_to(tab, garden)
+    expect tab.count(css(".diagram .number")) == strokes[Int(garden)]
+    expect has_star(tab, garden) == (strokes[Int(garden)] == par.par(garden))
+  }
+}
+
+test "whatever is damaged, each garden keeps its own shots up to that, before and after a save" (
+  damages: Damages,
+  played: Garden,
+) {
+  set_time_limit(120s)
+  rounds = Garden.all.map(garden => damaged_round(garden, damages))
+  entries = Garden.all.map(garden => "\"{garden.name}\":{rounds[Int(garden)].0}")
+  tab = open_with(`{"shots":{` + entries.join(",") + "}}")
+  var strokes = rounds.map(round => round.1)
+  expect_records(tab, strokes)
+
+  // A miss is a record only where there's none.
+  go_to(tab, played)
+  line_up(tab, feeble_tap)
+  tab.click("Strike")
+  tab.reload()
+  strokes[Int(played)] = max(strokes[Int(played)], 1)
+  expect_records(tab, strokes)
 }
