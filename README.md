@@ -27,8 +27,7 @@ It's written in Stet, whose pages are experimental. It has been tried only in Ch
 - **Should a double click count once everywhere?** It does on Strike. On Retake it spends two
   retakes, and on the rules' "To the lawn" its second press lands on the grass and moves a ring.
 - **Should a record outlast a change to the physics or a garden?** Only its shots are saved, so such
-  a change can shorten it or take its star. And if one saved shot is damaged, every garden starts
-  without a record, though the old text is kept in the browser.
+  a change can shorten it or take its star.
 
 ## The rules
 
@@ -54,6 +53,12 @@ The brief left these open, so they were decided here.
 - **A run has three retakes,** each of which undoes a stroke. A run in progress waits while you visit
   another garden, but a reload starts it again. A stroke counts toward the record as soon as it's
   struck, even if you leave before the balls stop.
+- **A garden's record is its saved shots up to the first damaged one.** A shot is damaged if a setting
+  is missing, given twice, not a number or out of range. It's never repaired or skipped, and it and
+  the shots after it are dropped at the next save. A garden whose entry isn't a list has no record.
+  Damage to one garden's shots never changes another's record or star.
+- **Saved text that can't be read garden by garden,** because it isn't JSON of that shape or names a
+  garden twice, gives no records. It's kept in the browser under another key at the next save.
 
 ## What's proved
 
@@ -92,6 +97,9 @@ it. That those contacts are the true ones is only tested.
   Every other garden keeps its record, or stays without one.
 - A garden's record earns its star once a full round in par or better has been offered, and no
   later run takes that away.
+- When damaged text is read garden by garden, each garden gets just the shots of its own entry, up to
+  the first that can't be read as a shot, or none if the entry isn't a list. Splitting the text into
+  entries and telling a damaged shot are only tested.
 
 The proofs suppose that memory doesn't run out.
 
@@ -115,6 +123,8 @@ The proofs suppose that memory doesn't run out.
 - **The page:** dragging, a drag that's cancelled, the sliders and keys, and what the panel and the
   diagram show. Generated sessions of strokes, retakes, visits, replays and reloads are compared
   with a plain model, in two of the gardens.
+- **Damaged records on the page.** Generated damage is done to any gardens' saved rounds, and every
+  garden's record and star are read back, at opening and after a save.
 
 No test listens to the sound.
 

@@ -2,9 +2,10 @@
 import storage
 import ./rules/gardens { Garden }
 import ./rules/longest { Records }
+import ./rules/reading { read_records }
 import ./rules/run { Run }
 
-live saved = storage.slot("longest-runs", Records {})
+live saved = storage.slot("longest-runs", Records {}, from_text: read_records)
 
 // The records as they were before the stroke that's rolling, so that they don't give it away.
 var before_stroke: Records? = none

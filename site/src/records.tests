@@ -122,9 +122,11 @@ fn damaged_round(garden: Garden, damages: [Damage]) -> (Text, Int) {
 
 fn expect_records(tab: BrowserTab, strokes: [Int]) {
   for garden in Garden.all {
+    is_whole = strokes[Int(garden)] == par.par(garden)
+    expect has_star(tab, garden) == is_whole
+    if is_whole { continue }
     go_to(tab, garden)
     expect tab.count(css(".diagram .number")) == strokes[Int(garden)]
-    expect has_star(tab, garden) == (strokes[Int(garden)] == par.par(garden))
   }
 }
 
@@ -146,4 +148,12 @@ test "whatever is damaged, each garden keeps its own shots up to that, before an
   tab.reload()
   strokes[Int(played)] = max(strokes[Int(played)], 1)
   expect_records(tab, strokes)
+}
+
+test "text that can't be read garden by garden gives no records, and is kept at the next save" {
+  cut_off = `{"shots":{"vicarage":` + json.encode(gardeners_round(:vicarage))
+  tab = open_with(cut_off)
+  expect badges(tab) == ["0/3", "0/4", "0/3", "0/6", "0/4", "0/4", "0/5"]
+  play(tab, gardeners_round(:vicarage)[0])
+  expect badges(tab)[0] == "1/3" and tab.stored(:local, "longest-runs.unread") == cut_off
 }
