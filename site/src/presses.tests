@@ -1,5 +1,5 @@
-import test_tabs { css, wait }
-import ./helpers { open_muted, place_of, play_like_gardener, readings, score }
+import test_tabs { BrowserTab, css, open_blank_tab, wait }
+import ./helpers { feeble_tap, open_muted, place_of, play, play_like_gardener, readings, score }
 
 with test_tabs
 
@@ -41,4 +41,57 @@ test "a double click on To the lawn leaves the stroke as it was, and a later dra
   tab.point_at(css(".court"), 276.0, 306.0)
   tab.pointer_up()
   expect place_of(tab, ".guide.red .ring") == "275.7 306.0"
+}
+
+// Every button on the page, and the shade round the rules, which closes them as a button does.
+table Control | target: Text {
+  rules       | "How to play"
+  lawn        | "To the lawn"
+  shade       | css("dialog")
+  mute        | "Mute"
+  garden      | css(".gardens [role=tab]:nth-child(2)")
+  strike      | "Strike"
+  play_again  | "Play again"
+  retake      | "Retake (3)"
+  start_over  | "Start over"
+  onward      | "Next: Rectory"
+  replay      | "Replay it on the lawn"
+  gardener    | "Watch the gardener's round"
+  stop        | "Stop watching"
+}
+
+fn open_to_press(control: Control, width: Int, browser: Str) -> BrowserTab {
+  tab = open_blank_tab(browser: browser)
+  tab.resize(width, 800)
+  tab.store(:local, "muted", "true")
+  tab.visit("/")
+  tab.set_frame_rate(10)
+  match control {
+    :lawn | :shade => tab.click("How to play")
+    :play_again => play(tab, feeble_tap)
+    :retake | :start_over | :replay => play_like_gardener(tab, :vicarage, 2)
+    :onward => play_like_gardener(tab, :vicarage, 3)
+    :stop => tab.click("Watch the gardener's round")
+    :rules | :mute | :garden | :strike | :gardener => {}
+  }
+
+  wait(2s)
+  tab
+}
+
+// All that the page shows once any stroke has stopped, and where the focus is.
+fn outcome(control: Control, width: Int, is_double: Bool) -> (Text, List<Text>) {
+  tab = open_to_press(control, width, if is_double { "double" } else { "single" })
+  if control == :shade { tab.point_at(control.target, -3.0, 200.0) }
+  if is_double { tab.double_click(control.target) } else { tab.click(control.target) }
+  wait(4s)
+  shown = (tab.screen(), tab.texts(css(":focus")))
+  tab.close()
+  shown
+}
+
+test "a double click on any button does just what one click does" {
+  set_time_limit(120s)
+  (control, width) = (each(Control.all), each(1280, 390))
+  expect outcome(control, width, true) == outcome(control, width, false)
 }
