@@ -13,6 +13,7 @@ It's written in Stet, whose pages are experimental. It has been tried only in Ch
 
     stet run --watch    # serves it at http://127.0.0.1:8080 (needs Node 22.15 or later)
     stet test           # runs the tests, some of them in Chromium
+    stet test --scripts # also tries double taps (needs Python 3.10 or later)
     stet prove          # proves the claims
     stet release        # writes the site to site/dist
 
@@ -24,8 +25,6 @@ It's written in Stet, whose pages are experimental. It has been tried only in Ch
   knocked into yours keeps the run alive, and a partner that rebounds into it reads "You hit Red".
 - **Should Start over work before the first stroke, once retakes are spent?** Today only the N key
   gets them back from there, and with a mouse or a finger you have to play a stroke first.
-- **Should a double click count once everywhere?** It does on Strike. On Retake it spends two
-  retakes, and on the rules' "To the lawn" its second press lands on the grass and moves a ring.
 - **Should a record outlast a change to the physics or a garden?** Only its shots are saved, so such
   a change can shorten it or take its star.
 
@@ -53,6 +52,10 @@ The brief left these open, so they were decided here.
 - **A run has three retakes,** each of which undoes a stroke. A run in progress waits while you visit
   another garden, but a reload starts it again. A stroke counts toward the record as soon as it's
   struck, even if you leave before the balls stop.
+- **A double click or tap on a button does what one click does,** whatever lies under its second
+  press, and so does one on the shade round How to play. So one press of a button, single or double,
+  spends at most one retake and plays at most one stroke. The browser says what a double click is. A
+  double tap is a second within half a second and 40 pixels. Every press of a key counts.
 - **A garden's record is its saved shots up to the first damaged one.** A shot is damaged if a setting
   is missing, given twice, not a number or out of range. It's never repaired or skipped, and it and
   the shots after it are dropped at the next save. A garden whose entry isn't a list has no record.
@@ -123,6 +126,8 @@ The proofs suppose that memory doesn't run out.
 - **The page:** dragging, a drag that's cancelled, the sliders and keys, and what the panel and the
   diagram show. Generated sessions of strokes, retakes, visits, replays and reloads are compared
   with a plain model, in two of the gardens.
+- **Double presses.** A double click on each button is compared with a single one, at a desktop's
+  width and a phone's. A script does the same for some with a finger, a pen and a slow mouse.
 - **Damaged records on the page.** Generated damage is done to any gardens' saved rounds, and every
   garden's record and star are read back, at opening and after a save.
 
@@ -132,7 +137,8 @@ No test listens to the sound.
 
 In site/src, rules/ has the game as plain functions, with no page in them. Start at referee.stet for
 the rules, shot.stet for the split and roll.stet for the physics. drawing/ has the SVG, panel/ has
-the controls and the score, and game.stet has the state that joins them.
+the controls and the score, and game.stet has the state that joins them. presses.stet stops the
+second press of a double click or tap for the whole page, so a new button needs no guard of its own.
 
 The page uses Stet's look, icons, tabs, dialog, tooltips and shortcuts. It leaves three parts that
 might have fitted:

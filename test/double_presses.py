@@ -159,6 +159,7 @@ def differences(chromium):
         (1280, open_rules, "To the lawn", "pen", [(0.1, 3)]),
 
         # A player may have set the mouse to allow a slow double click.
+        (1280, no_setup, "How to play", "mouse", [(0.9, 0)]),
         (1280, open_rules, "To the lawn", "mouse", [(0.9, 0)]),
         (390, rules_over_slider, "To the lawn", "mouse", [(0.9, 0)]),
     ]:
@@ -172,6 +173,18 @@ def differences(chromium):
         yield "a later tap on Retake was dropped"
     if "Drag: " in outcome(chromium, 1280, open_rules, "To the lawn", "finger", (0.1, -200)):
         yield "a quick tap far from To the lawn didn't take hold of a ring"
+
+    # The first click comes while the balls roll, and the second once they've ended the run.
+    page = Page(chromium, 1280)
+    page.read("document.querySelector('#strike').click()")
+    page.pause()
+    page.press("mouse", page.place_of("Strike"), after=0.05)
+    page.wait_until("document.querySelector('#strike').innerText == 'Play again'")
+    page.pause()
+    page.press("mouse", page.place_of("Play again"), after=0.6, count=2)
+    page.pause()
+    if "Play again" not in page.read(SHOWN):
+        yield "a double click that began on Strike pressed Play again"
 
 
 class QuietFiles(http.server.SimpleHTTPRequestHandler):

@@ -8,6 +8,7 @@ import ./help { Help }
 import ./panel/controls { Buttons, Sliders }
 import ./panel/scorecard { Ruling, Score }
 import ./picker { GardenPicker }
+import ./presses
 import ./record_book { RecordBook }
 import ./rules/gardens { Garden }
 import ./rules/par { par }
@@ -31,7 +32,7 @@ fn press(event: KeyEvent) {
 }
 
 view Page() {
-  <main on.keydown={press(event)}>
+  <main on.mount={presses.watch()} on.keydown={press(event)}>
     <Masthead/>
     <GardenPicker/>
     <tabs.Panel id="gardens">

@@ -24,7 +24,8 @@ pub view Court() {
     viewBox={svg.view_box}
     role="img"
     aria-label="The lawn"
-    on.pointerdown={dragging.begin(event)}
+    on.pointerdown={dragging.press(event)}
+    on.mousedown={dragging.confirm_mouse_press()}
     on.pointermove={dragging.follow(event)}
     on.pointerup={dragging.end(event)}
     on.pointercancel={dragging.cancel(event)}

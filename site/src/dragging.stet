@@ -8,11 +8,24 @@ data Drag { pointer: Int, grip: Grip }
 
 var drag: Drag? = none
 
+// A mouse's pointerdown doesn't say whether it's the second of a double click on a button. So it
+// waits here for the mousedown that comes straight after, which presses.stet stops if it is.
+var mouse_press: PointerEvent? = none
+
 pub var has_dragged = false
 
 pub live is_dragging = @drag is not none
 
-pub fn begin(event: PointerEvent) {
+pub fn press(event: PointerEvent) {
+  @mouse_press = none
+  if event.touch or event.pen { begin(event) } else { @mouse_press = event }
+}
+
+pub fn confirm_mouse_press() {
+  if @mouse_press.take() is some(event) { begin(event) }
+}
+
+fn begin(event: PointerEvent) {
   if event.button != 0 or @is_dragging or not game.is_aiming { return }
 
   place = svg.place_of(event)

@@ -83,7 +83,15 @@ fn open_to_press(control: Control, width: Int, browser: Str) -> BrowserTab {
 fn outcome(control: Control, width: Int, is_double: Bool) -> (Text, List<Text>) {
   tab = open_to_press(control, width, if is_double { "double" } else { "single" })
   if control == :shade { tab.point_at(control.target, -3.0, 200.0) }
-  if is_double { tab.double_click(control.target) } else { tab.click(control.target) }
+  if is_double {
+    tab.double_click(control.target)
+  } else if control == :shade {
+    tab.pointer_down()
+    tab.pointer_up()
+  } else {
+    tab.click(control.target)
+  }
+
   wait(4s)
   shown = (tab.screen(), tab.texts(css(":focus")))
   tab.close()

@@ -96,9 +96,7 @@ fn stop_watching() {
   Window.focus("strike")
 }
 
-fn press_main_button(event: PointerEvent) {
-  // The first click of a double click may have changed what the button does.
-  if event.click_count > 1 { return }
+fn press_main_button() {
   if game.shown.run.card.is_over { game.start_again() } else { game.strike() }
 }
 
@@ -110,7 +108,7 @@ view PlayButtons() {
     id="strike"
     class="primary"
     aria-disabled={game.strike.running or not (@is_over or game.has_room)}
-    on.click={press_main_button(event)}
+    on.click={press_main_button()}
   >
     if @is_over { "Play again" } else { "Strike" }
   </button>
