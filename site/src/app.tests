@@ -108,6 +108,17 @@ test "starting over while the balls roll leaves nothing of that run on the lawn"
   expect score(tab) == ["0 of 3", "0", "3"] and place_of(tab, ".ball.red") == "130.0 385.0"
 }
 
+test "Start over brings back the retakes after the first stroke has been retaken" {
+  tab = open_muted()
+  expect tab.is_disabled("Start over")
+  play(tab, feeble_tap)
+  tab.click("Retake (3)")
+  expect tab.is_enabled("Start over")
+  tab.click("Start over")
+  expect readings(tab) == ["63.0°", "30.0° right", "half roll, 50%", "40%"]
+  expect tab.is_visible("Retake (3)") and tab.is_disabled("Start over")
+}
+
 test "a double click on Play again doesn't play the first stroke too" {
   set_time_limit(120s)
   tab = open_muted()
