@@ -107,6 +107,12 @@ fn expect_to_show(tab: BrowserTab, model: Model) {
 
   expect score(tab)[..2] == ["{hoops[run.good]} of {all}", "{run.strokes()}"]
   expect tab.is_enabled("Retake ({retakes})") == model.can_retake()
+
+  // Exactly one button leads to a new run, unless this one is as good as new.
+  is_over = run.has_missed or model.is_full(run)
+  is_new = run == Tally {} and retakes == 3
+  expect tab.is_visible("Play again") == is_over
+  expect tab.is_enabled("Start over") == not (is_over or is_new)
 }
 
 fn follow(steps: [Step]) {
