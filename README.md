@@ -23,8 +23,6 @@ It's written in Stet, whose pages are experimental. It has been tried only in Ch
   Today the run can go no farther. The ball could be moved out, so that the earned stroke is played.
 - **Is it a hit when the other ball runs into yours?** Today any touch counts, so a fresh ball that's
   knocked into yours keeps the run alive, and a partner that rebounds into it reads "You hit Red".
-- **Should Start over work before the first stroke, once retakes are spent?** Today only the N key
-  gets them back from there, and with a mouse or a finger you have to play a stroke first.
 - **Should a record outlast a change to the physics or a garden?** Only its shots are saved, so such
   a change can shorten it or take its star.
 
@@ -52,6 +50,8 @@ The brief left these open, so they were decided here.
 - **A run has three retakes,** each of which undoes a stroke. A run in progress waits while you visit
   another garden, but a reload starts it again. A stroke counts toward the record as soon as it's
   struck, even if you leave before the balls stop.
+- **Start over** begins a new run, with three retakes. It works once a stroke stands or a retake has
+  been spent, except when the main button reads "Play again".
 - **A double click or tap on a button does what one click does,** whatever lies under its second
   press, and so does one on the shade round How to play. So one press of a button, single or double,
   spends at most one retake and plays at most one stroke. The browser says what a double click is. A

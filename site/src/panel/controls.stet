@@ -116,7 +116,7 @@ view PlayButtons() {
     <Icon name={icons.undo_2}/>
     "Retake ({game.shown.retakes_left})"
   </button>
-  <button disabled={@is_over or game.shown.run.strokes.is_empty()} on.click={game.start_again()}>
+  <button disabled={@is_over or game.shown.is_untouched()} on.click={game.start_again()}>
     <Icon name={icons.rotate_ccw}/>
     "Start over"
   </button>

@@ -50,6 +50,11 @@ pub fn Attempt.strike(edit self) -> Bool {
   true
 }
 
+// Lining up a shot doesn't count, since it costs nothing.
+pub fn Attempt.is_untouched(self) -> Bool {
+  @run.strokes.is_empty() and @retakes_left == retakes_allowed
+}
+
 pub fn Attempt.can_retake(self) -> Bool {
   @retakes_left > 0 and @run.strokes.size > 0 and not @run.card.is_complete()
 }
