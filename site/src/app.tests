@@ -174,6 +174,25 @@ test "a borrowed ball, a leg and a hoop out of order each end the run, until the
   expect tab.is_disabled("Retake (0)")
 }
 
+test "a partner that rebounds into your ball is said to have been touched" {
+  tab = open_muted()
+  go_to(tab, :fountain)
+  play(tab, Shot { line: 347.0, aim: -16.0, strength: 58.0, follow_through: 82.5 })
+  play(tab, Shot { line: 359.0, aim: 11.5, strength: 99.0, follow_through: 7.0 })
+  reason = "Your ball touched Red, but you'd already borrowed it on the way to hoop 2."
+  expect verdict(tab) == ["The run is over", reason] and score(tab)[0] == "1 of 4"
+  expect tab.texts(css(".verdict .contacts li")) == ["Hit Red"]
+  expect tab.texts(css(".strokes p"))[1] == "From Red. {reason}"
+}
+
+test "a partner that knocks your ball through the hoop has been hit, and the hoop counts" {
+  tab = open_muted()
+  play(tab, Shot { line: 270.0, aim: 0.0, strength: 100.0, follow_through: 0.0 })
+  expect verdict(tab)
+    == ["Hoop 1 passed", "Play from Red. Your ball must pass hoop 2, or hit Yellow."]
+  expect tab.texts(css(".verdict .contacts li")) == ["Hit Red", "Through hoop 1"]
+}
+
 test "a hoop doesn't count from the wrong side" {
   tab = open_muted()
   go_to(tab, :rectory)
