@@ -1,3 +1,4 @@
+import ./ball { Ball }
 import ./gardens { Garden }
 import ./par { gardeners_round }
 import ./run { replay }
@@ -89,4 +90,43 @@ test "however your ball rattles, the record is short and accounts for every cont
   }
 
   expect rattles > 10
+}
+
+// How far a ball went in the instant before `time`.
+fn pace(stroke: Stroke, ball: Ball, time: F64) -> F64 {
+  places = [time - 1e-6, time].flat_map(
+    at => stroke.roll.balls_at(at).filter(placed => placed.ball == ball)
+  )
+  places[0].place.distance_to(places[1].place)
+}
+
+test "whichever ball ran into which, a touch that ends a run is told in the same words" {
+  set_time_limit(120s)
+  var ran_into = 0, was_run_into = 0
+  for garden in Garden.all {
+    for played in 0..gardeners_round(garden).size {
+      before = gardeners(garden, played)
+      for step in 0..360 {
+        (aim, follow_through) = (F64(step % 5 * 8 - 16), F64(step % 3 * 50))
+        shot = Shot { line: F64(step), aim, strength: 100.0, follow_through }
+        run = before.after(shot) else continue
+        stroke = run.strokes[played]
+        if not run.card.is_over or stroke.roll.contacts().any(it => it is :passed(_, _)) {
+          continue
+        }
+
+        touch = stroke.roll.marks.first_where(mark => mark.contact is :hit(_)) else continue
+        :hit(ball) = touch.contact else continue
+
+        reason = "Your ball touched {ball.title}, but you'd already borrowed it on the way to hoop "
+          + "{before.card.hoops + 1}."
+        expect verdict(run, 1).detail == reason and account(stroke).ends_with(reason)
+        expect record(stroke, run.card.hoop_count).any(it => unpack(it).0 == "Hit {ball.title}")
+        is_faster = pace(stroke, :white, touch.time) > pace(stroke, ball, touch.time)
+        if is_faster { ran_into += 1 } else { was_run_into += 1 }
+      }
+    }
+  }
+
+  expect ran_into > 10 and was_run_into > 10
 }
