@@ -21,8 +21,6 @@ It's written in Stet, whose pages are experimental. It has been tried only in Ch
 
 - **Should a boxed-in partner be moved clear?** A stroke can earn a ball that has no room round it.
   Today the run can go no farther. The ball could be moved out, so that the earned stroke is played.
-- **Is it a hit when the other ball runs into yours?** Today any touch counts, so a fresh ball that's
-  knocked into yours keeps the run alive, and a partner that rebounds into it reads "You hit Red".
 - **Should a record outlast a change to the physics or a garden?** Only its shots are saved, so such
   a change can shorten it or take its star.
 
@@ -36,6 +34,8 @@ It's written in Stet, whose pages are experimental. It has been tried only in Ch
 
 The brief left these open, so they were decided here.
 
+- **Any touch between your ball and another is a hit,** once the two have been struck, whichever ran
+  into which. So a fresh ball that's knocked into yours keeps the run alive.
 - **After a hoop** you go on from the last ball that the stroke hit, or from the same partner if it
   hit none. That's the first loan toward the next hoop, and the other balls are fresh.
 - **Without a hoop,** you borrow the last fresh ball that you hit. Hitting a used ball as well, or

@@ -156,7 +156,8 @@ test "a borrowed ball, a leg and a hoop out of order each end the run, until the
   set_time_limit(120s)
   tab = open_muted()
   play(tab, Shot { line: 310.0, aim: 5.0, strength: 100.0, follow_through: 100.0 })
-  expect verdict(tab)[1] == "You hit Red, but you'd already borrowed it on the way to hoop 1."
+  expect verdict(tab)[1]
+    == "Your ball touched Red, but you'd already borrowed it on the way to hoop 1."
   expect tab.texts(css(".verdict .contacts li")) == ["Hit Red"]
   expect tab.count(css(".verdict .counts")) == 0
 
@@ -244,7 +245,8 @@ test "the buttons stay on the screen after your ball has rattled in a narrow gap
   play(tab, Shot { line: 50.5, aim: 13.5, strength: 90.5, follow_through: 83.5 })
   play(tab, Shot { line: 336.0, aim: 43.0, strength: 84.5, follow_through: 18.5 })
   play(tab, Shot { line: 223.0, aim: 31.0, strength: 82.5, follow_through: 93.5 })
-  expect verdict(tab)[1] == "You hit Red, but you'd already borrowed it on the way to hoop 3."
+  expect verdict(tab)[1]
+    == "Your ball touched Red, but you'd already borrowed it on the way to hoop 3."
   expect tab.texts(css(".verdict .contacts li")) == ["Hit Red ×65", "Off the boards ×57"]
 
   (top, button) = (tab.bounding_box(css("main")), tab.bounding_box("Play again"))

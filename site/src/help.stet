@@ -23,7 +23,9 @@ pub view Help(on.close) {
       </li>
       <li>
         <strong>"Keep the run alive. "</strong>
-        "Your ball must pass the next hoop, the way its arrows point, or hit a fresh ball."
+        "Your ball must pass the next hoop, the way its arrows point, or hit a fresh ball. "
+        "Once the two are struck, any touch between your ball and another is a hit, whichever ran "
+        "into which."
       </li>
       <li>
         <strong>"Borrow each ball once between hoops. "</strong>

@@ -1,4 +1,4 @@
-import test_tabs { open_tab, wait }
+import test_tabs { css, open_tab, wait }
 import ./helpers { feeble_tap, line_up, open_muted, play_like_gardener, score, verdict }
 
 with test_tabs
@@ -40,6 +40,13 @@ test "no key plays the player's run during a replay, or behind the rules" {
   wait(4s)
   tab.click("To the lawn")
   expect score(tab) == ["0 of 3", "0", "3"] and not tab.is_visible("To the lawn")
+}
+
+test "the rules say that any touch is a hit" {
+  tab = open_muted()
+  tab.click("How to play")
+  rule = "any touch between your ball and another is a hit, whichever ran into which."
+  expect tab.has_text(css("dialog"), rule)
 }
 
 test "a stroke plays with the sound on, and the sound stays off after a reload" {

@@ -86,7 +86,7 @@ fn explain(fault: Fault, next: Int) -> Text {
       "Hoop {hoop} had been passed already. Hoop {next} was next."
     :out_of_order(hoop) => "Hoop {hoop} doesn't count yet. Hoop {next} was next."
     :already_borrowed(ball) =>
-      "You hit {ball.title}, but you'd already borrowed it on the way to hoop {next}."
+      "Your ball touched {ball.title}, but you'd already borrowed it on the way to hoop {next}."
     :wrong_ball(ball) => "{ball.title} went through hoop {next}, but only your own ball scores."
     :clipped_hoop => "Your ball clipped a leg of hoop {next}, and didn't get through."
     :missed => "Your ball didn't pass hoop {next}, and hit no fresh ball."
