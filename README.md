@@ -17,13 +17,6 @@ It's written in Stet, whose pages are experimental. It has been tried only in Ch
     stet prove          # proves the claims
     stet release        # writes the site to site/dist
 
-## Open questions
-
-- **Should a boxed-in partner be moved clear?** A stroke can earn a ball that has no room round it.
-  Today the run can go no farther. The ball could be moved out, so that the earned stroke is played.
-- **Should a record outlast a change to the physics or a garden?** Only its shots are saved, so such
-  a change can shorten it or take its star.
-
 ## The rules
 
 - Every stroke starts with your ball touching its partner, which is Red at first.
@@ -43,8 +36,10 @@ The brief left these open, so they were decided here.
 - **A hoop is passed** when your ball's center crosses the line between its legs. One stroke can pass
   several, and the last one finishes the round.
 - **Nothing goes out of play.** Balls bounce off the boards, hedges, beds and hoops. A stroke is
-  refused while there's no room to put your ball down. If no setting of the Placement slider has
-  room, the page says that your partner is boxed in, and you can only retake or start over.
+  refused while there's no room to put your ball down.
+- **A boxed-in partner isn't moved,** since balls are played where they lie. If no setting of the
+  Placement slider has room, the page says that your partner is boxed in, and you can only retake or
+  start over.
 - **The longest run** has the most hoops, and then the most strokes that kept it alive. Of two full
   rounds, the one with fewer strokes is kept. A tie goes to the newer run.
 - **A run has three retakes,** each of which undoes a stroke. A run in progress waits while you visit
@@ -56,10 +51,12 @@ The brief left these open, so they were decided here.
   press, and so does one on the shade round How to play. So one press of a button, single or double,
   spends at most one retake and plays at most one stroke. The browser says what a double click is. A
   double tap is a second within half a second and 40 pixels. Every press of a key counts.
-- **A garden's record is its saved shots up to the first damaged one.** A shot is damaged if a setting
-  is missing, given twice, not a number or out of range. It's never repaired or skipped, and it and
-  the shots after it are dropped at the next save. A garden whose entry isn't a list has no record.
-  Damage to one garden's shots never changes another's record or star.
+- **A record is only its shots,** which are ruled on afresh whenever they're read. So a change to
+  the physics or a garden may alter it.
+- **A garden's record is its saved shots up to the first damaged one.** A shot is damaged if a
+  setting is missing, given twice, not a number or out of range. It's never repaired or skipped, and
+  it and the shots after it are dropped at the next save. A garden whose entry isn't a list has no
+  record. Damage to one garden's shots never changes another's record or star.
 - **Saved text that can't be read garden by garden,** because it isn't JSON of that shape or names a
   garden twice, gives no records. It's kept in the browser under another key at the next save.
 
@@ -100,9 +97,9 @@ it. That those contacts are the true ones is only tested.
   Every other garden keeps its record, or stays without one.
 - A garden's record earns its star once a full round in par or better has been offered, and no
   later run takes that away.
-- When damaged text is read garden by garden, each garden gets just the shots of its own entry, up to
-  the first that can't be read as a shot, or none if the entry isn't a list. Splitting the text into
-  entries and telling a damaged shot are only tested.
+- When damaged text is read garden by garden, each garden gets just the shots of its own entry, up
+  to the first that can't be read as a shot, or none if the entry isn't a list. Splitting the text
+  into entries and telling a damaged shot are only tested.
 
 The proofs suppose that memory doesn't run out.
 
