@@ -15,7 +15,8 @@ SHOWN = """JSON.stringify([
 class Chromium:
     """Speaks the DevTools protocol, which Chromium reads from file 3 and answers on file 4."""
 
-    def __init__(self, program, profile):
+    def __init__(self, program, profile, site):
+        self.site = site
         self.process = subprocess.Popen(
             ["sh", "-c", 'exec "$@" 3<&0 4>&1 </dev/null >/dev/null 2>&1', "sh", program,
              "--headless", "--no-sandbox", "--remote-debugging-pipe", "--mute-audio",
@@ -51,7 +52,7 @@ class Page:
         self.call("Emulation.setDeviceMetricsOverride",
                   width=width, height=800, deviceScaleFactor=1, mobile=width < 500)
         self.call("Emulation.setTouchEmulationEnabled", enabled=True)
-        self.call("Page.navigate", url=os.environ["URL"])
+        self.call("Page.navigate", url=chromium.site)
         self.wait_until("document.querySelector('#strike') !== null")
         self.clock = time.time()
 
@@ -196,10 +197,10 @@ def main():
     program = os.environ.get("CHROME_PATH") or shutil.which("chromium")
     assert program, "Chromium isn't on PATH, and CHROME_PATH isn't set"
     files = functools.partial(QuietFiles, directory=os.environ["SITE"])
-    server = http.server.ThreadingHTTPServer(("127.0.0.1", int(os.environ["PORT"])), files)
+    server = http.server.ThreadingHTTPServer(("127.0.0.1", 0), files)
     threading.Thread(target=server.serve_forever, daemon=True).start()
     with tempfile.TemporaryDirectory(ignore_cleanup_errors=True) as profile:
-        chromium = Chromium(program, profile)
+        chromium = Chromium(program, profile, f"http://127.0.0.1:{server.server_port}")
         try:
             found = list(differences(chromium))
         finally:
