@@ -7,7 +7,8 @@ seven gardens, and your longest run in each is kept in the browser and drawn as 
 
 Drag the two rings to where the balls should stop, or set the placement, aim, follow-through and
 strength with the sliders, and press **Strike**. The rings show the roll on open grass, so collisions
-are yours to judge. If you're stuck, watch the gardener's round, which sets the par.
+are yours to judge. If you're stuck, work the position out in **Practice**, or watch the gardener's
+round, which sets the par.
 
 It's written in Stet, whose pages are experimental. It has been tried only in Chromium.
 
@@ -59,6 +60,38 @@ The brief left these open, so they were decided here.
   record. Damage to one garden's shots never changes another's record or star.
 - **Saved text that can't be read garden by garden,** because it isn't JSON of that shape or names a
   garden twice, gives no records. It's kept in the browser under another key at the next save.
+
+## Practice
+
+Three rules always hold.
+
+- Practice never changes a record, a star or your run, except by Use this stroke, which costs exactly
+  one retake.
+- A forecast is exactly what Strike then does.
+- The gardener's stroke keeps the run alive or finishes it, and what he promises comes true.
+
+And this is how it goes.
+
+- **Practice** (P) opens a copy of your run with the same stroke lined up, and **Practice it** a copy
+  of your longest. A run that's over opens before its last stroke, with that lined up. One that's
+  boxed in isn't over, so it opens as it stands. Both are free, and unavailable while balls roll, in
+  a replay and in practice.
+- **Undo** (R) takes Retake's place. It's unlimited, lines up the stroke undone, and goes back as far
+  as the garden's start, even from a full round. Start over, Play again and N restart the practice
+  from the garden's start. A full round in practice doesn't offer the next garden.
+- **The forecast** draws the true path and stopping place of every ball that the lined-up stroke
+  would move, and lists its contacts under what it would earn. Without room, there's none.
+- **Ask the gardener** (G) lines up the best stroke that he finds. Best is one that finishes the
+  round, then one with a stroke after it, then any that keeps the run alive, and among equals he
+  prefers a hoop. If he finds none, your stroke stays. While every standing stroke follows his own
+  round, he gives its next. The same position always gets the same advice, on settings that the
+  sliders can make. If you change the stroke or the position, or leave, he stops and his words go.
+- **Back to my run** (P) drops the practice, even while its balls roll. So does visiting another
+  garden, starting a replay or reloading.
+- **Use this stroke** goes back with the practice stroke lined up in your run, unplayed, for one
+  retake. It needs a retake left, a lined-up stroke with room, and practice standing on exactly your
+  run's strokes, or on all but the last, which the same retake then takes back. A run that's a full
+  round can't use one.
 
 ## What's proved
 
