@@ -78,8 +78,9 @@ view LinedUp(run: Run, shot: Shot) {
   for placed in run.partners { <BallPiece placed={placed}/> }
   <BallPiece placed={Placed { ball: :white, place: @starts.yours }}/>
   if game.is_aiming and run.strokes.is_empty() and not dragging.has_dragged {
-    <Caption place={@landings.partner} text="Drag: Red stops here"/>
-    <Caption place={@landings.yours} text="Drag: you stop here" is_below/>
+    is_yours_lower = @landings.yours.y >= @landings.partner.y
+    <Caption place={@landings.partner} text="Drag: Red stops here" is_below={not is_yours_lower}/>
+    <Caption place={@landings.yours} text="Drag: you stop here" is_below={is_yours_lower}/>
   }
   if not run.has_room_for(shot) {
     <path class="no-room" d="M -9 -9 L 9 9 M 9 -9 L -9 9" transform={svg.placing(@starts.yours)}/>

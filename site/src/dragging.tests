@@ -1,5 +1,6 @@
 import test_tabs { BrowserTab, css, open_blank_tab, wait }
-import ./helpers { line_up, open_muted, place_of, readings, verdict }
+import ./helpers { go_to, line_up, open_muted, place_of, readings, verdict }
+import ./rules/gardens { Garden }
 import ./rules/shot { Shot }
 
 with test_tabs
@@ -130,4 +131,28 @@ test "a right click on the lawn leaves the shot alone" {
   point(tab, 300.0, 400.0)
   tab.right_click(css(".court"))
   expect shows_split(tab)
+}
+
+fn expect_labels_on_grass(tab: BrowserTab) {
+  (grass, labels) = (tab.bounding_box(css(".grass")), tab.bounding_boxes(css(".caption")))
+  expect labels.size == 2 and not labels[0].overlaps(labels[1])
+  for label in labels {
+    expect grass.x <= label.x and label.x + label.width <= grass.x + grass.width
+    expect grass.y <= label.y and label.y + label.height <= grass.y + grass.height
+  }
+}
+
+test "both Drag labels are wholly on the lawn, in every garden and when a ring is off it" {
+  set_time_limit(120s)
+  tab = open_muted()
+  tab.resize(each(1280, 390), 800)
+  for garden in Garden.all {
+    go_to(tab, garden)
+    expect_labels_on_grass(tab)
+  }
+
+  for line in [0.0, 180.0, 270.0] {
+    line_up(tab, Shot { line, aim: -45.0, strength: 100.0, follow_through: 0.0 })
+    expect_labels_on_grass(tab)
+  }
 }

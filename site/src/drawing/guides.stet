@@ -20,14 +20,18 @@ pub view Guide(ball: Ball, from: Vector, to: Vector) {
   </g>
 }
 
-// A label over or under a ring, for a player who hasn't yet found that they can be dragged.
-pub view Caption(place: Vector, text: Str, is_below: Bool = false) {
-  x = place.x.clamp(110.0, lawn.width - 110.0)
+// How far a caption may reach from its middle, which is on a phone, where it's enlarged.
+const caption_reach = Vector { x: 124.0, y: 20.0 }
 
-  <g
-    class="caption"
-    transform={svg.placing(Vector { x, y: place.y + (if is_below { 40.0 } else { -40.0 }) })}
-  >
+// A label over or under a ring, for a player who hasn't yet found that they can be dragged. It
+// changes sides if it must, and stays on the lawn even when the ring doesn't.
+pub view Caption(place: Vector, text: Str, is_below: Bool) {
+  (top, bottom) = (caption_reach.y, lawn.height - caption_reach.y)
+  offset = if is_below { 40.0 } else { -40.0 }
+  y = if top <= place.y + offset <= bottom { place.y + offset } else { place.y - offset }
+  x = place.x.clamp(caption_reach.x, lawn.width - caption_reach.x)
+
+  <g class="caption" transform={svg.placing(Vector { x, y: y.clamp(top, bottom) })}>
     <rect x="-76" y="-12" width="152" height="24" rx="12"/>
     <text>{text}</text>
   </g>
