@@ -1,5 +1,6 @@
 // The row of gardens, each with how far the player has got in it.
 import icons { Icon }
+import page
 import widgets/tabs
 import ./game
 import ./records
@@ -7,6 +8,20 @@ import ./rules/gardens { Garden }
 import ./rules/longest { earns_star }
 
 pub view GardenPicker() {
+  // On a phone the row is wider than the screen. Only the row is scrolled, and never the page.
+  task reveal_tab {
+    restart on game.garden
+
+    if not Window.matches_media("(width < 52rem)") { return }
+    await next_draw()
+    row = page.rect("#gardens") else return
+    first = page.rect("#gardens [role=tab]") else return
+    chosen = page.rect("#gardens [aria-selected=true]") else return
+    if row.x <= chosen.x and chosen.x + chosen.width <= row.x + row.width { return }
+    left = chosen.x - first.x - (row.width - chosen.width) / 2.0
+    Window.scroll("gardens", left.to_int() else return, 0)
+  }
+
   <tabs.Tabs
     id="gardens"
     class="gardens"

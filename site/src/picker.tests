@@ -134,3 +134,15 @@ test "the game goes on when nothing can be saved" {
   play_like_gardener(tab, :rectory, 2)
   expect score(tab) == ["1 of 4", "2", "5"]
 }
+
+test "a phone that opens in a garden has that garden's tab in view" {
+  set_time_limit(120s)
+  tab = open_muted()
+  tab.resize(390, 800)
+  for garden in Garden.all.reversed() {
+    tab.store(:local, "garden", garden.name)
+    tab.reload()
+    chosen = tab.bounding_box(css(".gardens [aria-selected=true]", showing: garden.title))
+    expect 0.0 <= chosen.x and chosen.x + chosen.width <= 390.0
+  }
+}
