@@ -29,6 +29,19 @@ pub fn Attempt.new(lawn: Lawn) -> Attempt {
   Attempt { shot: opening_shot(fresh), run: fresh }
 }
 
+// An attempt that has played these shots, as far as they're allowed.
+pub fn Attempt.resumed(lawn: Lawn, shots: [Shot]) -> Attempt {
+  claim identical(result.run.lawn, lawn)
+
+  var attempt = Attempt(lawn)
+  for shot in shots {
+    attempt.shot = shot
+    if not attempt.strike() { break }
+  }
+
+  attempt
+}
+
 // Plays the shot that's lined up, and lines up the next. Returns false if it isn't allowed.
 pub fn Attempt.strike(edit self) -> Bool {
   claim result == (not old @run.card.is_over and (old @run).has_room_for(old @shot))
@@ -78,10 +91,25 @@ pub fn Attempt.retake(edit self) {
 
   if not @can_retake() { return }
 
+  @step_back()
+  @retakes_left -= 1
+}
+
+// This is free, so it's only for practice and for `retake`.
+pub fn Attempt.step_back(edit self) {
+  spec before = old self
+  claim @retakes_left == before.retakes_left and identical(@run.lawn, before.run.lawn)
+  claim if before.run.strokes.is_empty() {
+    identical(self, before)
+  } else {
+    earlier = before.run.shots()[..before.run.strokes.size - 1]
+    identical(some(@run), played(before.run.lawn, earlier))
+      and identical(@run.after(@shot), some(before.run))
+  }
+
   var shots = @run.shots()
   @shot = shots.pop() else return
   @run = replay(@run.lawn, shots)
-  @retakes_left -= 1
 }
 
 // A gentle split that straddles the way to the next hoop, so that there's something to adjust. It's
