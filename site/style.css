@@ -7,6 +7,8 @@
   --paper: light-dark(#f6f1e3, #171c17);
   --panel: light-dark(#fffdf6, #212821);
   --rule: light-dark(#ddd4bb, #394339);
+  --practice: light-dark(#35609c, #93b8ee);
+  --practice-panel: light-dark(#edf3fc, #1c2635);
 }
 
 html, body { background: var(--paper) }

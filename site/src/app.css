@@ -23,6 +23,32 @@ aside {
   background: var(--panel);
 }
 
+/* The bar goes in the room that's left under the lawn, and the panel reaches down beside it. */
+.practice { grid-template-rows: auto 1fr; row-gap: 0.5rem }
+.practice > :global(.practice-bar) { grid-area: 2 / 1; align-self: start }
+
+.practice aside {
+  position: relative;
+  grid-area: 1 / 2 / 3;
+  border: 1px dashed var(--practice);
+  background: var(--practice-panel);
+}
+
+.legend {
+  position: absolute;
+  top: 0;
+  left: 50%;
+  translate: -50% -50%;
+  margin: 0;
+  padding: 0 0.7rem;
+  border-radius: 1rem;
+  background: var(--practice);
+  color: var(--panel);
+  font-size: 0.8rem;
+  font-weight: 600;
+  white-space: nowrap;
+}
+
 .onward {
   justify-self: start;
   margin-top: 0.3rem;
@@ -43,4 +69,5 @@ aside {
   aside > :global(.buttons) { order: -2 }
   aside > :global(.verdict) { order: -1 }
   aside > :global(.scorecard) { order: 1 }
+  .practice aside { grid-area: auto; margin-top: 0.6rem; padding-top: 1.1rem }
 }

@@ -6,6 +6,7 @@ import ./court { Court }
 import ./game
 import ./help { Help }
 import ./panel/controls { Buttons, Sliders }
+import ./panel/practice_bar { PracticeBar }
 import ./panel/scorecard { Ruling, Score }
 import ./picker { GardenPicker }
 import ./presses
@@ -24,8 +25,9 @@ fn press(event: KeyEvent) {
   shortcut = @listener.press(event, help.commands) else return
   match shortcut {
     :strike => game.strike()
-    :retake => game.retake()
+    :retake => game.take_back()
     :start_again => game.start_again()
+    :practice => if game.is_practice { game.back_to_own_run() } else { game.practice_own_run() }
     :mute => sound.toggle()
     :help => @shows_help = true
   }
@@ -36,8 +38,9 @@ view Page() {
     <Masthead/>
     <GardenPicker/>
     <tabs.Panel id="gardens">
-      <div class="game">
+      <div class="game" class.practice={game.is_practice}>
         <Court/>
+        if game.is_practice { <PracticeBar/> }
         <Panel/>
       </div>
       <RecordBook garden={game.garden} key={game.garden}/>
@@ -71,14 +74,16 @@ view Masthead() {
 }
 
 view Panel() {
-  <aside aria-label="The run">
+  <aside aria-label={if game.is_practice { "The practice" } else { "The run" }}>
+    if game.is_practice { <p class="legend">"Practice: nothing here counts"</p> }
     <Score run={game.shown.run} par={par(game.garden)}/>
-    <Ruling run={game.shown.run} par={par(game.garden)}>
+    <Ruling run={game.shown.run} par={par(game.garden)} is_practice={game.is_practice}>
       if game.is_aiming and not game.has_room and not game.shown.run.is_boxed_in() {
         <p class="note danger">"There's no room for your ball there. Move it round."</p>
       } else if game.shown.run.strokes.is_empty() {
         <p class="note">{game.garden.advice}</p>
       } else if game.is_idle
+          and not game.is_practice
           and game.shown.run.card.is_complete()
           and game.garden.next() is some(next) {
         <button class="onward" on.click={go_on_to(next)}>

@@ -10,6 +10,9 @@
 .aiming { cursor: crosshair; touch-action: none }
 .dragging, .dragging :global(*) { cursor: grabbing }
 
+.practice :global(.boards) { fill: #4f7fc0 }
+.practice :global(.board-edge) { fill: #2c5187 }
+
 .last-stroke :global(.ripple) { display: none }
 .faded { opacity: 0.4 }
 .no-room { stroke: #c0160a; stroke-width: 4; stroke-linecap: round }

@@ -4,7 +4,7 @@ import ./drawing/flight { Flight }
 import ./drawing/guides { Caption, Guide, Mallet, Tracks }
 import ./drawing/petals { Petals }
 import ./drawing/pieces { BallPiece, BallShine, HoopIron, HoopMarking }
-import ./drawing/scenery { Scenery }
+import ./drawing/scenery { PracticeSign, Scenery }
 import ./drawing/svg
 import ./flying
 import ./game
@@ -21,9 +21,10 @@ pub view Court() {
     class="court"
     class.aiming={game.is_aiming}
     class.dragging={dragging.is_dragging}
+    class.practice={game.is_practice}
     viewBox={svg.view_box}
     role="img"
-    aria-label="The lawn"
+    aria-label={if game.is_practice { "The practice lawn" } else { "The lawn" }}
     on.pointerdown={dragging.press(event)}
     on.mousedown={dragging.confirm_mouse_press()}
     on.pointermove={dragging.follow(event)}
@@ -32,6 +33,7 @@ pub view Court() {
   >
     <BallShine/>
     <Scenery obstacles={@run.lawn.obstacles}/>
+    if game.is_practice { <PracticeSign/> }
     for i, hoop in @run.lawn.hoops key i {
       <HoopMarking hoop={hoop} number={i + 1} progress={pieces.progress(i + 1, @run.card.hoops)}/>
     }

@@ -4,33 +4,37 @@ import ./records
 import ./rules/attempt { Attempt }
 import ./rules/gardens { Garden }
 import ./rules/shot { Shot }
+import ./rules/visit { Visit }
 import ./watching
 
 const garden_key = "garden"
 
 pub var garden = last_garden()
-var current = Attempt(last_garden().lawn())
+var current = Visit(Attempt(last_garden().lawn()))
 
 // The runs in the other gardens, which wait for the player to come back.
 var set_aside = Map<Garden, Attempt>()
 
 // While the balls roll, how the stroke turns out waits here, so that nothing gives it away.
-var outcome: Attempt? = none
+var outcome: Visit? = none
 
 // What the lawn and the panel show.
-pub live shown = watching.replay?.attempt else @current
+pub live shown = watching.replay?.attempt else @current.active()
 
 pub live is_idle = @outcome is none and watching.replay is none
-pub live is_aiming = @is_idle and not @current.run.card.is_over
-pub live can_retake = @is_idle and @current.can_retake()
-pub live has_room = @current.run.has_room_for(@current.shot)
+pub live is_aiming = @is_idle and not @current.active().run.card.is_over
+pub live is_untouched = @current.is_untouched()
+pub live is_practice = @current.practice is not none
+pub live can_practice = @is_idle and not @is_practice
+pub live can_take_back = @is_idle and @current.can_take_back()
+pub live has_room = @current.active().run.has_room_for(@current.active().shot)
 
 fn last_garden() -> Garden {
   Garden.from_name(Storage.get(:local, garden_key) else "") else :vicarage
 }
 
 pub fn line_up(shot: Shot) {
-  if @is_aiming { @current.shot = shot }
+  if @is_aiming { @current.line_up(shot) }
 }
 
 pub action strike() {
@@ -40,8 +44,8 @@ pub action strike() {
   if not @is_aiming or not after.strike() { return }
 
   @outcome = after
-  records.offer(@garden, after.run)
-  await flying.show(after)
+  if after.practice is none { records.offer(@garden, after) }
+  await flying.show(after.active())
   land()
 }
 
@@ -60,24 +64,37 @@ fn hurry() {
   land()
 }
 
-pub fn retake() {
-  if @can_retake { @current.retake() }
+pub fn take_back() {
+  if @can_take_back { @current.take_back() }
 }
 
 pub fn start_again() {
   hurry()
-  @current = Attempt(@garden.lawn())
+  @current.start_again()
+}
+
+pub fn practice_own_run() {
+  if @can_practice { @current.practice_own_run() }
+}
+
+pub fn practice_shots(shots: [Shot]) {
+  if @can_practice { @current.practice_shots(shots) }
+}
+
+pub fn back_to_own_run() {
+  hurry()
+  @current.leave_practice()
 }
 
 pub fn go_to(chosen: Garden) {
   hurry()
-  @set_aside[@garden] = @current
+  @set_aside[@garden] = @current.own
   @garden = chosen
-  @current = @set_aside.get(chosen) else Attempt(chosen.lawn())
+  @current = Visit(@set_aside.get(chosen) else Attempt(chosen.lawn()))
   _ = Storage.set(:local, garden_key, chosen.name)
 }
 
 pub fn watch(title: Str, shots: [Shot]) {
-  hurry()
+  back_to_own_run()
   watching.watch(title, @garden.lawn(), shots)
 }

@@ -3,12 +3,17 @@ import widgets/dialog
 import widgets/shortcuts { Command }
 import ./rules/attempt { retakes_allowed }
 
-pub type Shortcut = strike | retake | start_again | mute | help
+pub type Shortcut = strike | retake | start_again | practice | mute | help
 
 pub const commands: List<Command<Shortcut>> = [
   Command { id: Shortcut.strike, label: "Strike", keys: "s" },
-  Command { id: Shortcut.retake, label: "Retake the last stroke", keys: "r" },
+  Command {
+    id: Shortcut.retake,
+    label: "Retake the last stroke, or undo it in practice",
+    keys: "r",
+  },
   Command { id: Shortcut.start_again, label: "Start a new run", keys: "n" },
+  Command { id: Shortcut.practice, label: "Practice, or go back to your run", keys: "p" },
   Command { id: Shortcut.mute, label: "Turn the sound off or on", keys: "m" },
   Command { id: Shortcut.help, label: "Show these rules", keys: "?" },
 ]

@@ -1,7 +1,7 @@
 import test_tabs { BrowserTab, css, open_tab, wait }
 import ./rules/gardens { Garden }
 import ./rules/par { gardeners_round }
-import ./rules/shot { Shot }
+import ./rules/shot { Aim, Bearing, FollowThrough, Shot, Strength }
 
 // Sound needs a real browser, where a test has to sit through every frame.
 pub fn open_muted() -> BrowserTab {
@@ -30,6 +30,20 @@ pub fn play(tab: BrowserTab, shot: Shot) {
 pub fn play_like_gardener(tab: BrowserTab, garden: Garden, strokes: Int) {
   for shot in gardeners_round(garden)[..strokes] { play(tab, shot) }
 }
+
+// In the order that a ticket writes them.
+pub fn stroke(line: Bearing, aim: Aim, strength: Strength, follow_through: FollowThrough) -> Shot {
+  Shot { line, aim, strength, follow_through }
+}
+
+pub fn lined_up(tab: BrowserTab) -> Shot {
+  [line, aim, strength, follow_through] = ["Placement", "Aim", "Strength", "Follow-through"]
+    .map(slider => tab.value(slider).to_float() else panic("a slider has no number"))
+    else panic("there are four sliders")
+  stroke(line, aim, strength, follow_through)
+}
+
+pub fn is_practice(tab: BrowserTab) -> Bool { tab.is_visible("Back to my run") }
 
 // The partner rolls 47.5 units north, and your ball 2.5, which touches nothing.
 pub const feeble_tap = Shot { line: 0.0, aim: 0.0, strength: 10.0, follow_through: 0.0 }

@@ -24,6 +24,8 @@ figcaption p { margin: 0.3rem 0; font: italic 1.1rem var(--font-heading) }
 .notes { display: grid; gap: 0.6rem }
 .notes h2 { margin: 0; font-size: 1.5rem }
 .notes p { margin: 0 }
+.uses { display: flex; flex-wrap: wrap; gap: 0.5rem }
+.uses button { flex: auto }
 
 .strokes { margin: 0; padding: 0; list-style: none }
 

@@ -38,13 +38,21 @@ pub view RecordBook(garden: Garden) {
       } else {
         <StrokeList run={@longest} singled_out={edit @singled_out}/>
       }
-      <button
-        disabled={@longest.strokes.is_empty()}
-        on.click={watch("Your longest run", @longest.shots())}
-      >
-        <Icon name={icons.play}/>
-        "Replay it on the lawn"
-      </button>
+      <div class="uses">
+        <button
+          disabled={@longest.strokes.is_empty()}
+          on.click={watch("Your longest run", @longest.shots())}
+        >
+          <Icon name={icons.play}/>
+          "Replay it on the lawn"
+        </button>
+        <button
+          disabled={@longest.strokes.is_empty() or not game.can_practice}
+          on.click={practice(@longest.shots())}
+        >
+          "Practice it"
+        </button>
+      </div>
       <button class="ghost" on.click={watch("The gardener's round", gardeners_round(garden))}>
         <Icon name={icons.eye}/>
         "Watch the gardener's round"
@@ -55,6 +63,12 @@ pub view RecordBook(garden: Garden) {
 
 fn watch(title: Str, shots: [Shot]) {
   game.watch(title, shots)
+  Window.scroll_into_view("court")
+}
+
+fn practice(shots: [Shot]) {
+  game.practice_shots(shots)
+  Window.focus("strike")
   Window.scroll_into_view("court")
 }
 

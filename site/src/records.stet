@@ -4,6 +4,7 @@ import ./rules/gardens { Garden }
 import ./rules/longest { Records }
 import ./rules/reading { read_records }
 import ./rules/run { Run }
+import ./rules/visit { Visit }
 
 live saved = storage.slot("longest-runs", Records {}, from_text: read_records)
 
@@ -13,9 +14,11 @@ var before_stroke: Records? = none
 pub fn longest_in(garden: Garden) -> Run { (@before_stroke else @saved.value).longest(garden) }
 
 // This saves at once, since the page may be left before the balls stop. It shows from `uncover` on.
-pub fn offer(garden: Garden, run: Run) {
+pub fn offer(garden: Garden, visit: Visit) {
+  proved require visit.practice is none
+
   @before_stroke = @saved.value
-  shots = run.shots()
+  shots = visit.own.run.shots()
   @saved.change(it => it.offer(garden, shots))
 }
 

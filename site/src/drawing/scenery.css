@@ -21,3 +21,12 @@
 .stone { fill: #d8d2c0; stroke: #a59e8a; stroke-width: 1.5 }
 .water { fill: #62aec4; stroke: #3e7f96; stroke-width: 2 }
 .ripple { fill: none; stroke: #ffffff66; stroke-width: 1.5; stroke-dasharray: 26 7 12 5 }
+
+.sign rect { fill: #2c5187 }
+
+.sign text {
+  fill: #fff;
+  font: 700 19px var(--font-heading);
+  text-anchor: middle;
+  dominant-baseline: central;
+}

@@ -45,6 +45,14 @@ pub view Scenery(obstacles: [Obstacle]) {
   }
 }
 
+// This hangs from the top boards of the practice lawn.
+pub view PracticeSign() {
+  <g class="sign" transform={svg.placing(Vector { x: lawn.width / 2.0, y: -svg.margin })}>
+    <rect x="-80" y="-8" width="160" height="36" rx="8"/>
+    <text y="14">"Practice lawn"</text>
+  </g>
+}
+
 view Hedge(from: Vector, to: Vector) {
   <g class="hedge" stroke-width={2.0 * lawn.hedge_radius}>
     <polyline class="shadow" points={svg.points([from, to])} transform="translate(3 4)"/>

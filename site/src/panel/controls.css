@@ -18,19 +18,21 @@
   text-align: end;
 }
 
-.buttons { display: grid; grid-template-columns: 1fr 1fr; gap: 0.5rem }
-.primary { grid-column: 1 / -1; min-height: 3rem; font-size: 1.1rem }
+.buttons { display: grid; gap: 0.5rem }
+.primary { min-height: 3rem; font-size: 1.1rem }
+.now-showing { margin: 0; font: italic 1rem / 2rem var(--font-heading); text-align: center }
 
-.now-showing {
-  grid-column: 1 / -1;
-  margin: 0;
-  font: italic 1rem / 2rem var(--font-heading);
-  text-align: center;
+@media (width >= 52rem) {
+  .buttons { grid-template-columns: repeat(6, 1fr) }
+  button { grid-column: span 3 }
+  .primary, .now-showing { grid-column: 1 / -1 }
+  .primary:has(+ .to-practice) { grid-column: span 4 }
+  .to-practice { grid-column: span 2; height: auto }
 }
 
 @media (width < 52rem) {
   .buttons { grid-template-columns: 1fr auto auto; gap: 0.35rem }
-  .primary { grid-column: auto }
-  .now-showing { grid-column: auto; align-self: center }
+  .now-showing { align-self: center }
   .buttons button { height: auto; padding-inline: 0.55rem; white-space: nowrap }
+  .to-practice { grid-area: 2 / 1 / 3 / -1; min-height: 2.5rem }
 }

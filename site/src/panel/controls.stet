@@ -96,6 +96,11 @@ fn stop_watching() {
   Window.focus("strike")
 }
 
+fn practice() {
+  game.practice_own_run()
+  Window.focus("strike")
+}
+
 fn press_main_button() {
   if game.shown.run.card.is_over { game.start_again() } else { game.strike() }
 }
@@ -112,11 +117,16 @@ view PlayButtons() {
   >
     if @is_over { "Play again" } else { "Strike" }
   </button>
-  <button disabled={not game.can_retake} on.click={game.retake()}>
+  if not game.is_practice {
+    <button class="to-practice" disabled={not game.can_practice} on.click={practice()}>
+      "Practice"
+    </button>
+  }
+  <button disabled={not game.can_take_back} on.click={game.take_back()}>
     <Icon name={icons.undo_2}/>
-    "Retake ({game.shown.retakes_left})"
+    if game.is_practice { "Undo" } else { "Retake ({game.shown.retakes_left})" }
   </button>
-  <button disabled={@is_over or game.shown.is_untouched()} on.click={game.start_again()}>
+  <button disabled={@is_over or game.is_untouched} on.click={game.start_again()}>
     <Icon name={icons.rotate_ccw}/>
     "Start over"
   </button>

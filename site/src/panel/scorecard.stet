@@ -29,8 +29,8 @@ fn standing(card: Card, ball: Ball) -> Str {
   if card.is_fresh(ball) { "Fresh" } else if card.partner() == ball { "On loan" } else { "Used" }
 }
 
-pub view Ruling(run: Run, par: Int, children: view()) {
-  live verdict = words.verdict(run, par)
+pub view Ruling(run: Run, par: Int, is_practice: Bool, children: view()) {
+  live verdict = words.verdict(run, par, is_practice: is_practice)
 
   <div class="verdict {@verdict.mood.name}" role="status">
     <h2>{@verdict.headline}</h2>

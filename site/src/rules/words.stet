@@ -13,7 +13,7 @@ pub data Entry { text: Text, counts: Bool }
 // gets a single line, with its count.
 const most_repeats = 3
 
-pub fn verdict(run: Run, par: Int) -> Verdict {
+pub fn verdict(run: Run, par: Int, is_practice: Bool = false) -> Verdict {
   if run.is_boxed_in() {
     return Verdict {
       mood: :bad,
@@ -38,7 +38,7 @@ pub fn verdict(run: Run, par: Int) -> Verdict {
     }
     :complete => Verdict {
       mood: :good,
-      headline: "A full round!",
+      headline: if is_practice { "A full round, in practice" } else { "A full round!" },
       detail: against_par(run.strokes.size, par),
     }
     :ended(fault) => Verdict {

@@ -1,0 +1,139 @@
+import json
+import test_tabs { css, role, wait }
+import ./helpers {
+  badges, caption, feeble_tap, go_to, is_practice, line_up, lined_up, open_muted, play,
+  play_like_gardener, score, stroke, verdict,
+}
+import ./rules/longest { Records }
+import ./rules/par { gardeners_round }
+
+with test_tabs
+
+test "practice opens on the same stroke, looks like practice, and leaves my run as it was" {
+  tab = open_muted()
+  play_like_gardener(tab, :vicarage, 1)
+  line_up(tab, feeble_tap)
+  before = tab.screen()
+  expect not is_practice(tab) and tab.count(css(".sign, .legend")) == 0
+
+  tab.click("Practice")
+  expect score(tab) == ["1 of 3", "1", "3"] and lined_up(tab) == feeble_tap
+  expect tab.texts(css(".sign, .legend")) == ["Practice lawn", "Practice: nothing here counts"]
+  expect tab.is_enabled("Undo") and not tab.is_visible("Retake (3)") and tab.is_focused("Strike")
+  expect tab.count(role(:button, "Practice")) == 0 and tab.is_disabled("Practice it")
+
+  play(tab, gardeners_round(:vicarage)[1])
+  expect score(tab) == ["2 of 3", "2", "3"]
+  tab.click("Back to my run")
+  expect tab.screen() == before and tab.is_focused("Strike")
+}
+
+test "a full round in practice is headed so, earns nothing, and Play again stays in practice" {
+  tab = open_muted()
+  tab.press("p")
+  play_like_gardener(tab, :vicarage, 3)
+  expect verdict(tab) == ["A full round, in practice", "Every hoop in 3 strokes, which is par."]
+  expect badges(tab)[0] == "0/3" and tab.stored(:local, "longest-runs") is none
+  expect tab.count(css(".onward")) == 0
+  tab.click("Play again")
+  expect is_practice(tab) and score(tab) == ["0 of 3", "0", "3"] and tab.is_disabled("Start over")
+}
+
+test "practice can't be opened while balls roll or in a replay, but can be left while they roll" {
+  tab = open_muted()
+  line_up(tab, gardeners_round(:vicarage)[0])
+  tab.click("Strike")
+  tab.press("p")
+  expect not is_practice(tab) and tab.is_disabled("Practice")
+  wait(4s)
+  tab.click("Replay it on the lawn")
+  tab.press("p")
+  expect tab.is_visible("Stop watching") and not is_practice(tab) and tab.is_disabled("Practice it")
+  tab.click("Stop watching")
+
+  before = tab.screen()
+  tab.press("p")
+  tab.press("s")
+  wait(1s)
+  expect tab.is_disabled("Undo")
+  tab.press("p")
+  expect tab.screen() == before
+  wait(4s)
+  expect tab.screen() == before
+}
+
+test "a replay or a reload drops the practice" {
+  is_reload = each(false, true)
+  tab = open_muted()
+  tab.press("p")
+  play_like_gardener(tab, :vicarage, 1)
+  if is_reload {
+    tab.reload()
+  } else {
+    tab.click("Watch the gardener's round")
+    tab.click("Stop watching")
+  }
+
+  expect not is_practice(tab) and score(tab) == ["0 of 3", "0", "3"]
+  expect caption(tab) == ["Fig. 1. Vicarage: no run yet."]
+}
+
+test "practice opens with no retakes left, Undo is unlimited, and N stays in practice" {
+  set_time_limit(120s)
+  tab = open_muted()
+  for left in [3, 2, 1] {
+    play(tab, feeble_tap)
+    tab.click("Retake ({left})")
+  }
+
+  tab.click("Practice")
+  for _ in 0..5 {
+    play(tab, stroke(63.0, 30.0, 40.0, 50.0))
+    expect score(tab)[1] == "1"
+    tab.click("Undo")
+    expect score(tab)[1] == "0"
+  }
+
+  tab.press("n")
+  expect is_practice(tab)
+  tab.click("Back to my run")
+  expect tab.is_visible("Retake (0)") and lined_up(tab) == feeble_tap
+}
+
+test "Practice it opens a full round before its last stroke, and a visit drops it" {
+  tab = open_muted()
+  var saved = Records {}
+  saved.shots["rectory"] = gardeners_round(:rectory)
+  tab.store(:local, "longest-runs", json.encode(saved))
+  go_to(tab, :rectory)
+  before = tab.screen()
+
+  tab.click("Practice it")
+  expect score(tab) == ["3 of 4", "4", "5"] and lined_up(tab) == stroke(261.0, 19.0, 95.0, 95.0)
+  tab.click("Strike")
+  wait(4s)
+  for shot in reverse gardeners_round(:rectory) {
+    tab.click("Undo")
+    expect lined_up(tab) == shot
+  }
+
+  expect score(tab) == ["0 of 4", "0", "5"] and tab.is_disabled("Undo")
+  go_to(tab, :maze)
+  expect not is_practice(tab) and tab.is_disabled("Practice it")
+  go_to(tab, :rectory)
+  expect tab.screen() == before and tab.count(css(".progress.star")) == 1
+}
+
+test "a drag that's held as practice ends doesn't move my run's stroke" {
+  set_time_limit(120s)
+  tab = open_muted()
+  before = lined_up(tab)
+  tab.press("p")
+  tab.point_at(css(".court"), 300.0, 300.0)
+  tab.pointer_down()
+  expect lined_up(tab) != before
+  tab.press("p")
+  tab.point_at(css(".court"), 400.0, 100.0)
+  tab.pointer_up()
+  expect not is_practice(tab) and lined_up(tab) == before
+}
