@@ -27,6 +27,7 @@ pub live is_untouched = @current.is_untouched()
 pub live is_practice = @current.practice is not none
 pub live can_practice = @is_idle and not @is_practice
 pub live can_take_back = @is_idle and @current.can_take_back()
+pub live can_use_stroke = @is_idle and @current.can_use_stroke()
 pub live has_room = @current.active().run.has_room_for(@current.active().shot)
 
 fn last_garden() -> Garden {
@@ -84,6 +85,10 @@ pub fn practice_shots(shots: [Shot]) {
 pub fn back_to_own_run() {
   hurry()
   @current.leave_practice()
+}
+
+pub fn use_stroke() {
+  if @can_use_stroke { @current.use_stroke() }
 }
 
 pub fn go_to(chosen: Garden) {

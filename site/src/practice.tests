@@ -55,7 +55,7 @@ test "practice can't be opened while balls roll or in a replay, but can be left 
   tab.press("p")
   tab.press("s")
   wait(1s)
-  expect tab.is_disabled("Undo")
+  expect tab.is_disabled("Undo") and tab.is_disabled("Use this stroke")
   tab.press("p")
   expect tab.screen() == before
   wait(4s)
@@ -87,6 +87,7 @@ test "practice opens with no retakes left, Undo is unlimited, and N stays in pra
   }
 
   tab.click("Practice")
+  expect tab.is_disabled("Use this stroke")
   for _ in 0..5 {
     play(tab, stroke(63.0, 30.0, 40.0, 50.0))
     expect score(tab)[1] == "1"
@@ -110,6 +111,7 @@ test "Practice it opens a full round before its last stroke, and a visit drops i
 
   tab.click("Practice it")
   expect score(tab) == ["3 of 4", "4", "5"] and lined_up(tab) == stroke(261.0, 19.0, 95.0, 95.0)
+  expect tab.is_disabled("Use this stroke")
   tab.click("Strike")
   wait(4s)
   for shot in reverse gardeners_round(:rectory) {
@@ -136,4 +138,40 @@ test "a drag that's held as practice ends doesn't move my run's stroke" {
   tab.point_at(css(".court"), 400.0, 100.0)
   tab.pointer_up()
   expect not is_practice(tab) and lined_up(tab) == before
+}
+
+test "Use this stroke takes back the stroke that ended my run, for one retake" {
+  set_time_limit(120s)
+  better = stroke(77.0, -20.0, 46.0, 50.0)
+  tab = open_muted()
+  play(tab, stroke(64.5, 8.0, 89.0, 70.0))
+  play(tab, feeble_tap)
+  before = tab.screen()
+  tab.click("Practice")
+  expect score(tab) == ["1 of 3", "1", "3"] and lined_up(tab) == feeble_tap
+  play(tab, better)
+  expect tab.is_disabled("Use this stroke") and badges(tab)[0] == "1/3"
+  tab.click("Back to my run")
+  expect tab.screen() == before
+  expect verdict(tab)[0] == "The run is over" and tab.is_visible("Retake (3)")
+
+  wait(1s)
+  tab.click("Practice")
+  line_up(tab, better)
+  tab.double_click("Use this stroke")
+  expect score(tab) == ["1 of 3", "1", "3"] and tab.is_visible("Retake (2)")
+  expect not is_practice(tab) and lined_up(tab) == better and badges(tab)[0] == "1/3"
+  wait(1s)
+  tab.click("Strike")
+  wait(4s)
+  expect verdict(tab)[0] == "Hoop 2 passed" and badges(tab)[0] == "2/3"
+}
+
+test "Use this stroke costs a retake even when it takes nothing back" {
+  tab = open_muted()
+  tab.click("Practice")
+  line_up(tab, feeble_tap)
+  tab.click("Use this stroke")
+  expect score(tab) == ["0 of 3", "0", "3"] and lined_up(tab) == feeble_tap
+  expect tab.is_visible("Retake (2)") and tab.is_enabled("Start over") and tab.is_focused("Strike")
 }

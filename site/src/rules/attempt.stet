@@ -112,6 +112,13 @@ pub fn Attempt.step_back(edit self) {
   @run = replay(@run.lawn, shots)
 }
 
+// Lining up a stroke that was worked out in practice costs a retake too.
+pub fn Attempt.spend_retake(edit self) {
+  proved require @retakes_left > 0
+
+  @retakes_left -= 1
+}
+
 // A gentle split that straddles the way to the next hoop, so that there's something to adjust. It's
 // turned as far as it takes to find room for the player's ball.
 fn opening_shot(run: Run) -> Shot {

@@ -1,5 +1,6 @@
 // The player's time in one garden: their own attempt, and any practice that's open beside it.
 import ./attempt { Attempt }
+import ./run { played }
 import ./shot { Shot }
 
 // Whatever is played goes to `practice` while there is one.
@@ -99,6 +100,46 @@ pub fn Visit.leave_practice(edit self) {
   claim identical(@own, old @own) and @practice is none
 
   @practice = none
+}
+
+pub fn Visit.can_use_stroke(self) -> Bool {
+  practice = @practice else return false
+  (standing, own) = (practice.run.shots(), @own.run.shots())
+  @own.retakes_left > 0
+    and not @own.run.card.is_complete()
+    and not practice.run.card.is_over
+    and practice.run.has_room_for(practice.shot)
+    and (standing == own or standing.size + 1 == own.size and standing == own[..standing.size])
+}
+
+// Leaves practice with its stroke lined up in the player's own run.
+pub fn Visit.use_stroke(edit self) {
+  spec own = old @own
+  spec practice = (old self).active()
+  spec standing = practice.run.strokes.size
+  spec is_allowed = old @practice is not none
+    and own.retakes_left > 0
+    and own.run.card.hoops < own.run.lawn.hoops.size
+    and not practice.run.card.is_over
+    and practice.run.has_room_for(practice.shot)
+    and own.run.strokes.size - 1 <= standing <= own.run.strokes.size
+    and practice.run.shots() == own.run.shots()[..standing]
+  claim if not is_allowed { identical(self, old self) }
+  claim if is_allowed {
+    @practice is none
+      and @own.retakes_left == own.retakes_left - 1
+      and identical(@own.shot, practice.shot)
+      and identical(some(@own.run), played(own.run.lawn, own.run.shots()[..standing]))
+  }
+
+  // No stroke is played for the player, and at most one is lost.
+  claim own.run.strokes.size - 1 <= @own.run.strokes.size <= own.run.strokes.size
+
+  if not @can_use_stroke() { return }
+
+  left = @practice.take() else return
+  if left.run.strokes.size < @own.run.strokes.size { @own.retake() } else { @own.spend_retake() }
+  @own.shot = left.shot
 }
 
 // Starting over would change nothing but the shot that's lined up. A practice has no retakes to win

@@ -59,3 +59,41 @@ test "Undo needs no retakes, and goes from a full round back to the start" {
 
   expect not visit.can_take_back() and visit.active().run.strokes.is_empty()
 }
+
+test "a stroke can be used just where practice stands on your strokes, or all but the last" {
+  (own, practiced) = (each(0..=3), each(0..=3))
+  var visit = after(round[..own])
+  visit.practice_shots([])
+  for shot in round[..practiced] { visit.play(shot) }
+  visit.line_up(feeble_tap)
+  before = copy visit
+
+  is_allowed = [(0, 0), (1, 0), (1, 1), (2, 1), (2, 2)].has((own, practiced))
+  expect visit.can_use_stroke() == is_allowed
+  visit.use_stroke()
+  if is_allowed {
+    expect visit.practice is none and visit.own.run == before.active().run
+    expect visit.own.shot == feeble_tap and visit.own.retakes_left == 2
+  } else {
+    expect visit == before
+  }
+}
+
+test "a stroke can't be used from a position that only looks like yours" {
+  var visit = after(round[..each(1, 2)])
+  visit.practice_shots([Shot { ..round[0], line: 65.0 }])
+  expect visit.active().run.card.hoops == 1 and not visit.can_use_stroke()
+}
+
+test "a stroke can't be used without room, or once the practice has ended as your run did" {
+  // This leaves Red close to the bottom boards.
+  var visit = after([Shot { line: 185.0, aim: -45.0, strength: 60.0, follow_through: 50.0 }])
+  visit.practice_own_run()
+  expect visit.can_use_stroke()
+  visit.line_up(feeble_tap)
+  expect not visit.can_use_stroke()
+
+  visit = after([feeble_tap])
+  visit.practice_own_run()
+  expect visit.can_use_stroke() and visit.strike() and not visit.can_use_stroke()
+}
