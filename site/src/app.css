@@ -29,10 +29,18 @@ aside {
 
 .practice aside {
   position: relative;
+  display: flex;
+  flex-direction: column;
   grid-area: 1 / 2 / 3;
+  gap: 0.5rem;
   border: 1px dashed var(--practice);
   background: var(--practice-panel);
 }
+
+/* The panel is packed closer for the forecast, which takes up the slack so the sliders stay put. */
+.practice :global(.sliders) { gap: 0 }
+.practice :global(.verdict) { padding: 0.5rem 0.7rem; font-size: 0.88rem }
+.practice :global(:is(.forecast, .verdict:not(:has(+ .forecast)))) { flex: 1 1 auto }
 
 .legend {
   position: absolute;
@@ -66,7 +74,8 @@ aside {
 
   /* The buttons come straight after the lawn, so that a stroke can be played and watched. */
   aside { grid-template-rows: none; padding: 0.7rem }
-  aside > :global(.buttons) { order: -2 }
+  aside > :global(.buttons) { order: -3 }
+  aside > :global(.forecast) { order: -2 }
   aside > :global(.verdict) { order: -1 }
   aside > :global(.scorecard) { order: 1 }
   .practice aside { grid-area: auto; margin-top: 0.6rem; padding-top: 1.1rem }

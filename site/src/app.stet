@@ -7,7 +7,7 @@ import ./game
 import ./help { Help }
 import ./panel/controls { Buttons, Sliders }
 import ./panel/practice_bar { PracticeBar }
-import ./panel/scorecard { Ruling, Score }
+import ./panel/scorecard { Outlook, Ruling, Score }
 import ./picker { GardenPicker }
 import ./presses
 import ./record_book { RecordBook }
@@ -91,6 +91,9 @@ view Panel() {
         </button>
       }
     </Ruling>
+    if game.forecast is some(forecast) {
+      <Outlook forecast={forecast} hoop_count={game.shown.run.card.hoop_count}/>
+    }
     <Sliders/>
     <Buttons/>
   </aside>

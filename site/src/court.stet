@@ -1,7 +1,7 @@
 // The lawn, with the game on it.
 import ./dragging
 import ./drawing/flight { Flight }
-import ./drawing/guides { Caption, Guide, Mallet, Tracks }
+import ./drawing/guides { Caption, Guide, Mallet, Tracks, TruePaths }
 import ./drawing/petals { Petals }
 import ./drawing/pieces { BallPiece, BallShine, HoopIron, HoopMarking }
 import ./drawing/scenery { PracticeSign, Scenery }
@@ -76,6 +76,7 @@ view LinedUp(run: Run, shot: Shot) {
 
   <Guide ball={run.card.partner()} from={@starts.partner} to={@landings.partner}/>
   <Guide ball={:white} from={@starts.yours} to={@landings.yours}/>
+  if game.forecast is some(forecast) { <TruePaths roll={forecast.stroke.roll}/> }
   <Mallet shot={shot} ball={@starts.yours} backswing={0.0} opacity={1.0}/>
   for placed in run.partners { <BallPiece placed={placed}/> }
   <BallPiece placed={Placed { ball: :white, place: @starts.yours }}/>

@@ -28,6 +28,7 @@ pub live is_practice = @current.practice is not none
 pub live can_practice = @is_idle and not @is_practice
 pub live can_take_back = @is_idle and @current.can_take_back()
 pub live can_use_stroke = @is_idle and @current.can_use_stroke()
+pub live forecast = @current.forecast()
 pub live has_room = @current.active().run.has_room_for(@current.active().shot)
 
 fn last_garden() -> Garden {

@@ -50,6 +50,9 @@ pub const feeble_tap = Shot { line: 0.0, aim: 0.0, strength: 10.0, follow_throug
 
 pub fn verdict(tab: BrowserTab) -> List<Text> { tab.texts(css(".verdict h2, .verdict .detail")) }
 
+// What the stroke would earn, and then its contacts.
+pub fn forecast(tab: BrowserTab) -> List<Text> { tab.texts(css(".forecast h3, .forecast li")) }
+
 // The hoops, the strokes and the par.
 pub fn score(tab: BrowserTab) -> List<Text> { tab.texts(css(".score dd")) }
 

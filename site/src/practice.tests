@@ -1,7 +1,7 @@
 import json
 import test_tabs { css, role, wait }
 import ./helpers {
-  badges, caption, feeble_tap, go_to, is_practice, line_up, lined_up, open_muted, play,
+  badges, caption, feeble_tap, forecast, go_to, is_practice, line_up, lined_up, open_muted, play,
   play_like_gardener, score, stroke, verdict,
 }
 import ./rules/longest { Records }
@@ -111,7 +111,7 @@ test "Practice it opens a full round before its last stroke, and a visit drops i
 
   tab.click("Practice it")
   expect score(tab) == ["3 of 4", "4", "5"] and lined_up(tab) == stroke(261.0, 19.0, 95.0, 95.0)
-  expect tab.is_disabled("Use this stroke")
+  expect forecast(tab)[0] == "Would finish the round" and tab.is_disabled("Use this stroke")
   tab.click("Strike")
   wait(4s)
   for shot in reverse gardeners_round(:rectory) {

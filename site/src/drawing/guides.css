@@ -16,6 +16,10 @@ polyline { fill: none; stroke: var(--trace); stroke-linecap: round; stroke-linej
 
 .ring:hover .halo { fill: #fff4 }
 
+.true-path { pointer-events: none; filter: drop-shadow(0 0 1px #000a) }
+.true-path polyline { stroke-width: 2.5 }
+.stop { fill: var(--ball); fill-opacity: 0.6; stroke: var(--trace); stroke-width: 1.5 }
+
 .caption { pointer-events: none }
 .caption rect { fill: #10280fcc }
 .caption text { fill: #fff; font-size: 13px; text-anchor: middle; dominant-baseline: central }

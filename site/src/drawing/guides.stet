@@ -20,6 +20,19 @@ pub view Guide(ball: Ball, from: Vector, to: Vector) {
   </g>
 }
 
+// Where each ball that a stroke moves would really go, and where it would stop.
+pub view TruePaths(roll: Roll) {
+  for ball in Ball.all {
+    path = roll.path(ball)
+    if path.size > 1 {
+      <g class="true-path {ball.name}">
+        <polyline points={svg.points(path)}/>
+        <circle class="stop" r={ball_radius} transform={svg.placing(path[path.size - 1])}/>
+      </g>
+    }
+  }
+}
+
 // How far a caption may reach from its middle, which is on a phone, where it's enlarged.
 const caption_reach = Vector { x: 124.0, y: 20.0 }
 

@@ -42,6 +42,20 @@
 .good { background: light-dark(#e6f1dc, #253a27) }
 .bad { background: light-dark(#f9e3da, #452a25) }
 
+.forecast {
+  display: grid;
+  align-content: start;
+  gap: 0.3rem;
+  min-height: 5.9rem;
+  padding: 0.5rem 0.7rem;
+  border: 1px solid var(--practice);
+  border-radius: 8px;
+  background: var(--panel);
+}
+
+.forecast h3 { margin: 0; color: light-dark(#a8341c, #f3a28f); font-size: 1.2rem }
+.forecast.alive h3 { color: var(--primary-text) }
+
 .contacts { display: flex; flex-wrap: wrap; gap: 0.25rem; margin: 0; padding: 0; list-style: none }
 .contacts li {
   display: flex;

@@ -1,6 +1,7 @@
 // How the run stands, and what the referee made of the last stroke.
 import icons { Icon }
 import ../rules/ball { Ball }
+import ../rules/forecast { Forecast }
 import ../rules/referee { Card }
 import ../rules/run { Run, Stroke }
 import ../rules/words
@@ -42,8 +43,15 @@ pub view Ruling(run: Run, par: Int, is_practice: Bool, children: view()) {
   </div>
 }
 
-pub view Contacts(stroke: Stroke, hoop_count: Size) {
-  <ol class="contacts" aria-label="Recorded contacts">
+pub view Outlook(forecast: Forecast, hoop_count: Size) {
+  <section class="forecast" class.alive={forecast.prospect != :ending} aria-label="Forecast">
+    <h3 aria-live="polite">{words.would(forecast.prospect)}</h3>
+    <Contacts stroke={forecast.stroke} hoop_count={hoop_count} label="Contacts to come"/>
+  </section>
+}
+
+pub view Contacts(stroke: Stroke, hoop_count: Size, label: Str = "Recorded contacts") {
+  <ol class="contacts" aria-label={label}>
     for i, entry in words.record(stroke, hoop_count) key i {
       <li class.counts={entry.counts}>
         if entry.counts { <Icon name={icons.check}/> }

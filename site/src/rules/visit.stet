@@ -1,5 +1,6 @@
 // The player's time in one garden: their own attempt, and any practice that's open beside it.
 import ./attempt { Attempt }
+import ./forecast { Forecast, foresee }
 import ./run { played }
 import ./shot { Shot }
 
@@ -29,6 +30,13 @@ pub fn Visit.line_up(edit self, shot: Shot) {
   if edit @practice is some(practice) { practice.shot = shot } else { @own.shot = shot }
 }
 
+pub fn Visit.forecast(self) -> Forecast? {
+  claim if @practice is none { result is none }
+
+  practice = try @practice
+  foresee(practice.run, practice.shot)
+}
+
 // Returns false if the stroke isn't allowed.
 pub fn Visit.strike(edit self) -> Bool {
   spec before = (old self).active()
@@ -37,6 +45,12 @@ pub fn Visit.strike(edit self) -> Bool {
     identical(before.run.after(before.shot), some(@active().run))
   } else {
     identical(self, old self)
+  }
+
+  // In practice there's a forecast of just the strokes that can be played, and it comes true.
+  claim if old @practice is not none { result == ((old self).forecast() is not none) }
+  claim if (old self).forecast() is some(forecast) {
+    identical(@active().run.strokes.last(), some(forecast.stroke))
   }
 
   if edit @practice is some(practice) { practice.strike() } else { @own.strike() }

@@ -1,6 +1,7 @@
 // What the referee says.
 import ./contact { Contact, Surface, scoring_passes }
 import ./fault { Fault }
+import ./forecast { Prospect }
 import ./run { Run, Stroke }
 
 pub type Mood = plain | good | bad
@@ -91,6 +92,13 @@ fn explain(fault: Fault, next: Int) -> Text {
     :clipped_hoop => "Your ball clipped a leg of hoop {next}, and didn't get through."
     :missed => "Your ball didn't pass hoop {next}, and hit no fresh ball."
   }
+}
+
+pub table would(prospect: Prospect) -> Text {
+  :finish       => "Would finish the round"
+  :hoop(number) => "Would pass hoop {number}"
+  :borrow(ball) => "Would borrow {ball.title}"
+  :ending       => "Would end the run"
 }
 
 pub fn summary(run: Run) -> Text {
