@@ -26,6 +26,12 @@ pub fn closest_shot(partner_place: Vector, landings: Pair, steered: Role) -> Sho
   best
 }
 
+// The shot of this shape that stops the player's ball nearest to `target`, wherever the other goes.
+pub fn shot_toward(partner_place: Vector, target: Vector, aim: F64, follow_through: F64) -> Shot {
+  wish = Wish { partner_place, landings: Pair { yours: target, partner: target }, steered: :yours }
+  wish.shot_with(aim, follow_through)
+}
+
 // Undoes the split. That's exact if the wish can be met, even at the limits of strength, where the
 // search alone can stall.
 fn Wish.first_guess(self) -> Shot {
