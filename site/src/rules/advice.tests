@@ -1,0 +1,56 @@
+import ./run { replay }
+import ./shot { Aim, Bearing, FollowThrough, Strength }
+
+fn stroke(line: Bearing, aim: Aim, strength: Strength, follow_through: FollowThrough) -> Shot {
+  Shot { line, aim, strength, follow_through }
+}
+
+fn ask(garden: Garden, shots: [Shot]) -> Advice? {
+  run = replay(garden.lawn(), shots)
+  expect run.strokes.size == shots.size
+  advise(garden, run)
+}
+
+test "while his own round is followed he gives its next stroke, and nothing once it's over" {
+  garden = each(Garden.all)
+  round = gardeners_round(garden)
+  for at, shot in round {
+    promise: Promise = if at == round.size - 1 { :finishes } else { :leads_on }
+    expect ask(garden, round[..at]) == Advice { shot, promise }
+  }
+
+  expect ask(garden, round) is none
+}
+
+test "a stroke off his round, he finds his own way to finish" {
+  set_time_limit(120s)
+  garden = each(Garden.vicarage, Garden.rose_garden)
+  first = gardeners_round(garden)[0]
+  var run = replay(garden.lawn(), [Shot { ..first, line: first.line + 0.5 }])
+  while advise(garden, run) is some(advice) {
+    expect run.play(advice.shot)
+    expect (advice.promise == :finishes) == run.card.is_complete()
+  }
+
+  expect run.card.is_complete()
+}
+
+test "he prefers a hoop to a ball that's easier to hit" {
+  set_time_limit(120s)
+  shots = [stroke(61.5, 9.0, 81.0, 100.0), stroke(16.5, 43.0, 69.0, 45.0)]
+  advice = ask(:rectory, shots) else panic("he gave no stroke")
+  expect advice.promise == :leads_on
+  expect replay(Garden.rectory.lawn(), shots + [advice.shot]).card.hoops >= 2
+}
+
+test "he says so when he sees nothing after a stroke, and then finds no way on" {
+  set_time_limit(120s)
+  shots = [
+    stroke(155.5, -17.5, 79.0, 42.0), stroke(154.5, -45.0, 100.0, 97.0),
+    stroke(132.5, -42.0, 86.0, 1.0),
+  ]
+  advice = ask(:rectory, shots) else panic("he gave no stroke")
+  expect advice.promise == :leads_nowhere
+  expect not replay(Garden.rectory.lawn(), shots + [advice.shot]).card.is_over
+  expect ask(:rectory, shots + [advice.shot]) is none
+}
