@@ -28,6 +28,7 @@ fn press(event: KeyEvent) {
     :retake => game.take_back()
     :start_again => game.start_again()
     :practice => if game.is_practice { game.back_to_own_run() } else { game.practice_own_run() }
+    :ask => game.ask_gardener()
     :mute => sound.toggle()
     :help => @shows_help = true
   }

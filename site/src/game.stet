@@ -1,10 +1,13 @@
 // The player's game.
+import worker
 import ./flying
 import ./records
+import ./rules/advice { Advice, advise }
 import ./rules/attempt { Attempt }
 import ./rules/gardens { Garden }
 import ./rules/shot { Shot }
 import ./rules/visit { Visit }
+import ./rules/words
 import ./watching
 
 const garden_key = "garden"
@@ -18,6 +21,9 @@ var set_aside = Map<Garden, Attempt>()
 // While the balls roll, how the stroke turns out waits here, so that nothing gives it away.
 var outcome: Visit? = none
 
+// What the gardener said of the stroke and the position as they are now.
+pub var gardeners_words: Text? = none
+
 // What the lawn and the panel show.
 pub live shown = watching.replay?.attempt else @current.active()
 
@@ -26,6 +32,7 @@ pub live is_aiming = @is_idle and not @current.active().run.card.is_over
 pub live is_untouched = @current.is_untouched()
 pub live is_practice = @current.practice is not none
 pub live can_practice = @is_idle and not @is_practice
+pub live can_ask = @is_aiming and @is_practice
 pub live can_take_back = @is_idle and @current.can_take_back()
 pub live can_use_stroke = @is_idle and @current.can_use_stroke()
 pub live forecast = @current.forecast()
@@ -36,7 +43,28 @@ fn last_garden() -> Garden {
 }
 
 pub fn line_up(shot: Shot) {
-  if @is_aiming { @current.line_up(shot) }
+  if not @is_aiming or shot == @current.active().shot { return }
+  dismiss_gardener()
+  @current.line_up(shot)
+}
+
+pub action ask_gardener() {
+  skip if running
+
+  if not @can_ask { return }
+  @gardeners_words = none
+  (place, run) = (@garden, @current.active().run)
+
+  // If the worker can't be loaded, the page has to stand still while he thinks.
+  advice: Advice? = await worker.run(() => advise(place, run)) else advise(place, run)
+  if advice is some(found) { @current.line_up(found.shot) }
+  @gardeners_words = words.gardener_says(advice?.promise)
+}
+
+// Whatever changes the stroke or the position calls this, so that he never answers for another.
+fn dismiss_gardener() {
+  ask_gardener.stop()
+  @gardeners_words = none
 }
 
 pub action strike() {
@@ -45,6 +73,7 @@ pub action strike() {
   var after = copy @current
   if not @is_aiming or not after.strike() { return }
 
+  dismiss_gardener()
   @outcome = after
   if after.practice is none { records.offer(@garden, after) }
   await flying.show(after.active())
@@ -61,13 +90,16 @@ fn land() {
 // Clears the lawn for something else. A stroke that has been played stands, even if the player
 // doesn't stay to watch it.
 fn hurry() {
+  dismiss_gardener()
   watching.stop()
   strike.stop()
   land()
 }
 
 pub fn take_back() {
-  if @can_take_back { @current.take_back() }
+  if not @can_take_back { return }
+  dismiss_gardener()
+  @current.take_back()
 }
 
 pub fn start_again() {
@@ -89,7 +121,9 @@ pub fn back_to_own_run() {
 }
 
 pub fn use_stroke() {
-  if @can_use_stroke { @current.use_stroke() }
+  if not @can_use_stroke { return }
+  dismiss_gardener()
+  @current.use_stroke()
 }
 
 pub fn go_to(chosen: Garden) {

@@ -3,7 +3,7 @@ import widgets/dialog
 import widgets/shortcuts { Command }
 import ./rules/attempt { retakes_allowed }
 
-pub type Shortcut = strike | retake | start_again | practice | mute | help
+pub type Shortcut = strike | retake | start_again | practice | ask | mute | help
 
 pub const commands: List<Command<Shortcut>> = [
   Command { id: Shortcut.strike, label: "Strike", keys: "s" },
@@ -14,6 +14,7 @@ pub const commands: List<Command<Shortcut>> = [
   },
   Command { id: Shortcut.start_again, label: "Start a new run", keys: "n" },
   Command { id: Shortcut.practice, label: "Practice, or go back to your run", keys: "p" },
+  Command { id: Shortcut.ask, label: "Ask the gardener, in practice", keys: "g" },
   Command { id: Shortcut.mute, label: "Turn the sound off or on", keys: "m" },
   Command { id: Shortcut.help, label: "Show these rules", keys: "?" },
 ]

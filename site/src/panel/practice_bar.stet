@@ -2,9 +2,28 @@
 import icons { Icon }
 import ../game
 
-// Each way out removes its own button, so the focus needs another place.
 pub view PracticeBar() {
   <div class="practice-bar" role="group" aria-label="In practice">
+    // It isn't disabled while he thinks, so that it keeps the focus.
+    <button
+      class="ask"
+      disabled={not game.can_ask}
+      aria-disabled={game.ask_gardener.running}
+      on.click={game.ask_gardener()}
+    >
+      <Icon name={icons.sprout}/>
+      "Ask the gardener"
+    </button>
+    <p class="gardener" role="status">
+      if game.ask_gardener.running {
+        <span class="spinner" aria-hidden="true"></span>
+        "The gardener is thinking…"
+      } else if game.gardeners_words is some(said) {
+        {said}
+      }
+    </p>
+
+    // Each way out removes its own button, so the focus needs another place.
     <button
       disabled={not game.can_use_stroke}
       data-tip="Lines it up in your run, for one retake"

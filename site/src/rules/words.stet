@@ -1,4 +1,5 @@
 // What the referee says.
+import ./advice { Promise }
 import ./contact { Contact, Surface, scoring_passes }
 import ./fault { Fault }
 import ./forecast { Prospect }
@@ -99,6 +100,13 @@ pub table would(prospect: Prospect) -> Text {
   :hoop(number) => "Would pass hoop {number}"
   :borrow(ball) => "Would borrow {ball.title}"
   :ending       => "Would end the run"
+}
+
+pub table gardener_says(promise: Promise?) -> Text {
+  some(:finishes)      => "This finishes the round."
+  some(:leads_on)      => "This keeps the run alive, and I see a stroke after it."
+  some(:leads_nowhere) => "This keeps the run alive, but I see nothing after it."
+  none                 => "I can find no way on from here."
 }
 
 pub fn summary(run: Run) -> Text {

@@ -1,0 +1,168 @@
+import test_tabs { BrowserTab, css, wait }
+import ./helpers {
+  badges, caption, feeble_tap, forecast, go_to, is_practice, line_up, lined_up, open_muted, play,
+  score, stroke, verdict,
+}
+import ./rules/gardens { Garden }
+import ./rules/shot { Shot }
+
+with test_tabs
+
+const finishes = "This finishes the round."
+const leads_on = "This keeps the run alive, and I see a stroke after it."
+const leads_nowhere = "This keeps the run alive, but I see nothing after it."
+const no_way = "I can find no way on from here."
+
+fn practice(garden: Garden, shots: [Shot]) -> BrowserTab {
+  tab = open_muted()
+  go_to(tab, garden)
+  tab.click("Practice")
+  for shot in shots { play(tab, shot) }
+  tab
+}
+
+fn said(tab: BrowserTab) -> Text { tab.texts(css(".gardener")).join("") }
+
+fn ask(tab: BrowserTab) -> Text {
+  tab.click("Ask the gardener")
+  wait(1s)
+  said(tab)
+}
+
+fn strike(tab: BrowserTab) {
+  tab.click("Strike")
+  wait(4s)
+}
+
+test "the gardener gives his own round a stroke at a time, and it sets no record" {
+  tab = practice(:vicarage, [])
+  for played, (shot, sentence) in [
+    (stroke(64.5, 8.0, 89.0, 70.0), leads_on),
+    (stroke(77.0, -20.0, 46.0, 50.0), leads_on),
+    (stroke(262.5, -20.0, 89.0, 5.0), finishes),
+  ] {
+    expect ask(tab) == sentence and lined_up(tab) == shot and score(tab)[1] == "{played}"
+    strike(tab)
+    expect said(tab) == ""
+  }
+
+  expect verdict(tab)[0] == "A full round, in practice" and tab.is_disabled("Ask the gardener")
+  for _ in 0..2 {
+    expect badges(tab)[0] == "0/3" and caption(tab)[0].ends_with("no run yet.")
+    tab.reload()
+  }
+}
+
+test "off his round he searches, has a stroke after it, and gives the same advice again" {
+  set_time_limit(120s)
+  tab = practice(:fountain, [stroke(41.0, -37.0, 44.0, 10.0)])
+  expect verdict(tab)[0] == "Hoop 1 passed" and ask(tab) == leads_on
+  first = lined_up(tab)
+  strike(tab)
+  expect tab.is_enabled("Aim") and [finishes, leads_on, leads_nowhere].has(ask(tab))
+  expect forecast(tab)[0] != "Would end the run"
+
+  tab.click("Undo")
+  line_up(tab, feeble_tap)
+  expect ask(tab) == leads_on and lined_up(tab) == first
+}
+
+test "off his round he finds a stroke that finishes" {
+  set_time_limit(120s)
+  tab = practice(:vicarage, [stroke(65.0, 8.0, 89.0, 70.0), stroke(77.0, -20.0, 46.0, 50.0)])
+  expect ask(tab) == finishes
+  strike(tab)
+  expect verdict(tab)[0] == "A full round, in practice"
+}
+
+test "he says when a stroke leads nowhere" {
+  set_time_limit(120s)
+  tab = practice(:rectory, [
+    stroke(155.5, -17.5, 79.0, 42.0),
+    stroke(154.5, -45.0, 100.0, 97.0),
+    stroke(132.5, -42.0, 86.0, 1.0),
+  ])
+  expect ask(tab) == leads_nowhere
+  strike(tab)
+  expect tab.is_enabled("Aim") and ask(tab) == no_way
+}
+
+test "he finds no way out of a corner, and his stroke from before it can be used" {
+  set_time_limit(120s)
+  tab = open_muted()
+  go_to(tab, :six_hoops)
+  play(tab, stroke(350.0, 15.0, 90.0, 0.0))
+  tab.click("Practice")
+  expect ask(tab) == no_way and lined_up(tab) == stroke(23.5, 30.0, 40.0, 50.0)
+  tab.click("Undo")
+  expect ask(tab) == leads_on and lined_up(tab) == stroke(6.0, 43.0, 99.0, 95.0)
+
+  tab.click("Use this stroke")
+  expect score(tab)[1] == "0" and tab.is_visible("Retake (2)") and forecast(tab).is_empty()
+  expect lined_up(tab) == stroke(6.0, 43.0, 99.0, 95.0) and badges(tab)[3] == "1/6"
+}
+
+test "leaving while he thinks leaves my run untouched" {
+  set_time_limit(120s)
+  tab = open_muted()
+  go_to(tab, :fountain)
+  (before, opening) = (tab.screen(), lined_up(tab))
+  tab.click("Practice")
+  play(tab, stroke(41.0, -37.0, 44.0, 10.0))
+  tab.click("Ask the gardener")
+  expect said(tab) == "The gardener is thinking…"
+  tab.click("Back to my run")
+  wait(10s)
+  expect score(tab)[1] == "0" and tab.is_visible("Retake (3)") and lined_up(tab) == opening
+  expect tab.screen() == before
+}
+
+type Change = slide | strike | undo | restart | leave | use_stroke | visit | watch
+
+fn make(tab: BrowserTab, change: Change) {
+  match change {
+    :slide => tab.type("Strength", "12")
+    :strike => tab.press("s")
+    :undo => tab.press("r")
+    :restart => tab.press("n")
+    :leave => tab.press("p")
+    :use_stroke => tab.click("Use this stroke")
+    :visit => go_to(tab, :maze)
+    :watch => {
+      tab.click("Watch the gardener's round")
+      tab.click("Stop watching")
+    }
+  }
+}
+
+test "any change stops him while he thinks, and takes his words away once he has spoken" {
+  set_time_limit(120s)
+  (change, has_spoken) = (each(Change.all), each(false, true))
+  tab = open_muted()
+  play(tab, stroke(64.5, 8.0, 89.0, 70.0))
+  tab.press("p")
+  tab.press("g")
+  if has_spoken { wait(1s) }
+  expect said(tab) == if has_spoken { leads_on } else { "The gardener is thinking…" }
+
+  make(tab, change)
+  if not is_practice(tab) { tab.press("p") }
+  left = lined_up(tab)
+  expect said(tab) == ""
+  wait(1s)
+  expect said(tab) == "" and lined_up(tab) == left
+}
+
+test "he can't be asked in my own run, or while the balls roll" {
+  tab = open_muted()
+  opening = lined_up(tab)
+  tab.press("g")
+  wait(1s)
+  tab.press("p")
+  expect said(tab) == "" and lined_up(tab) == opening
+  tab.press("s")
+  tab.press("g")
+  expect said(tab) == "" and tab.is_disabled("Ask the gardener")
+  wait(4s)
+  expect said(tab) == "" and lined_up(tab) == opening
+}
