@@ -42,6 +42,13 @@ aside {
 .practice :global(.verdict) { padding: 0.5rem 0.7rem; font-size: 0.88rem }
 .practice :global(:is(.forecast, .verdict:not(:has(+ .forecast)))) { flex: 1 1 auto }
 
+/* The lawn sets the panel's height. If there are more contacts than fit, the last stroke's give way. */
+@media (width >= 52rem) {
+  .practice aside { contain: size; contain-intrinsic-height: 38rem }
+  .practice :global(.verdict) { min-height: 2.5rem; overflow-y: auto; align-content: safe center }
+  .practice :global(.forecast) { flex-shrink: 0 }
+}
+
 .legend {
   position: absolute;
   top: 0;

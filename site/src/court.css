@@ -10,6 +10,7 @@
 .aiming { cursor: crosshair; touch-action: none }
 .dragging, .dragging :global(*) { cursor: grabbing }
 
+.practice { scroll-margin-top: 1rem }
 .practice :global(.boards) { fill: #4f7fc0 }
 .practice :global(.board-edge) { fill: #2c5187 }
 

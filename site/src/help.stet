@@ -49,6 +49,17 @@ pub view Help(on.close) {
       "out to that side, and following through carries it farther forward."
     </p>
     <p>"You have {retakes_allowed} retakes in a run. Finish in par to earn the garden's star."</p>
+    <h3>"Practice"</h3>
+    <p>
+      "Practice opens a copy of your run, and Practice it a copy of your longest. Nothing there "
+      "counts, Undo is unlimited, and a forecast shows just what your stroke would do, bounces and "
+      "all. Ask the gardener, and he lines up the best stroke he can find, though he may miss one."
+    </p>
+    <p>
+      "Back to my run is free. Use this stroke lines the practice stroke up in your run, for one "
+      "retake. The practice has to stand on your run's strokes, or on all but the last, which that "
+      "retake then takes back."
+    </p>
     <div class="wide-only">
       <h3>"Keys"</h3>
       <shortcuts.Sheet commands={commands}/>

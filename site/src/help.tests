@@ -49,6 +49,19 @@ test "the rules say that any touch is a hit" {
   expect tab.has_text(css("dialog"), rule)
 }
 
+test "the rules explain practice, and list its keys" {
+  tab = open_muted()
+  tab.click("How to play")
+  for words in [
+    "Undo is unlimited",
+    "forecast",
+    "Use this stroke",
+    "Ask the gardener, in practice",
+  ] {
+    expect tab.has_text(css("dialog"), words)
+  }
+}
+
 test "a stroke plays with the sound on, and the sound stays off after a reload" {
   set_time_limit(120s)
   tab = open_tab("/")

@@ -1,5 +1,5 @@
 import json
-import test_tabs { css, role, wait }
+import test_tabs { BoundingBox, BrowserTab, css, role, wait }
 import ./helpers {
   badges, caption, feeble_tap, forecast, go_to, is_practice, line_up, lined_up, open_muted, play,
   play_like_gardener, score, stroke, verdict,
@@ -174,4 +174,56 @@ test "Use this stroke costs a retake even when it takes nothing back" {
   tab.click("Use this stroke")
   expect score(tab) == ["0 of 3", "0", "3"] and lined_up(tab) == feeble_tap
   expect tab.is_visible("Retake (2)") and tab.is_enabled("Start over") and tab.is_focused("Strike")
+}
+
+// The last of these strokes has three rows of contacts.
+fn open_crowded_panel(width: Int) -> BrowserTab {
+  tab = open_muted()
+  tab.resize(width, 800)
+  tab.set_frame_rate(10)
+  go_to(tab, :maze)
+  play(tab, stroke(16.0, 33.5, 81.0, 53.0))
+  play(tab, stroke(148.5, -33.5, 96.0, 100.0))
+  play(tab, stroke(351.0, 35.5, 100.0, 100.0))
+  tab
+}
+
+test "at 1280 by 800, Practice, the forecast and the practice buttons need no scrolling" {
+  set_time_limit(120s)
+  tab = open_crowded_panel(1280)
+  top = tab.bounding_box(css("main")).y
+  button = tab.bounding_box("Practice")
+  expect top == 0.0 and button.y + button.height <= 800.0
+
+  tab.press("p")
+  sliders = tab.bounding_box(css(".sliders"))
+  for key in ["g", "r"] {
+    tab.press(key)
+    wait(1s)
+    expect tab.bounding_box(css(".sliders")) == sliders
+    for box in tab.bounding_boxes(css(".game button, .forecast, .forecast li, .gardener")) {
+      expect 0.0 <= box.y and box.y + box.height <= 800.0
+    }
+  }
+}
+
+test "on a phone, nothing in practice overlaps or spills over the side" {
+  set_time_limit(120s)
+  tab = open_crowded_panel(each(320, 390))
+  for key in ["p", "r", "r", "r", "g"] {
+    tab.press(key)
+    wait(1s)
+    expect not tab.overflows_horizontally(css("html, .game button, .gardener"))
+    boxes = tab.bounding_boxes(
+      css(".court, .game button, .gardener, .legend, .forecast, .verdict, .slider, .scorecard")
+    )
+    for at, box in boxes {
+      expect not boxes[..at].any(other => inside(other).overlaps(box))
+    }
+  }
+}
+
+// Boxes that only touch don't overlap, however their edges are rounded.
+fn inside(box: BoundingBox) -> BoundingBox {
+  BoundingBox { ..box, y: box.y + 0.1, height: box.height - 0.2 }
 }

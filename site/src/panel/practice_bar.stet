@@ -6,7 +6,6 @@ pub view PracticeBar() {
   <div class="practice-bar" role="group" aria-label="In practice">
     // It isn't disabled while he thinks, so that it keeps the focus.
     <button
-      class="ask"
       disabled={not game.can_ask}
       aria-disabled={game.ask_gardener.running}
       on.click={game.ask_gardener()}
@@ -24,17 +23,19 @@ pub view PracticeBar() {
     </p>
 
     // Each way out removes its own button, so the focus needs another place.
-    <button
-      disabled={not game.can_use_stroke}
-      data-tip="Lines it up in your run, for one retake"
-      on.click={game.use_stroke(); Window.focus("strike")}
-    >
-      <Icon name={icons.check}/>
-      "Use this stroke"
-    </button>
-    <button on.click={game.back_to_own_run(); Window.focus("strike")}>
-      <Icon name={icons.arrow_left}/>
-      "Back to my run"
-    </button>
+    <div class="ways-out">
+      <button
+        disabled={not game.can_use_stroke}
+        data-tip="Lines it up in your run, for one retake"
+        on.click={game.use_stroke(); Window.focus("strike")}
+      >
+        <Icon name={icons.check}/>
+        "Use this stroke"
+      </button>
+      <button on.click={game.back_to_own_run(); Window.focus("strike")}>
+        <Icon name={icons.arrow_left}/>
+        "Back to my run"
+      </button>
+    </div>
   </div>
 }
