@@ -58,6 +58,12 @@ table Control | target: Text {
   replay      | "Replay it on the lawn"
   gardener    | "Watch the gardener's round"
   stop        | "Stop watching"
+  practice    | "Practice"
+  practice_it | "Practice it"
+  undo        | "Undo"
+  ask         | "Ask the gardener"
+  use_stroke  | "Use this stroke"
+  back        | "Back to my run"
 }
 
 fn open_to_press(control: Control, width: Int, browser: Str) -> BrowserTab {
@@ -69,10 +75,15 @@ fn open_to_press(control: Control, width: Int, browser: Str) -> BrowserTab {
   match control {
     :lawn | :shade => tab.click("How to play")
     :play_again => play(tab, feeble_tap)
-    :retake | :start_over | :replay => play_like_gardener(tab, :vicarage, 2)
+    :retake | :start_over | :replay | :practice_it => play_like_gardener(tab, :vicarage, 2)
+    :undo => {
+      play_like_gardener(tab, :vicarage, 2)
+      tab.press("p")
+    }
+    :ask | :use_stroke | :back => tab.press("p")
     :onward => play_like_gardener(tab, :vicarage, 3)
     :stop => tab.click("Watch the gardener's round")
-    :rules | :mute | :garden | :strike | :gardener => {}
+    :rules | :mute | :garden | :strike | :gardener | :practice => {}
   }
 
   wait(2s)
