@@ -37,9 +37,9 @@ pub fn stroke(line: Bearing, aim: Aim, strength: Strength, follow_through: Follo
 }
 
 pub fn lined_up(tab: BrowserTab) -> Shot {
-  [line, aim, strength, follow_through] = ["Placement", "Aim", "Strength", "Follow-through"]
-    .map(slider => tab.value(slider).to_float() else panic("a slider has no number"))
-    else panic("there are four sliders")
+  [line, aim, strength, follow_through] = ["Placement", "Aim", "Strength", "Follow-through"].map(
+    slider => tab.value(slider).to_float() else panic("a slider has no number")
+  ) else panic("there are four sliders")
   stroke(line, aim, strength, follow_through)
 }
 

@@ -27,12 +27,20 @@ pub view PracticeBar() {
       <button
         disabled={not game.can_use_stroke}
         data-tip="Lines it up in your run, for one retake"
-        on.click={game.use_stroke(); Window.focus("strike")}
+        on.click={
+          game.use_stroke()
+          Window.focus("strike")
+        }
       >
         <Icon name={icons.check}/>
         "Use this stroke"
       </button>
-      <button on.click={game.back_to_own_run(); Window.focus("strike")}>
+      <button
+        on.click={
+          game.back_to_own_run()
+          Window.focus("strike")
+        }
+      >
         <Icon name={icons.arrow_left}/>
         "Back to my run"
       </button>

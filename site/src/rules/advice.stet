@@ -45,7 +45,7 @@ pub fn advise(garden: Garden, run: Run) -> Advice? {
 // He sees a stroke after his own just when, asked again, he gives one.
 pub proof fn keeps_his_word(garden: Garden, run: Run) {
   claim if advise(garden, run) is some(advice) and run.after(advice.shot) is some(next) {
-    (advice.promise == :leads_on) == (advise(garden, next) is not none)
+    if advise(garden, next) returns again { (advice.promise == :leads_on) == (again is not none) }
   }
 }
 
