@@ -8,8 +8,8 @@ import ./vector { heading }
 
 // He makes one full search of the position, a glance beyond each stroke on his short list, and a
 // full search beyond the one that he picks. README.md gives these as his limit.
-const full_effort = 100_000
-const glance_effort = 2000
+const full_effort = 60_000
+const glance_effort = 1500
 
 // The short list has this many strokes for each number of hoops that a stroke can score.
 const short_list = 24
