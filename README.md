@@ -14,7 +14,7 @@ It's written in Stet, whose pages are experimental. It has been tried only in Ch
 
     stet run --watch    # serves it at http://127.0.0.1:8080 (needs Node 22.15 or later)
     stet test           # runs the tests, some of them in Chromium
-    stet test --scripts # also tries double taps (needs Python 3.10 or later)
+    stet test --scripts # also tries double taps, and times the gardener (needs Python 3.10 or later)
     stet prove          # proves the claims
     stet release        # writes the site to site/dist
 
@@ -86,6 +86,15 @@ And this is how it goes.
   prefers a hoop. If he finds none, your stroke stays. While every standing stroke follows his own
   round, he gives its next. The same position always gets the same advice, on settings that the
   sliders can make. If you change the stroke or the position, or leave, he stops and his words go.
+- **The gardener's limit.** He samples strokes, so he may miss a narrow one, and he looks only one
+  stroke beyond his own. Half of his tries are aimed at the next hoop or a fresh ball. Each that he
+  rolls costs 2, and 1 more for each collision, and a search stops at 60,000, so it has at most
+  30,000 strokes. For each number of hoops scored, he glances beyond the 24 with the likeliest
+  leaves, for 1,500 each, and then makes a full search beyond the one that he picks. In a trial of
+  1,237 positions he found no way on in 227, and ten times the search found one in 2 of those. The
+  slowest took 1.3 seconds in Chromium. He goes by this count and not by a clock, so that his advice
+  never varies, and a device that's four times slower could take over five seconds. He
+  thinks in a worker. If that can't be loaded, he still answers, but the page waits for him.
 - **Back to my run** (P) drops the practice, even while its balls roll. So does visiting another
   garden, starting a replay or reloading.
 - **Use this stroke** goes back with the practice stroke lined up in your run, unplayed, for one
@@ -134,6 +143,23 @@ it. That those contacts are the true ones is only tested.
   to the first that can't be read as a shot, or none if the entry isn't a list. Splitting the text
   into entries and telling a damaged shot are only tested.
 
+**Practice.** That the page calls these at the right times, and what it draws, are only tested.
+
+- Opening a practice, lining up, striking, undoing, restarting and leaving it all leave your own run,
+  its stroke and its retakes exactly as they were. No run is offered as a record during a practice.
+- Practice opens on your run and your stroke, or before the last stroke of a run that's over. That
+  Practice it opens on your longest run is only tested.
+- Undo takes back the last stroke of any practice that has one, and lines it up again.
+- Use this stroke works just when the rule above allows. It costs exactly one retake, leaves your run
+  on the practice's strokes with the practice stroke lined up, and otherwise changes nothing.
+- In practice there's a forecast just when Strike is allowed, and its roll, contacts and ruling are
+  those that Strike then records. Its heading is the first of the four that's true. Putting that
+  into words is only tested.
+- A stroke that the gardener gives can be played, and keeps the run alive or finishes it. He says
+  that it finishes just when it does. He sees a stroke after it just when, asked again after it's
+  struck, he gives one. That he finds strokes at all, which he prefers, that he follows his own round
+  and that the sliders can make his settings are only tested.
+
 The proofs suppose that memory doesn't run out.
 
 ## What's checked as it runs
@@ -154,8 +180,12 @@ The proofs suppose that memory doesn't run out.
 - **That each garden can be finished in par,** both natively and in the page. Par is a round that a
   search found, and may be beaten.
 - **The page:** dragging, a drag that's cancelled, the sliders and keys, and what the panel and the
-  diagram show. Generated sessions of strokes, retakes, visits, replays and reloads are compared
-  with a plain model, in two of the gardens.
+  diagram show. Generated sessions of strokes, retakes, practice, visits, replays and reloads are
+  compared with a plain model, in two of the gardens.
+- **The gardener on the page.** Each kind of change stops him, and takes his words away. A script
+  times him in a real worker, and checks that the page goes on meanwhile.
+- **The layout.** Practice fits 1280 by 800 and a phone, the Drag labels stay on the lawn, and a phone
+  opens with its garden's tab in view.
 - **Double presses.** A double click on each button is compared with a single one, at a desktop's
   width and a phone's. A script does the same for some with a finger, a pen and a slow mouse.
 - **Damaged records on the page.** Generated damage is done to any gardens' saved rounds, and every
@@ -166,9 +196,10 @@ No test listens to the sound.
 ## The code
 
 In site/src, rules/ has the game as plain functions, with no page in them. Start at referee.stet for
-the rules, shot.stet for the split and roll.stet for the physics. drawing/ has the SVG, panel/ has
-the controls and the score, and game.stet has the state that joins them. presses.stet stops the
-second press of a double click or tap for the whole page, so a new button needs no guard of its own.
+the rules, shot.stet for the split, roll.stet for the physics, visit.stet for practice and
+advice.stet for the gardener. drawing/ has the SVG, panel/ has the controls and the score, and
+game.stet has the state that joins them. presses.stet stops the second press of a double click or tap
+for the whole page, so a new button needs no guard of its own.
 
 The page uses Stet's look, icons, tabs, dialog, tooltips and shortcuts. It leaves three parts that
 might have fitted:
@@ -176,4 +207,5 @@ might have fitted:
 - extra/data_table, since a run's strokes are a short numbered list of sentences, with nothing to
   sort or filter.
 - extra/zoomable, since a drag on the lawn lines up a shot, and the diagram is made to be seen whole.
-- extra/undo, since retakes are rationed by the rules and there's no redo.
+- extra/undo, since retakes are rationed by the rules and there's no redo. Undo in practice also has
+  to go back through strokes that were played before the practice opened.
