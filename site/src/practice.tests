@@ -140,6 +140,34 @@ test "a drag that's held as practice ends doesn't move my run's stroke" {
   expect not is_practice(tab) and lined_up(tab) == before
 }
 
+test "nor does a slider that's held" {
+  set_time_limit(120s)
+  tab = open_muted()
+  before = lined_up(tab)
+  tab.press("p")
+  tab.point_at("Strength", 200.0, 10.0)
+  tab.pointer_down()
+  expect lined_up(tab) != before
+  tab.press("p")
+  tab.point_at("Strength", 280.0, 10.0)
+  tab.pointer_up()
+  expect not is_practice(tab) and lined_up(tab) == before
+}
+
+test "Enter that's held on a way out of practice doesn't go on to strike in my run" {
+  tab = open_muted()
+  tab.press("p")
+  tab.focus(each("Use this stroke", "Back to my run"))
+  tab.key_down("enter")
+  tab.key_repeat("enter")
+  tab.key_up("enter")
+  wait(4s)
+  expect not is_practice(tab) and score(tab)[1] == "0"
+  tab.press("enter")
+  wait(4s)
+  expect score(tab)[1] == "1"
+}
+
 test "Use this stroke takes back the stroke that ended my run, for one retake" {
   set_time_limit(120s)
   better = stroke(77.0, -20.0, 46.0, 50.0)
