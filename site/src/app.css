@@ -1,9 +1,15 @@
 /* The lawn is as large as will fit in the window, with the panel beside it. */
 main {
   --panel-width: 21rem;
-  max-width: max(62rem, min(84rem, (100dvh - 10rem) * 1.24 + var(--panel-width) + 3.25rem));
+  --round-lawn: 10rem;
+  max-width: max(62rem, min(84rem, (100dvh - var(--round-lawn)) * 1.24 + var(--panel-width) + 3.25rem));
   margin: 0 auto;
   padding: 0.8rem 1rem 3rem;
+}
+
+/* A touch screen has taller tabs and buttons. */
+@media (pointer: coarse) {
+  main { --round-lawn: 12rem }
 }
 
 header { display: flex; align-items: center; gap: 0.25rem; margin-bottom: 0.6rem }

@@ -1,5 +1,5 @@
 import json
-import test_tabs { BoundingBox, BrowserTab, css, role, wait }
+import test_tabs { BoundingBox, BrowserTab, css, open_blank_tab, role, wait }
 import ./helpers {
   badges, caption, feeble_tap, forecast, go_to, is_practice, line_up, lined_up, open_muted, play,
   play_like_gardener, score, stroke, verdict,
@@ -205,9 +205,12 @@ test "Use this stroke costs a retake even when it takes nothing back" {
 }
 
 // The last of these strokes has three rows of contacts.
-fn open_crowded_panel(width: Int) -> BrowserTab {
-  tab = open_muted()
+fn open_crowded_panel(width: Int, has_touch: Bool) -> BrowserTab {
+  tab = open_blank_tab()
+  if has_touch { tab.add_touch_screen() }
   tab.resize(width, 800)
+  tab.store(:local, "muted", "true")
+  tab.visit("/")
   tab.set_frame_rate(10)
   go_to(tab, :maze)
   play(tab, stroke(16.0, 33.5, 81.0, 53.0))
@@ -218,7 +221,7 @@ fn open_crowded_panel(width: Int) -> BrowserTab {
 
 test "at 1280 by 800, Practice, the forecast and the practice buttons need no scrolling" {
   set_time_limit(120s)
-  tab = open_crowded_panel(1280)
+  tab = open_crowded_panel(1280, each(false, true))
   top = tab.bounding_box(css("main")).y
   button = tab.bounding_box("Practice")
   expect top == 0.0 and button.y + button.height <= 800.0
@@ -237,7 +240,7 @@ test "at 1280 by 800, Practice, the forecast and the practice buttons need no sc
 
 test "on a phone, nothing in practice overlaps or spills over the side" {
   set_time_limit(120s)
-  tab = open_crowded_panel(each(320, 390))
+  tab = open_crowded_panel(each(320, 390), each(false, true))
   for key in ["p", "r", "r", "r", "g"] {
     tab.press(key)
     wait(1s)
