@@ -21,6 +21,18 @@ def open_rules(page):
     page.read("document.querySelector('dialog button').scrollIntoView({ block: 'nearest' })")
 
 
+def rules_over_lawn(page):
+    """Puts the lawn under "To the lawn", which is near the bottom of the window."""
+    open_rules(page)
+    page.settle()
+    x, y = page.place_of("To the lawn")
+    assert page.read(f"""{{
+      const lawn = document.querySelector('.court'), box = lawn.getBoundingClientRect();
+      lawn.style.translate = `0 ${{{y} - box.bottom + 60}}px`;
+      box.left < {x} - 200 && {x} + 25 < box.right
+    }}""")
+
+
 def rules_over_slider(page):
     """Puts a slider under "To the lawn", as scrolling may on a phone."""
     open_rules(page)
@@ -70,12 +82,12 @@ def differences(chromium):
         (390, no_setup, "How to play", "finger", [(0.1, 0)]),
         (390, play_two_strokes, "Retake", "finger", [(0.1, 8)]),
         (390, rules_over_slider, "To the lawn", "finger", [(0.1, 8)]),
-        (1280, open_rules, "To the lawn", "finger", [(0.1, 0), (0.3, 25)]),
-        (1280, open_rules, "To the lawn", "pen", [(0.1, 3)]),
+        (1280, rules_over_lawn, "To the lawn", "finger", [(0.1, 0), (0.3, 25)]),
+        (1280, rules_over_lawn, "To the lawn", "pen", [(0.1, 3)]),
 
         # A player may have set the mouse to allow a slow double click.
         (1280, no_setup, "How to play", "mouse", [(0.9, 0)]),
-        (1280, open_rules, "To the lawn", "mouse", [(0.9, 0)]),
+        (1280, rules_over_lawn, "To the lawn", "mouse", [(0.9, 0)]),
         (390, rules_over_slider, "To the lawn", "mouse", [(0.9, 0)]),
     ]:
         once = outcome(chromium, width, setup, label, pointer, None)
@@ -86,7 +98,7 @@ def differences(chromium):
     # A tap that comes later, or somewhere else, is a press of its own.
     if "Retake (1)" not in outcome(chromium, 390, play_two_strokes, "Retake", "finger", (0.6, 0)):
         yield "a later tap on Retake was dropped"
-    if "Drag: " in outcome(chromium, 1280, open_rules, "To the lawn", "finger", (0.1, -200)):
+    if "Drag: " in outcome(chromium, 1280, rules_over_lawn, "To the lawn", "finger", (0.1, -200)):
         yield "a quick tap far from To the lawn didn't take hold of a ring"
 
     # The first click comes while the balls roll, and the second once they've ended the run.
