@@ -44,8 +44,8 @@ The brief left these open, so they were decided here.
 - **The longest run** has the most hoops, and then the most strokes that kept it alive. Of two full
   rounds, the one with fewer strokes is kept. A tie goes to the newer run.
 - **A run has three retakes,** each of which undoes a stroke. A run in progress waits while you visit
-  another garden, but a reload starts it again. A stroke counts toward the record as soon as it's
-  struck, even if you leave before the balls stop.
+  another garden. A stroke counts toward the record as soon as it's struck, even if you leave before
+  the balls stop.
 - **Start over** begins a new run, with three retakes. It works once a stroke stands or a retake has
   been spent, except when the main button reads "Play again".
 - **A double click or tap on a button does what one click does,** whatever lies under its second
@@ -60,6 +60,30 @@ The brief left these open, so they were decided here.
   record. Damage to one garden's shots never changes another's record or star.
 - **Saved text that can't be read garden by garden,** because it isn't JSON of that shape or names a
   garden twice, gives no records. It's kept in the browser under another key at the next save.
+
+## Kept runs
+
+Each garden's run is kept in the browser, and is back when the page is reloaded or opened again. Two
+rules always hold.
+
+- A stroke played after a reload does exactly what it would have done without the reload.
+- Damage to a kept run never costs a record or a star.
+
+And this is how it goes.
+
+- **What comes back** is the strokes that stand, the retakes that are left, and exactly the stroke
+  that was lined up, even if it has no room. So a reload wins no retake back. A run that's over comes
+  back over, and no stroke rolls or sounds again. A practice or a replay isn't kept.
+- **A run is kept whenever it changes:** when you line up, strike, retake, use a stroke from practice,
+  start over or play again. A stroke that's still rolling comes back finished.
+- **With two tabs,** each garden keeps the run that was changed last, even if only its lined-up stroke
+  was. Visiting, practicing and watching change nothing, and nor does N on a run that's just as it
+  opens. A tab reads a garden's run when it first shows that garden, and doesn't follow other tabs.
+- **A damaged run is dropped whole,** and its garden starts a new one. It's damaged if it can't be
+  read, if a setting or the count of retakes is missing or out of range, or if one of its strokes had
+  no room or came after the end. Like a record, it's ruled on afresh when it's read.
+- **If the browser refuses to keep a run,** play goes on, and runs still wait in the other gardens. A
+  reload then brings back whatever was last kept.
 
 ## Practice
 
