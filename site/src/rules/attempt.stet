@@ -5,6 +5,8 @@ import ./shot { Shot, placements }
 
 pub const retakes_allowed = 3
 
+pub type Retakes = Int where 0 <= it <= retakes_allowed
+
 pub type Attempt {
   pub readonly run: Run,
   pub shot: Shot,
@@ -40,6 +42,13 @@ pub fn Attempt.resumed(lawn: Lawn, shots: [Shot]) -> Attempt {
   }
 
   attempt
+}
+
+// An attempt that has played all of these shots, or none if one of them isn't allowed.
+pub fn Attempt.restored(lawn: Lawn, shots: [Shot], shot: Shot, retakes_left: Retakes) -> Attempt? {
+  run = replay(lawn, shots)
+  if run.strokes.size < shots.size { return none }
+  Attempt { run, shot, retakes_left }
 }
 
 // Plays the shot that's lined up, and lines up the next. Returns false if it isn't allowed.
