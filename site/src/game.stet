@@ -1,10 +1,12 @@
 // The player's game.
 import worker
 import ./flying
+import ./kept_runs
 import ./records
 import ./rules/advice { Advice, advise }
 import ./rules/attempt { Attempt }
 import ./rules/gardens { Garden }
+import ./rules/kept { Kept }
 import ./rules/shot { Shot }
 import ./rules/visit { Visit }
 import ./rules/words
@@ -13,9 +15,9 @@ import ./watching
 const garden_key = "garden"
 
 pub var garden = last_garden()
-var current = Visit(Attempt(last_garden().lawn()))
+var current = Visit(kept_runs.open(last_garden()))
 
-// The runs in the other gardens, which wait for the player to come back.
+// The runs in the other gardens, which wait here even if the browser won't keep them.
 var set_aside = Map<Garden, Attempt>()
 
 // While the balls roll, how the stroke turns out waits here, so that nothing gives it away.
@@ -42,10 +44,18 @@ fn last_garden() -> Garden {
   Garden.from_name(Storage.get(:local, garden_key) else "") else :vicarage
 }
 
+// Only a change to the player's own run is kept, since another tab may have kept a newer one.
+fn change_visit(make_change: fn(edit Visit)) {
+  before = Kept(@current.own)
+  make_change(edit @current)
+  after = Kept(@current.own)
+  if after != before { kept_runs.keep(@garden, after) }
+}
+
 pub fn line_up(shot: Shot) {
   if not @is_aiming or shot == @current.active().shot { return }
   dismiss_gardener()
-  @current.line_up(shot)
+  change_visit(visit => visit.line_up(shot))
 }
 
 pub action ask_gardener() {
@@ -75,7 +85,11 @@ pub action strike() {
 
   dismiss_gardener()
   @outcome = after
-  if after.practice is none { records.offer(@garden, after) }
+  if after.practice is none {
+    records.offer(@garden, after)
+    kept_runs.keep(@garden, Kept(after.own))
+  }
+
   await flying.show(after.active())
   land()
 }
@@ -99,12 +113,12 @@ fn hurry() {
 pub fn take_back() {
   if not @can_take_back { return }
   dismiss_gardener()
-  @current.take_back()
+  change_visit(visit => visit.take_back())
 }
 
 pub fn start_again() {
   hurry()
-  @current.start_again()
+  change_visit(visit => visit.start_again())
 }
 
 pub fn practice_own_run() {
@@ -123,14 +137,14 @@ pub fn back_to_own_run() {
 pub fn use_stroke() {
   if not @can_use_stroke { return }
   dismiss_gardener()
-  @current.use_stroke()
+  change_visit(visit => visit.use_stroke())
 }
 
 pub fn go_to(chosen: Garden) {
   hurry()
   @set_aside[@garden] = @current.own
   @garden = chosen
-  @current = Visit(@set_aside.get(chosen) else Attempt(chosen.lawn()))
+  @current = Visit(@set_aside.get(chosen) else kept_runs.open(chosen))
   _ = Storage.set(:local, garden_key, chosen.name)
 }
 

@@ -61,6 +61,10 @@ pub fn readings(tab: BrowserTab) -> List<Text> { tab.texts(css(".reading")) }
 // A star or a tick has no text.
 pub fn badges(tab: BrowserTab) -> List<Text> { tab.texts(css(".progress")) }
 
+pub fn has_star(tab: BrowserTab, garden: Garden) -> Bool {
+  tab.count(css(".gardens [role=tab]:nth-child({Int(garden) + 1}) .star")) == 1
+}
+
 pub fn caption(tab: BrowserTab) -> List<Text> { tab.texts(css("figcaption p")) }
 
 // Where something on the lawn is drawn, as "x y".

@@ -16,6 +16,8 @@ test "each garden shows its own best, which lasts through a reload and a worse r
   go_to(tab, :rectory)
   play_like_gardener(tab, :rectory, 3)
   tab.reload()
+  expect score(tab) == ["2 of 4", "3", "5"]
+  tab.click("Start over")
   expect score(tab) == ["0 of 4", "0", "5"]
   play(tab, feeble_tap)
   expect badges(tab) == ["0/3", "2/4", "0/3", "0/6", "0/4", "0/4", "0/5"]

@@ -1,6 +1,6 @@
 import json
 import test_tabs { BrowserTab, css }
-import ./helpers { badges, caption, feeble_tap, go_to, line_up, open_muted, play }
+import ./helpers { badges, caption, feeble_tap, go_to, has_star, line_up, open_muted, play }
 import ./rules/par { gardeners_round }
 import ./rules/shot { Shot }
 
@@ -11,10 +11,6 @@ fn open_with(saved: Str) -> BrowserTab {
   tab.store(:local, "longest-runs", saved)
   tab.reload()
   tab
-}
-
-fn has_star(tab: BrowserTab, garden: Garden) -> Bool {
-  tab.count(css(".gardens [role=tab]:nth-child({Int(garden) + 1}) .star")) == 1
 }
 
 // The Vicarage has the gardener's round, and the Rectory has this in place of its list.

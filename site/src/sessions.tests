@@ -107,9 +107,7 @@ fn Model.take_step(edit self, step: Step) {
     :restart => @here() = Standing { record: @here().record }
     :visit(place) => @place = place
     :watch_gardener => @is_watching = true
-    :reopen => {
-      for edit standing in @standings { standing = Standing { record: standing.record } }
-    }
+    :reopen => {}
     :press_p if @practice is not none => (@practice, @rolling) = (none, none)
     :press_p if @can_practice() => @open_practice(run)
     :practice_record if @can_practice_record() => @open_practice(copy @here().record)
@@ -231,7 +229,16 @@ test "a stroke that's rolling goes on the record when you start over, and a full
   ])
 }
 
-test "a stroke that's rolling goes on the record when you reload" {
+test "a stroke that's rolling stands, and goes on the record, when you reload" {
   set_time_limit(120s)
   follow([:play_well, :pause, :miss, :reopen])
+}
+
+test "a reload wins back no retake, however it was spent, and Start over does" {
+  set_time_limit(120s)
+  follow([
+    :miss, :pause, :undo, :reopen, :press_p, :use_stroke, :reopen, :play_well, :pause, :miss,
+    :pause, :press_p, :use_stroke, :reopen, :undo, :visit(:rectory), :reopen, :visit(:vicarage),
+    :miss, :restart, :reopen,
+  ])
 }

@@ -1,0 +1,172 @@
+import json
+import test_tabs { BrowserTab, css, wait }
+import ./helpers {
+  badges, feeble_tap, go_to, has_star, line_up, lined_up, open_muted, place_of, play, score, stroke,
+  verdict,
+}
+import ./rules/par { gardeners_round }
+
+with test_tabs
+
+const hoop_one = stroke(64.5, 8.0, 89.0, 70.0)
+const hoop_two = stroke(77.0, -20.0, 46.0, 50.0)
+const in_rectory = stroke(61.5, 9.0, 80.0, 100.0)
+const in_fountain = stroke(41.0, -37.0, 44.0, 10.0)
+
+fn rings(tab: BrowserTab) -> List<Text> {
+  [place_of(tab, ".guide.white .ring"), place_of(tab, ".guide.red .ring")]
+}
+
+test "a run comes back at each stroke, then as a full round, until Play again replaces it" {
+  set_time_limit(120s)
+  tab = open_muted()
+  play(tab, hoop_one)
+  line_up(tab, hoop_two)
+  tab.reload()
+  expect verdict(tab)[0] == "Hoop 1 passed" and score(tab) == ["1 of 3", "1", "3"]
+  expect tab.texts(css(".verdict .contacts li")) == ["Through hoop 1"]
+  expect place_of(tab, ".ball.red") == "396.5 257.9" and lined_up(tab) == hoop_two
+
+  tab.click("Strike")
+  wait(4s)
+  tab.reload()
+  expect verdict(tab)[0] == "Hoop 2 passed" and place_of(tab, ".ball.red") == "554.4 221.4"
+
+  play(tab, stroke(262.5, -20.0, 89.0, 5.0))
+  for _ in 0..2 {
+    expect verdict(tab) == ["A full round!", "Every hoop in 3 strokes, which is par."]
+    expect has_star(tab, :vicarage) and tab.is_visible("Next: Rectory")
+    tab.reload()
+  }
+
+  tab.click("Play again")
+  tab.reload()
+  expect score(tab) == ["0 of 3", "0", "3"] and has_star(tab, :vicarage)
+}
+
+test "each garden's run comes back, and one that I haven't changed opens new" {
+  set_time_limit(120s)
+  tab = open_muted()
+  go_to(tab, :rectory)
+  play(tab, in_rectory)
+  play(tab, stroke(16.5, 43.0, 69.0, 45.0))
+  go_to(tab, :fountain)
+  play(tab, in_fountain)
+  tab.reload()
+  tab.reload()
+  expect tab.texts(css(".gardens [aria-selected=true] .title")) == ["Fountain"]
+  expect score(tab) == ["1 of 4", "1", "5"]
+
+  go_to(tab, :rectory)
+  expect verdict(tab)[0] == "Yellow was fresh" and score(tab) == ["1 of 4", "2", "5"]
+  expect tab.texts(css(".loans .standing")) == ["Used", "On loan"]
+  expect place_of(tab, ".ball.yellow") == "523.4 300.8"
+
+  go_to(tab, :maze)
+  expect score(tab)[1] == "0" and lined_up(tab) == stroke(63.0, 30.0, 40.0, 50.0)
+}
+
+test "a run that's over comes back with its reason, and its last stroke can be retaken" {
+  tab = open_muted()
+  play(tab, hoop_one)
+  play(tab, feeble_tap)
+  tab.reload()
+  expect verdict(tab) == ["The run is over", "Your ball didn't pass hoop 2, and hit no fresh ball."]
+  expect score(tab)[1] == "2"
+  tab.click("Retake (3)")
+  for _ in 0..2 {
+    expect score(tab)[1] == "1" and lined_up(tab) == feeble_tap and tab.is_visible("Retake (2)")
+    tab.reload()
+  }
+}
+
+test "the stroke that's lined up comes back, even if it has no room" {
+  tab = open_muted()
+  play(tab, stroke(185.0, -45.0, 60.0, 50.0))
+  tab.type("Placement", "0")
+  tab.reload()
+  expect lined_up(tab) == stroke(0.0, 30.0, 40.0, 50.0) and tab.is_disabled("Strike")
+  expect tab.is_visible("There's no room for your ball there. Move it round.")
+}
+
+test "a stroke that was dragged comes back, and does what it would have done" {
+  set_time_limit(120s)
+  var shown = List<(List<Text>, Text, Text?)>()
+  for is_reloaded in [false, true] {
+    tab = test_tabs.open_blank_tab(browser: "reloaded: {is_reloaded}")
+    tab.store(:local, "muted", "true")
+    tab.visit("/")
+    go_to(tab, :maze)
+    opening = rings(tab)
+    tab.point_at(css(".court"), 308.0, 513.0)
+    tab.pointer_down()
+    tab.point_at(css(".court"), 381.3, 478.7)
+    tab.pointer_up()
+    dragged = rings(tab)
+    expect dragged[0] != opening[0]
+    if is_reloaded { tab.reload() }
+    expect rings(tab) == dragged
+
+    // The record has every digit of the stroke.
+    tab.click("Strike")
+    wait(4s)
+    expect score(tab)[1] == "1"
+    shown.push((verdict(tab), place_of(tab, ".ball.red"), tab.stored(:local, "longest-runs")))
+    tab.close()
+  }
+
+  expect shown[0] == shown[1]
+}
+
+test "Start over replaces the kept run, and leaves the record" {
+  tab = open_muted()
+  go_to(tab, :six_hoops)
+  play(tab, stroke(350.0, 15.0, 90.0, 0.0))
+  tab.click("Start over")
+  tab.reload()
+  expect score(tab)[1] == "0" and lined_up(tab) == stroke(54.0, 30.0, 40.0, 50.0)
+  expect badges(tab)[3] == "1/6"
+}
+
+test "a stroke that's rolling comes back finished, and nothing moves afterward" {
+  tab = open_muted()
+  line_up(tab, hoop_one)
+  tab.click("Strike")
+  tab.reload()
+  expect verdict(tab)[0] == "Hoop 1 passed" and tab.is_enabled("Strike")
+  before = tab.screen()
+  wait(4s)
+  expect tab.screen() == before and place_of(tab, ".ball.red") == "396.5 257.9"
+}
+
+test "a damaged run starts again, keeps its star, and is replaced at the next stroke" {
+  tab = open_muted()
+  record = `{"shots":{"rectory":` + json.encode(gardeners_round(:rectory)) + "}}"
+  tab.store(:local, "longest-runs", record)
+  tab.reload()
+  go_to(tab, :rectory)
+  expect score(tab)[1] == "0" and has_star(tab, :rectory)
+
+  play(tab, in_rectory)
+  tab.store(:local, "run/rectory", "oops")
+  tab.reload()
+  expect score(tab)[1] == "0" and has_star(tab, :rectory)
+
+  play(tab, in_rectory)
+  tab.reload()
+  expect score(tab)[1] == "1" and has_star(tab, :rectory)
+}
+
+test "two tabs each keep the run of their own garden" {
+  set_time_limit(120s)
+  (first, second) = (open_muted(), open_muted())
+  play(first, hoop_one)
+  go_to(second, :fountain)
+  play(second, in_fountain)
+  tab = if each(true, false) { first } else { second }
+  tab.reload()
+  for garden in [Garden.vicarage, Garden.fountain] {
+    go_to(tab, garden)
+    expect score(tab)[1] == "1"
+  }
+}
