@@ -1,5 +1,5 @@
 import json
-import test_tabs { BrowserTab, css, wait }
+import test_tabs { BrowserTab, css, open_blank_tab, wait }
 import ./helpers {
   badges, feeble_tap, go_to, has_star, line_up, lined_up, open_muted, place_of, play, score, stroke,
   verdict,
@@ -93,7 +93,7 @@ test "a stroke that was dragged comes back, and does what it would have done" {
   set_time_limit(120s)
   var shown = List<(List<Text>, Text, Text?)>()
   for is_reloaded in [false, true] {
-    tab = test_tabs.open_blank_tab(browser: "reloaded: {is_reloaded}")
+    tab = open_blank_tab(browser: "reloaded: {is_reloaded}")
     tab.store(:local, "muted", "true")
     tab.visit("/")
     go_to(tab, :maze)
@@ -169,4 +169,118 @@ test "two tabs each keep the run of their own garden" {
     go_to(tab, garden)
     expect score(tab)[1] == "1"
   }
+}
+
+test "of two tabs in one garden, the one that changed its run last is kept" {
+  set_time_limit(120s)
+  (first, second) = (open_muted(), open_muted())
+  play(first, hoop_one)
+
+  // The other tab's change comes while these balls roll, so it's the later.
+  line_up(first, hoop_two)
+  first.click("Strike")
+  line_up(second, feeble_tap)
+  wait(4s)
+  expect score(first)[1] == "2"
+  first.reload()
+  expect score(first)[1] == "0" and lined_up(first) == feeble_tap and badges(first)[0] == "2/3"
+}
+
+// The second tab is behind, since it opened before the first played.
+fn expect_to_leave_other_tabs_run(steps: fn(BrowserTab)) {
+  (first, second) = (open_muted(), open_muted())
+  line_up(first, hoop_one)
+  first.click("Strike")
+  steps(second)
+  second.reload()
+  go_to(second, :vicarage)
+  expect score(second)[1] == "1" and second.is_visible("Retake (3)")
+}
+
+test "a tab that only visits, practices, watches or presses idle keys overwrites no run" {
+  set_time_limit(120s)
+  expect_to_leave_other_tabs_run(tab => {
+    go_to(tab, :maze)
+    go_to(tab, :vicarage)
+    tab.press("r")
+    tab.press("n")
+    tab.press("p")
+    tab.press("g")
+    wait(1s)
+    play(tab, feeble_tap)
+    tab.press("r")
+    tab.press("n")
+    tab.press("p")
+    tab.click("Watch the gardener's round")
+    wait(6s)
+    tab.click("Stop watching")
+  })
+}
+
+test "nor does a click on my ball or a ring that moves nothing" {
+  set_time_limit(120s)
+  expect_to_leave_other_tabs_run(tab => {
+    for (x, y) in [(110.0, 395.0), (108.0, 401.0), (103.0, 383.0), (246.0, 326.0)] {
+      tab.point_at(css(".court"), x, y)
+      tab.pointer_down()
+      tab.pointer_up()
+    }
+  })
+}
+
+test "a reload in practice comes back to my own run and my own stroke" {
+  tab = open_muted()
+  play(tab, hoop_one)
+  line_up(tab, feeble_tap)
+  before = tab.screen()
+  tab.press("p")
+  play(tab, hoop_two)
+  tab.reload()
+  expect tab.screen() == before
+}
+
+test "if nothing can be kept, runs still wait in their gardens, and a reload starts them again" {
+  tab = open_muted()
+  tab.set_storage_full(true)
+  before = tab.screen()
+  play(tab, hoop_one)
+  go_to(tab, :rectory)
+  go_to(tab, :vicarage)
+  expect score(tab)[1] == "1"
+  tab.reload()
+  expect tab.screen() == before
+}
+
+test "whatever a kept run is damaged to, the records and the other gardens' runs stand" {
+  set_time_limit(120s)
+  tab = open_muted()
+  record = `{"shots":{"vicarage":` + json.encode(gardeners_round(:vicarage)) + "}}"
+  tab.store(:local, "longest-runs", record)
+  play(tab, hoop_one)
+  go_to(tab, :rectory)
+  play(tab, in_rectory)
+  go_to(tab, :vicarage)
+  records = tab.stored(:local, "longest-runs")
+  whole = tab.stored(:local, "run/vicarage") else panic("the run should be kept")
+  played = json.encode(hoop_one)
+  for damaged in [
+    "",
+    "null",
+    "[".repeat(100_000),
+    whole.first_bytes(whole.size - 1),
+    whole.replace(`"strength":89`, `"strength":1e999`),
+    whole.replace(`"strength":89`, `"strength":"NaN"`),
+    whole.replace(`"retakes_left":3`, `"retakes_left":4`),
+    whole.replace(`"retakes_left":3`, `"retakes_left":0,"retakes_left":3`),
+    whole.replace(played, List.filled(1000, played).join(",")),
+    record,
+  ] {
+    tab.store(:local, "run/vicarage", damaged)
+    tab.reload()
+    expect score(tab)[1] == "0" and tab.is_visible("Retake (3)") and has_star(tab, :vicarage)
+    expect tab.stored(:local, "longest-runs") == records
+  }
+
+  go_to(tab, :rectory)
+  expect score(tab)[1] == "1" and badges(tab)[1] == "1/4"
 }
