@@ -32,10 +32,12 @@ pub fn Grip.new(shot: Shot, partner_place: Vector, press: Vector, is_finger: Boo
   Grip { before: shot, partner_place, hold }
 }
 
-// This always starts from the shot before the drag, so a ring that had to give way springs back.
+// This always starts from the shot before the drag, so a ring that had to give way springs back. A
+// press that hasn't moved gives that very shot, since even a rounding would count as a change.
 pub fn Grip.shot_at(self, pointer: Vector) -> Shot {
   landings = @before.landings(@partner_place)
   match @hold {
+    :ball(turn) if @before.line - (@partner_place - pointer).bearing() == turn => @before
     :ball(turn) => Shot {
       ..@before,
       line: ((@partner_place - pointer).bearing() + turn).floor_mod(360.0),

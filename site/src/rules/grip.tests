@@ -29,3 +29,13 @@ test "carrying your ball round its partner turns the whole stroke" {
   turned = Grip(split, partner, at(300.0, 322.0), false).shot_at(at(250.0, 300.0))
   expect turned == Shot { ..split, line: 90.0 }
 }
+
+test "pressing your ball without moving changes nothing, not even by rounding" {
+  for line in [0.0, 0.1, 2.0, 63.0, 359.5, 360.0] {
+    shot = Shot { ..split, line }
+    for step in -8..=8 {
+      press = shot.starts(partner).yours + at(F64(step) * 1.3, 2.7)
+      expect Grip(shot, partner, press, false).shot_at(press) == shot
+    }
+  }
+}
