@@ -48,7 +48,10 @@ pub view Help(on.close) {
       "Or use the sliders. Placement sets your partner's line. Aiming off that line sends your ball "
       "out to that side, and following through carries it farther forward."
     </p>
-    <p>"You have {retakes_allowed} retakes in a run. Finish in par to earn the garden's star."</p>
+    <p>
+      "You have {retakes_allowed} retakes in a run. Finish in par to earn the garden's star. "
+      "Your runs are kept in this browser."
+    </p>
     <h3>"Practice"</h3>
     <p>
       "Practice opens a copy of your run, and Practice it a copy of your longest. Nothing there "

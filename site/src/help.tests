@@ -49,6 +49,12 @@ test "the rules say that any touch is a hit" {
   expect tab.has_text(css("dialog"), rule)
 }
 
+test "the rules say that runs are kept" {
+  tab = open_muted()
+  tab.click("How to play")
+  expect tab.has_text(css("dialog"), "Your runs are kept in this browser.")
+}
+
 test "the rules explain practice, and list its keys" {
   tab = open_muted()
   tab.click("How to play")
