@@ -46,6 +46,13 @@ pub fn Attempt.resumed(lawn: Lawn, shots: [Shot]) -> Attempt {
 
 // An attempt that has played all of these shots, or none if one of them isn't allowed.
 pub fn Attempt.restored(lawn: Lawn, shots: [Shot], shot: Shot, retakes_left: Retakes) -> Attempt? {
+  claim (result is none) == (played(lawn, shots) is none)
+  claim if result is some(attempt) {
+    identical(some(attempt.run), played(lawn, shots))
+      and identical(attempt.shot, shot)
+      and attempt.retakes_left == retakes_left
+  }
+
   run = replay(lawn, shots)
   if run.strokes.size < shots.size { return none }
   Attempt { run, shot, retakes_left }

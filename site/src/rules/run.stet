@@ -112,11 +112,12 @@ pub fn replay(lawn: Lawn, shots: [Shot]) -> Run {
   }
 
   claim if played(lawn, shots) is some(whole) { identical(result, whole) }
+  claim if result.strokes.size == shots.size { played(lawn, shots) is not none }
 
   var run = Run(lawn)
   for at, shot in shots {
     invariant run.strokes.size == at
-    invariant if played(lawn, shots[..at]) is some(so_far) { identical(run, so_far) }
+    invariant identical(played(lawn, shots[..at]), some(run))
 
     prove identical(shots[..at + 1][..at], shots[..at])
     prove if played(lawn, shots) is not none { played(lawn, shots[..at + 1]) is not none } by {
