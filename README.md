@@ -3,7 +3,8 @@
 A croquet puzzle for one, in which every stroke is a split shot. Your white ball is set against the
 ball that it last hit, and the mallet drives the two apart. Yours has to pass the next hoop or hit a
 fresh ball, and the other has to end up somewhere useful, because you'll need it again. There are
-seven gardens, and your longest run in each is kept in the browser and drawn as a diagram.
+seven gardens, and your longest run in each is kept in the browser and drawn as a diagram. The run
+that you're playing in each is kept too, so you can close the page and pick it up later.
 
 Drag the two rings to where the balls should stop, or set the placement, aim, follow-through and
 strength with the sliders, and press **Strike**. The rings show the roll on open grass, so collisions
@@ -76,9 +77,10 @@ And this is how it goes.
   back over, and no stroke rolls or sounds again. A practice or a replay isn't kept.
 - **A run is kept whenever it changes:** when you line up, strike, retake, use a stroke from practice,
   start over or play again. A stroke that's still rolling comes back finished.
-- **With two tabs,** each garden keeps the run that was changed last, even if only its lined-up stroke
-  was. Visiting, practicing and watching change nothing, and nor does N on a run that's just as it
-  opens. A tab reads a garden's run when it first shows that garden, and doesn't follow other tabs.
+- **With two tabs,** each garden keeps the run that was changed last, even if only its lined-up
+  stroke was, or a drag was begun and cancelled. Visiting, practicing and watching change nothing,
+  and nor does N on a run that's just as it opens. A tab reads a garden's run when it first shows
+  that garden, and doesn't follow other tabs.
 - **A damaged run is dropped whole,** and its garden starts a new one. It's damaged if it can't be
   read, if a setting or the count of retakes is missing or out of range, or if one of its strokes had
   no room or came after the end. Like a record, it's ruled on afresh when it's read.
@@ -167,6 +169,16 @@ it. That those contacts are the true ones is only tested.
   to the first that can't be read as a shot, or none if the entry isn't a list. Splitting the text
   into entries and telling a damaged shot are only tested.
 
+**Kept runs.** That the page keeps a run at each change and at no other time, and opens each garden on
+its own kept text, is only tested.
+
+- The text that's written for a run reads back as that very run, with the same stroke lined up and
+  the same retakes. So the next stroke does exactly what it would have done.
+- Text gives a run just when it can be read and all of its strokes could have been played, and then
+  gives them all. Reading any text ends without a panic. Telling unreadable text is only tested.
+- Opening a kept run writes nothing. Keeping one writes only under its own garden's key, and never
+  under another's or the records'.
+
 **Practice.** That the page calls these at the right times, and what it draws, are only tested.
 
 - Opening a practice, lining up, striking, undoing, restarting and leaving it all leave your own run,
@@ -188,7 +200,7 @@ The proofs suppose that memory doesn't run out.
 
 ## What's checked as it runs
 
-- A shot's four settings are in range, even when they come from saved text.
+- A shot's four settings and a kept run's retakes are in range, even when they come from saved text.
 - A lawn has a hoop and a Red, and no second white ball. For the gardens, the build checks that.
 - A stroke has at most 10,000 collisions, and then the balls stop where they are. The longest jam
   that a search has found, with the balls put anywhere, has about 2,300.
@@ -212,6 +224,8 @@ The proofs suppose that memory doesn't run out.
   opens with its garden's tab in view.
 - **Double presses.** A double click on each button is compared with a single one, at a desktop's
   width and a phone's. A script does the same for some with a finger, a pen and a slow mouse.
+- **Kept runs on the page:** reloads with a stroke dragged, rolling or without room, and in practice;
+  two tabs; damaged text, which leaves the records and stars alone; and a browser that keeps nothing.
 - **Damaged records on the page.** Generated damage is done to any gardens' saved rounds, and every
   garden's record and star are read back, at opening and after a save.
 
@@ -220,10 +234,11 @@ No test listens to the sound.
 ## The code
 
 In site/src, rules/ has the game as plain functions, with no page in them. Start at referee.stet for
-the rules, shot.stet for the split, roll.stet for the physics, visit.stet for practice and
-advice.stet for the gardener. drawing/ has the SVG, panel/ has the controls and the score, and
-game.stet has the state that joins them. presses.stet stops the second press of a double click or tap
-for the whole page, so a new button needs no guard of its own.
+the rules, shot.stet for the split, roll.stet for the physics, visit.stet for practice,
+advice.stet for the gardener and kept.stet for what's kept of a run. drawing/ has the SVG, panel/ has
+the controls and the score, and game.stet has the state that joins them. A new way to change the
+player's run goes through its `change_visit`, which keeps the run. presses.stet stops the second press
+of a double click or tap for the whole page, so a new button needs no guard of its own.
 
 The page uses Stet's look, icons, tabs, dialog, tooltips and shortcuts. It leaves three parts that
 might have fitted:
