@@ -130,73 +130,74 @@ And this is how it goes.
 
 ## What's proved
 
-**The rulings.** These hold for every stroke of every run, whatever contacts the physics records for
-it. That those contacts are the true ones is only tested.
+The proofs are about the rules, and suppose that memory doesn't run out. For all of them, these parts
+are only tested:
 
-- A run ends if, and only if, a stroke neither passed the next hoop nor hit a fresh ball, or else it
-  finished the round. Nothing is played after that. A run that's boxed in doesn't count as ended.
+- **The physics:** where the balls go, what they touch, and whether there's room for yours.
+- **The page:** that each button, key and drag uses the right rule on the right run, and all that's
+  drawn or put into words.
+- **Saving:** that records and runs are written to the browser when they should be, and that each
+  garden opens on its own.
+
+**The rulings,** whatever contacts the physics records for a stroke.
+
+- A run ends just when a stroke finishes the round, or neither passes the next hoop nor hits a fresh
+  ball. Nothing is played after that. A run that's boxed in doesn't count as ended.
 - No two strokes between the same hoops are played from the same ball.
-- Every hoop that's scored was the next in order and was passed from its front, and a pass of the
-  next hoop from its front always scores.
-- The first partner is Red, and the next is the last ball hit that may be borrowed. It's the same
-  partner without a hit only after a hoop.
-- The reason that's picked for an ending is borne out by that stroke's contacts. Going backward
-  through the next hoop is always given as the reason, a fresh ball is never called borrowed, and a
-  miss means that your ball hit no ball and passed no hoop, and that it didn't clip the next hoop or
-  send another ball through it. Putting the reason into words is only tested.
+- Only the next hoop scores, and only from its front. Passing it that way always scores.
+- The first partner is Red, and the next is the last ball hit that may be borrowed. After a hoop with
+  no hit, the partner stays the same.
+- The reason for an ending agrees with that stroke's contacts. If your ball went backward through the
+  next hoop, that's the reason. A fresh ball is never called borrowed. A plain miss means that your
+  ball hit no ball, passed no hoop and didn't clip the next one, and no other ball went through it.
 
-**The strokes.** These proofs follow which ball is which, and stop short of any distance or angle.
+**The strokes.**
 
-- The partner that's awarded is a ball on the lawn, and no ball is lost or added.
-- A stroke sets your ball down by that partner's place, leaves the others where they lay, and drives
-  just those two. That the two touch, and that they part, is only tested.
-- A stroke is refused only if the run is over or there's no room, and then nothing changes. After a
-  stroke, the shot that's lined up has room if any setting of the Placement slider has. Telling
-  whether there's room is only tested, and so is saying that a partner is boxed in.
+- Your partner is always a ball on the lawn, and no ball is lost or added.
+- A stroke is played from your partner's place, with the other balls where they lay. The mallet drives
+  only your ball and your partner. That the two touch, and then part, is only tested.
+- A stroke is refused only if the run is over or there's no room, and then nothing changes.
+- After a stroke, the next one is lined up with room, if any setting of the Placement slider has room.
 
-**Retakes and records.** That the page calls these at the right times is only tested.
+**Retakes and records.**
 
-- A retake undoes exactly the last stroke, lines it up again, and costs one of the run's retakes.
-  It's refused just when none is left, no stroke has been played, or the round is full. No stroke
-  wins one back.
-- A run's shots replay as the very run that was played, and replaying any list of shots ends without
-  a panic. Writing them to the browser and reading them back is only tested.
-- A run that's offered becomes the record unless the record is longer, by the whole rule above.
-  Every other garden keeps its record, or stays without one.
-- A garden's record earns its star once a full round in par or better has been offered, and no
-  later run takes that away.
-- When damaged text is read garden by garden, each garden gets just the shots of its own entry, up
-  to the first that can't be read as a shot, or none if the entry isn't a list. Splitting the text
-  into entries and telling a damaged shot are only tested.
+- A retake undoes exactly the last stroke, lines it up again, and costs one retake. It's refused just
+  when none is left, no stroke stands, or the round is full. No stroke wins one back.
+- Playing a run's shots again gives that very run, and no list of shots can crash or hang that.
+- When a run is compared with its garden's record, it takes the record's place unless the record is
+  longer. No other garden's record changes.
+- A full round in par or better earns the garden's star, and no later run takes it away.
+- When damaged records are read garden by garden, each garden gets just its own shots, up to the first
+  damaged one. Finding each garden's entry, and telling that a shot is damaged, are only tested.
 
-**Kept runs.** That the page keeps a run at each change and at no other time, and opens each garden on
-its own kept text, is only tested.
+**Kept runs.**
 
-- The text that's written for a run reads back as that very run, with the same stroke lined up and
-  the same retakes. So the next stroke does exactly what it would have done.
-- Text gives a run just when it can be read and all of its strokes could have been played, and then
-  gives them all. Reading any text ends without a panic. Telling unreadable text is only tested.
-- Opening a kept run writes nothing. Keeping one writes only under its own garden's key, and never
-  under another's or the records'.
+- A run that's turned into text reads back as that very run, with the same stroke lined up and the
+  same retakes. So its next stroke does exactly what it would have done.
+- A kept run comes back whole if its text can be read and all of its strokes could have been played,
+  and otherwise not at all. No text can crash or hang the reading. Telling that text can't be read is
+  only tested.
+- Opening a kept run writes nothing, and keeping one can't overwrite the records or another garden's
+  run.
 
-**Practice.** That the page calls these at the right times, and what it draws, are only tested.
+**Practice.**
 
-- Opening a practice, lining up, striking, undoing, restarting and leaving it all leave your own run,
-  its stroke and its retakes exactly as they were. No run is offered as a record during a practice.
+- Opening a practice, playing in it and pressing Back to my run leave your own run, its lined-up
+  stroke and its retakes exactly as they were. No record is set during a practice. That a practice is
+  dropped when you visit another garden or reload, and never becomes your run, is only tested.
 - Practice opens on your run and your stroke, or before the last stroke of a run that's over. That
   Practice it opens on your longest run is only tested.
 - Undo takes back the last stroke of any practice that has one, and lines it up again.
-- Use this stroke works just when the rule above allows. It costs exactly one retake, leaves your run
-  on the practice's strokes with the practice stroke lined up, and otherwise changes nothing.
-- In practice there's a forecast just when Strike is allowed, and its roll, contacts and ruling are
-  those that Strike then records. Its heading is the first of the four that's true. Putting that
-  into words is only tested.
-- A stroke that the gardener gives can be played, and keeps the run alive or finishes it. He says
-  that it finishes just when it does. He sees a stroke after it just when, asked again after it's
-  struck, he gives one. That he finds strokes at all, which he prefers, that he follows his own round
-  and that the sliders can make his settings are only tested.
-
-The proofs suppose that memory doesn't run out.
+- Use this stroke works just when its rule under [Practice](#practice) allows. It costs exactly one
+  retake, and leaves your run on the practice's strokes, with the practice stroke lined up. When it's
+  refused, nothing changes.
+- In practice there's a forecast just when Strike is allowed, and its paths, contacts and ruling are
+  those that Strike then gives. It's right about whether the stroke would finish the round, pass a
+  hoop, borrow a ball or end the run.
+- A stroke that the gardener gives can be played, and keeps the run alive or finishes it. He promises
+  a finish just when it finishes. He sees a stroke after it just when he'd give one if you struck it
+  and asked again. That he finds strokes at all, which he prefers, that he follows his own round and
+  that the sliders can make his settings are only tested.
 
 ## What's checked as it runs
 
