@@ -1,7 +1,7 @@
 import test_tabs { css, wait }
 import ./helpers {
-  feeble_tap, go_to, line_up, open_muted, place_of, play, play_like_gardener, readings, score,
-  verdict,
+  feeble_tap, go_to, line_up, lined_up, open_muted, place_of, play, play_like_gardener, readings,
+  score, verdict,
 }
 import ./rules/par { gardeners_round }
 
@@ -51,4 +51,27 @@ test "a stroke that's rolling stands when a replay begins, and another garden en
   wait(10s)
   go_to(tab, :vicarage)
   expect score(tab) == ["1 of 3", "1", "3"]
+}
+
+test "N does nothing in a replay, playing or finished, and still starts a new run outside one" {
+  set_time_limit(120s)
+  last = gardeners_round(:vicarage)[2]
+  tab = open_muted()
+  play_like_gardener(tab, :vicarage, 2)
+  line_up(tab, last)
+  tab.click(each("Watch the gardener's round", "Replay it on the lawn"))
+  for pause in [2s, 30s] {
+    wait(pause)
+    tab.press("n")
+    expect tab.is_visible("Stop watching")
+  }
+
+  tab.click("Stop watching")
+  for _ in 0..2 {
+    expect score(tab)[1] == "2" and tab.is_visible("Retake (3)") and lined_up(tab) == last
+    tab.reload()
+  }
+
+  tab.press("n")
+  expect score(tab)[1] == "0"
 }
