@@ -88,10 +88,11 @@ fn Model.come_to_rest(edit self) {
 fn Model.take_step(edit self, step: Step) {
   // The garden that's open already can't be chosen again.
   if step == :visit(@place) { return }
+  if step == :restart and @is_watching { return }
 
   // However the player leaves a stroke that's rolling, it stands.
   if step is :pause | :restart | :visit(_) | :watch_gardener | :reopen { @come_to_rest() }
-  if step is :restart | :visit(_) | :reopen { @is_watching = false }
+  if step is :visit(_) | :reopen { @is_watching = false }
   if step is :visit(_) | :watch_gardener | :reopen { @practice = none }
 
   run = @shown()

@@ -1,4 +1,5 @@
 import test_tabs { css, wait }
+import ./help
 import ./helpers {
   feeble_tap, go_to, line_up, lined_up, open_muted, place_of, play, play_like_gardener, readings,
   score, verdict,
@@ -74,4 +75,28 @@ test "N does nothing in a replay, playing or finished, and still starts a new ru
 
   tab.press("n")
   expect score(tab)[1] == "0"
+}
+
+// The keys come from the page's own list, so one that's added later is tried too.
+test "no key ends a replay, or changes the run behind it or what's kept of that" {
+  set_time_limit(120s)
+  (key, is_over) = (each(help.commands.map(it => it.keys)), each(false, true))
+  tab = open_muted()
+  tab.set_frame_rate(10)
+  play(tab, feeble_tap)
+  tab.click("Retake (3)")
+  play_like_gardener(tab, :vicarage, 1)
+  if is_over { play(tab, feeble_tap) } else { line_up(tab, feeble_tap) }
+  (shown, kept) = (tab.texts(css(".game")), tab.stored(:local, "run/vicarage"))
+
+  // These find the replay lining up, rolling and finished. The second press undoes M's.
+  for pause in [1s, 2s, 30s] {
+    tab.click("Watch the gardener's round")
+    wait(pause)
+    for _ in 0..2 { tab.press(key) }
+    if tab.is_visible("To the lawn") { tab.click("To the lawn") }
+    wait(1s)
+    tab.click("Stop watching")
+    expect tab.texts(css(".game")) == shown and tab.stored(:local, "run/vicarage") == kept
+  }
 }
