@@ -49,6 +49,7 @@ The brief left these open, so they were decided here.
   the balls stop.
 - **Start over** begins a new run, with three retakes. It works once a stroke stands or a retake has
   been spent, except when the main button reads "Play again".
+- **Watching never changes your run.** In a replay, playing or finished, S, R, P and N do nothing.
 - **A double click or tap on a button does what one click does,** whatever lies under its second
   press, and so does one on the shade round How to play. So one press of a button, single or double,
   spends at most one retake and plays at most one stroke. The browser says what a double click is. A
@@ -218,7 +219,7 @@ are only tested:
   search found, and may be beaten.
 - **The page:** dragging, a drag that's cancelled, the sliders and keys, and what the panel and the
   diagram show. Generated sessions of strokes, retakes, practice, visits, replays and reloads are
-  compared with a plain model, in two of the gardens.
+  compared with a plain model, in two of the gardens. Every key is tried in a replay.
 - **The gardener on the page.** Each kind of change stops him, and takes his words away. A script
   times him in a real worker, and checks that the page goes on meanwhile.
 - **The layout.** Practice fits 1280 by 800 and a phone, the Drag labels stay on the lawn, and a phone

@@ -117,6 +117,7 @@ pub fn take_back() {
 }
 
 pub fn start_again() {
+  if watching.replay is not none { return }
   hurry()
   change_visit(visit => visit.start_again())
 }
