@@ -1,4 +1,4 @@
-import test_tabs { BrowserTab, css, open_tab, wait }
+import test_tabs { BrowserTab, css, open_blank_tab, open_tab, wait }
 import ./rules/gardens { Garden }
 import ./rules/par { gardeners_round }
 import ./rules/shot { Aim, Bearing, FollowThrough, Shot, Strength }
@@ -7,6 +7,16 @@ import ./rules/shot { Aim, Bearing, FollowThrough, Shot, Strength }
 pub fn open_muted() -> BrowserTab {
   tab = open_tab("/")
   tab.store(:local, "muted", "true")
+  tab
+}
+
+pub fn open_touch_screen(width: Int, height: Int) -> BrowserTab {
+  tab = open_blank_tab()
+  tab.add_touch_screen()
+  tab.resize(width, height)
+  tab.store(:local, "muted", "true")
+  tab.visit("/")
+  tab.set_frame_rate(10)
   tab
 }
 

@@ -1,0 +1,91 @@
+import test_tabs { BrowserTab, css, wait }
+import ./helpers { forecast, lined_up, open_touch_screen, play, readings, score, stroke }
+
+with test_tabs
+
+const sliders: List<Text> = ["Placement", "Aim", "Follow-through", "Strength"]
+const bought = stroke(64.5, 8.0, 89.0, 70.0)
+
+fn ask_gardener(tab: BrowserTab) {
+  tab.press("p")
+  tab.press("g")
+  wait(1s)
+}
+
+fn buy_stroke(tab: BrowserTab) {
+  ask_gardener(tab)
+  tab.click("Use this stroke")
+  wait(1s)
+}
+
+fn shows_bought(tab: BrowserTab) -> Bool {
+  lined_up(tab) == bought and readings(tab) == ["64.5°", "8.0° right", "half roll, 70%", "89%"]
+}
+
+// `part` is how far along the track the finger is, and `rise` how many pixels above it.
+fn land(tab: BrowserTab, slider: Str, part: F64) {
+  tab.finger_down(slider, tab.bounding_box(slider).width * part, 12.0)
+}
+
+fn move_to(tab: BrowserTab, slider: Str, part: F64, rise: F64 = 0.0) {
+  tab.finger_move(slider, tab.bounding_box(slider).width * part, 12.0 - rise)
+}
+
+fn page_top(tab: BrowserTab) -> F64 { tab.bounding_box(css("main")).y }
+
+fn scroll_from(tab: BrowserTab, slider: Str, part: F64) {
+  land(tab, slider, part)
+  top = page_top(tab)
+  move_to(tab, slider, part, rise: 60.0)
+  tab.finger_up()
+  expect page_top(tab) < top
+}
+
+test "a swipe up from each slider scrolls a phone, and leaves the stroke that I bought" {
+  set_time_limit(120s)
+  tab = open_touch_screen(390, 844)
+  buy_stroke(tab)
+  for slider in sliders {
+    scroll_from(tab, slider, 0.3)
+    expect shows_bought(tab)
+  }
+
+  tab.reload()
+  expect shows_bought(tab) and tab.is_visible("Retake (2)")
+}
+
+test "in practice it leaves the gardener's stroke, his words and the forecast" {
+  set_time_limit(120s)
+  tab = open_touch_screen(390, 844)
+  ask_gardener(tab)
+  for slider in sliders {
+    scroll_from(tab, slider, 0.3)
+    expect shows_bought(tab) and forecast(tab)[0] == "Would pass hoop 1"
+    expect tab.is_visible("This keeps the run alive, and I see a stroke after it.")
+  }
+}
+
+test "in an older tab it leaves the run that I've played in the other" {
+  set_time_limit(120s)
+  (first, second) = (open_touch_screen(390, 844), open_touch_screen(1280, 800))
+  play(second, bought)
+  play(second, stroke(77.0, -20.0, 46.0, 50.0))
+  scroll_from(first, "Placement", 0.7)
+  second.reload()
+  expect score(second) == ["2 of 3", "2", "3"]
+}
+
+test "a tap on a track, or a slide along it, sets the slider, and that's kept" {
+  set_time_limit(120s)
+  tab = open_touch_screen(390, 844)
+  tab.type("Follow-through", "70")
+  tab.tap("Follow-through")
+  land(tab, "Strength", 0.34)
+  move_to(tab, "Strength", 1.04)
+  expect readings(tab)[3] == "100%"
+  tab.finger_up()
+  set = lined_up(tab)
+  expect set.follow_through.is_near(50.0, 2.0) and set.strength == 100.0
+  tab.reload()
+  expect lined_up(tab) == set
+}
