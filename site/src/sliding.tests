@@ -1,5 +1,5 @@
 import test_tabs { BrowserTab, css, wait }
-import ./helpers { forecast, lined_up, open_touch_screen, play, readings, score, stroke }
+import ./helpers { forecast, line_up, lined_up, open_touch_screen, play, readings, score, stroke }
 
 with test_tabs
 
@@ -88,4 +88,48 @@ test "a tap on a track, or a slide along it, sets the slider, and that's kept" {
   expect set.follow_through.is_near(50.0, 2.0) and set.strength == 100.0
   tab.reload()
   expect lined_up(tab) == set
+}
+
+// Which way a finger goes, in pixels. The slanting ones are either side of where the browser takes
+// over, and right on it.
+const swipes: List<(F64, F64)> = [
+  (0.0, -80.0), (0.0, 80.0), (60.0, -64.0), (64.0, -64.0), (-64.0, 64.0), (64.0, -60.0),
+]
+
+test "wherever a touch lands and whichever way it goes, if it scrolls then nothing changes" {
+  set_time_limit(120s)
+  (target, is_practice) = (
+    each([css(".court"), css(".slider:first-child .reading"), "Strike"] + sliders),
+    each(false, true),
+  )
+  is_lawn = target == css(".court")
+  y = if is_lawn { 400.0 } else { 12.0 }
+  tab = open_touch_screen(390, 844)
+  buy_stroke(tab)
+
+  // Even writing back what this tab had kept would replace another tab's run.
+  newer = "another tab's run"
+  var scrolls = 0
+  for (across, down) in swipes {
+    if is_practice { tab.press("p") }
+    line_up(tab, bought)
+    if is_practice { tab.press("g") }
+    wait(1s)
+    tab.store(:local, "run/vicarage", newer)
+    tab.scroll_by(css("html"), 0.0, page_top(tab) + 200.0)
+    before = tab.screen()
+    tab.finger_down(target, 100.0, y)
+    top = page_top(tab)
+    tab.finger_move(target, 100.0 + across, y + down)
+    tab.finger_up()
+    if page_top(tab) != top {
+      scrolls += 1
+      expect tab.screen() == before and shows_bought(tab)
+      expect tab.stored(:local, "run/vicarage") == newer
+    }
+
+    if is_practice { tab.press("p") }
+  }
+
+  expect (scrolls == 0) == is_lawn
 }
