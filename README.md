@@ -15,7 +15,7 @@ It's written in Stet, whose pages are experimental. It has been tried only in Ch
 
     stet run --watch    # serves it at http://127.0.0.1:8080 (needs Node 22.15 or later)
     stet test           # runs the tests, some of them in Chromium
-    stet test --scripts # also tries double taps, and times the gardener (needs Python 3.10 or later)
+    stet test --scripts # also tries double taps and flicks, and times the gardener (needs Python 3.10 or later)
     stet prove          # proves the claims
     stet release        # writes the site to site/dist
 
@@ -54,6 +54,10 @@ The brief left these open, so they were decided here.
   press, and so does one on the shade round How to play. So one press of a button, single or double,
   spends at most one retake and plays at most one stroke. The browser says what a double click is. A
   double tap is a second within half a second and 40 pixels. Every press of a key counts.
+- **A touch that scrolls the page changes no stroke,** and nothing that's kept. Nor does one that
+  stops the page gliding. The browser says whether a touch scrolls, so a finger that taps a slider or
+  slides along it lines the stroke up as it lifts. The lawn follows a slide meanwhile, and a key or a
+  click then acts on the stroke that's showing.
 - **A record is only its shots,** which are ruled on afresh whenever they're read. So a change to
   the physics or a garden may alter it.
 - **A garden's record is its saved shots up to the first damaged one.** A shot is damaged if a
@@ -226,6 +230,8 @@ are only tested:
   opens with its garden's tab in view.
 - **Double presses.** A double click on each button is compared with a single one, at a desktop's
   width and a phone's. A script does the same for some with a finger, a pen and a slow mouse.
+- **Touches that scroll,** from the lawn, a button, a label and each slider, in six directions. A
+  script flicks the page, and stops it on a slider.
 - **Kept runs on the page:** reloads with a stroke dragged, rolling or without room, and in practice;
   two tabs; damaged text, which leaves the records and stars alone; and a browser that keeps nothing.
 - **Damaged records on the page.** Generated damage is done to any gardens' saved rounds, and every

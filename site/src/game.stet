@@ -23,11 +23,17 @@ var set_aside = Map<Garden, Attempt>()
 // While the balls roll, how the stroke turns out waits here, so that nothing gives it away.
 var outcome: Visit? = none
 
+// The stroke that a finger is sliding to. It's only shown until the finger lifts, since the browser
+// may yet take that touch to scroll the page.
+var preview: Shot? = none
+live previewed = with_shot(@current, @preview)
+
 // What the gardener said of the stroke and the position as they are now.
-pub var gardeners_words: Text? = none
+var said: Text? = none
+pub live gardeners_words = if @preview is none { @said } else { none }
 
 // What the lawn and the panel show.
-pub live shown = watching.replay?.attempt else @current.active()
+pub live shown = watching.replay?.attempt else @previewed.active()
 
 pub live is_idle = @outcome is none and watching.replay is none
 pub live is_aiming = @is_idle and not @current.active().run.card.is_over
@@ -36,12 +42,17 @@ pub live is_practice = @current.practice is not none
 pub live can_practice = @is_idle and not @is_practice
 pub live can_ask = @is_aiming and @is_practice
 pub live can_take_back = @is_idle and @current.can_take_back()
-pub live can_use_stroke = @is_idle and @current.can_use_stroke()
-pub live forecast = @current.forecast()
-pub live has_room = @current.active().run.has_room_for(@current.active().shot)
+pub live can_use_stroke = @is_idle and @previewed.can_use_stroke()
+pub live forecast = @previewed.forecast()
+pub live has_room = @previewed.active().run.has_room_for(@previewed.active().shot)
 
 fn last_garden() -> Garden {
   Garden.from_name(Storage.get(:local, garden_key) else "") else :vicarage
+}
+
+fn with_shot(take visit: Visit, shot: Shot?) -> Visit {
+  if shot is some(it) { visit.line_up(it) }
+  visit
 }
 
 // Only a change to the player's own run is kept, since another tab may have kept a newer one.
@@ -53,28 +64,39 @@ fn change_visit(make_change: fn(edit Visit)) {
 }
 
 pub fn line_up(shot: Shot) {
+  @preview = none
   if not @is_aiming or shot == @current.active().shot { return }
   dismiss_gardener()
   change_visit(visit => visit.line_up(shot))
 }
 
+pub fn show_preview(shot: Shot) {
+  if @is_aiming { @preview = shot }
+}
+
+pub fn accept_preview() {
+  if @preview is some(shot) { line_up(shot) }
+}
+
+pub fn drop_preview() { @preview = none }
+
 pub action ask_gardener() {
   skip if running
 
   if not @can_ask { return }
-  @gardeners_words = none
+  @said = none
   (place, run) = (@garden, @current.active().run)
 
   // If the worker can't be loaded, the page has to stand still while he thinks.
   advice: Advice? = await worker.run(() => advise(place, run)) else advise(place, run)
   if advice is some(found) { @current.line_up(found.shot) }
-  @gardeners_words = words.gardener_says(advice?.promise)
+  @said = words.gardener_says(advice?.promise)
 }
 
 // Whatever changes the stroke or the position calls this, so that he never answers for another.
 fn dismiss_gardener() {
   ask_gardener.stop()
-  @gardeners_words = none
+  @said = none
 }
 
 pub action strike() {

@@ -1,5 +1,7 @@
 import test_tabs { BrowserTab, css, wait }
-import ./helpers { forecast, line_up, lined_up, open_touch_screen, play, readings, score, stroke }
+import ./helpers {
+  forecast, line_up, lined_up, open_touch_screen, play, readings, score, stroke, verdict,
+}
 
 with test_tabs
 
@@ -90,6 +92,43 @@ test "a tap on a track, or a slide along it, sets the slider, and that's kept" {
   expect lined_up(tab) == set
 }
 
+test "a slide that ends where the thumb began leaves it there" {
+  set_time_limit(120s)
+  tab = open_touch_screen(390, 844)
+  tab.type("Strength", "100")
+  land(tab, "Strength", 0.93)
+  move_to(tab, "Strength", 1.04)
+  tab.finger_up()
+  expect readings(tab)[3] == "100%"
+}
+
+test "in the middle of a slide, the gardener is silent and Strike plays the stroke that's forecast" {
+  set_time_limit(120s)
+  tab = open_touch_screen(1280, 800)
+  ask_gardener(tab)
+  land(tab, "Strength", 0.8)
+  move_to(tab, "Strength", 0.0)
+  expect forecast(tab)[0] == "Would end the run" and tab.texts(css(".gardener")) == [""]
+  if each(true, false) { tab.press("s") } else { tab.click("Strike") }
+  wait(4s)
+  tab.finger_up()
+  expect verdict(tab)[0] == "The run is over"
+}
+
+test "a slide that the browser cancels changes nothing, and the keys then work the slider" {
+  set_time_limit(120s)
+  tab = open_touch_screen(390, 844)
+  buy_stroke(tab)
+  land(tab, "Strength", 0.8)
+  move_to(tab, "Strength", 0.3)
+  expect not shows_bought(tab)
+  tab.cancel_touch()
+  expect shows_bought(tab)
+  tab.press_in("Strength", "right")
+  tab.reload()
+  expect lined_up(tab).strength == 89.5
+}
+
 // Which way a finger goes, in pixels. The slanting ones are either side of where the browser takes
 // over, and right on it.
 const swipes: List<(F64, F64)> = [
@@ -111,12 +150,9 @@ test "wherever a touch lands and whichever way it goes, if it scrolls then nothi
   newer = "another tab's run"
   var scrolls = 0
   for (across, down) in swipes {
-    if is_practice { tab.press("p") }
-    line_up(tab, bought)
-    if is_practice { tab.press("g") }
-    wait(1s)
+    if is_practice { ask_gardener(tab) } else if not shows_bought(tab) { line_up(tab, bought) }
     tab.store(:local, "run/vicarage", newer)
-    tab.scroll_by(css("html"), 0.0, page_top(tab) + 200.0)
+    tab.scroll_by(css("html"), 0.0, tab.bounding_box(target).y - 100.0)
     before = tab.screen()
     tab.finger_down(target, 100.0, y)
     top = page_top(tab)
@@ -132,4 +168,19 @@ test "wherever a touch lands and whichever way it goes, if it scrolls then nothi
   }
 
   expect (scrolls == 0) == is_lawn
+}
+
+test "nor does a second finger that lands on a slider or the lawn while the first is scrolling" {
+  set_time_limit(120s)
+  tab = open_touch_screen(390, 844)
+  buy_stroke(tab)
+  tab.finger_down(css(".verdict"), 100.0, 80.0, finger: 2)
+  tab.finger_move(css(".verdict"), 100.0, 0.0, finger: 2)
+  expect page_top(tab) < 0.0
+  (target, y) = each(("Placement", 12.0), (css(".court"), 400.0))
+  tab.finger_down(target, 100.0, y)
+  tab.finger_move(target, 200.0, y - 20.0)
+  tab.finger_up()
+  tab.finger_up(finger: 2)
+  expect shows_bought(tab)
 }

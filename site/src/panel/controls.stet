@@ -1,4 +1,5 @@
 // The sliders that set up a stroke, and the buttons that play it.
+import browser
 import icons { Icon }
 import ../game
 import ../rules/shot { Aim, Bearing, FollowThrough, Shot, Strength, least_strength, widest_aim }
@@ -7,27 +8,27 @@ import ../watching
 pub view Sliders() {
   live lined_up = game.shown.shot
 
-  <fieldset class="sliders" aria-label="Your stroke" disabled={not game.is_aiming}>
+  <fieldset class="sliders" aria-label="Your stroke" disabled={not game.is_aiming} on.mount={watch_presses()}>
     <Slider
       label="Placement"
       reading={degrees(@lined_up.line)}
       range={(0.0, 360.0)}
       setting={@lined_up.line}
-      on.slide={game.line_up(Shot { ..@lined_up, line: Bearing.of(value) else return })}
+      on.slide={game.show_preview(Shot { ..@lined_up, line: Bearing.of(value) else return })}
     />
     <Slider
       label="Aim"
       reading={aim_reading(@lined_up.aim)}
       range={(-widest_aim, widest_aim)}
       setting={@lined_up.aim}
-      on.slide={game.line_up(Shot { ..@lined_up, aim: Aim.of(value) else return })}
+      on.slide={game.show_preview(Shot { ..@lined_up, aim: Aim.of(value) else return })}
     />
     <Slider
       label="Follow-through"
       reading={follow_through_reading(@lined_up.follow_through)}
       range={(0.0, 100.0)}
       setting={@lined_up.follow_through}
-      on.slide={game.line_up(Shot {
+      on.slide={game.show_preview(Shot {
         ..@lined_up,
         follow_through: FollowThrough.of(value) else return,
       })}
@@ -37,12 +38,68 @@ pub view Sliders() {
       reading={percent(@lined_up.strength)}
       range={(least_strength, 100.0)}
       setting={@lined_up.strength}
-      on.slide={game.line_up(Shot { ..@lined_up, strength: Strength.of(value) else return })}
+      on.slide={game.show_preview(Shot { ..@lined_up, strength: Strength.of(value) else return })}
     />
   </fieldset>
 }
 
+// A key or a click in the middle of a slide acts on the stroke that's showing.
+fn watch_presses() {
+  window.on_keydown(_ => game.accept_preview(), capture: true)
+  window.on_click(_ => game.accept_preview(), capture: true)
+}
+
+// The browser's slider jumps to a finger as it lands, before anyone knows whether it has come to
+// scroll. So a finger lines nothing up until it lifts.
+type Finger =
+  | away
+  | resting(tapped: F64?)
+  | braking  // It landed to stop a page that was gliding, so it isn't a tap.
+  | sliding
+  | lost  // The slider is no longer this finger's to set.
+
+// `on.slide` has to show the setting as a preview, which this then accepts or drops.
 view Slider(label: Str, reading: Str, range: (F64, F64), setting: F64, on.slide: F64) {
+  var finger = Finger.away
+
+  fn watch(input: HTMLElement) {
+    input.on_touchstart(event => land(event), passive: false)
+    input.on_touchmove(_ => if @finger is :resting(_) | :braking { @finger = :sliding }, passive: true)
+    input.on_pointercancel(_ => lose_finger())
+    input.on_touchend(event => lift(event))
+    input.on_touchcancel(event => lift(event))
+  }
+
+  // A touch can't be cancelled if the page is moving, whether it glides or another finger has it.
+  fn land(event: TouchEvent) {
+    if @finger != :away { return }
+    @finger = if event.cancelable { :resting(none) } else if event.touches.size == 1 { :braking } else { :lost }
+  }
+
+  fn follow(value: F64) {
+    match @finger {
+      :away => {
+        on.slide(value)
+        game.accept_preview()
+      }
+      :resting(_) => @finger = :resting(value)
+      :sliding => on.slide(value)
+      :braking | :lost => {}
+    }
+  }
+
+  fn lose_finger() {
+    if @finger == :sliding { game.drop_preview() }
+    if @finger != :away { @finger = :lost }
+  }
+
+  fn lift(event: TouchEvent) {
+    if not event.target_touches.is_empty() { return }
+    if @finger is :resting(some(tapped)) { on.slide(tapped) }
+    if @finger is :resting(some(_)) | :sliding { game.accept_preview() }
+    @finger = :away
+  }
+
   <label class="slider">
     <span>{label}</span>
     <span class="reading">{reading}</span>
@@ -54,7 +111,8 @@ view Slider(label: Str, reading: Str, range: (F64, F64), setting: F64, on.slide:
       max={range.1}
       step="0.5"
       value={setting}
-      on.input={on.slide(value)}
+      on.mount={watch(element)}
+      on.input={follow(value)}
     />
   </label>
 }
