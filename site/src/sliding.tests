@@ -184,3 +184,35 @@ test "nor does a second finger that lands on a slider or the lawn while the firs
   tab.finger_up(finger: 2)
   expect shows_bought(tab)
 }
+
+test "a finger that's on a slider as practice ends leaves my run alone, and the next one sets it" {
+  set_time_limit(120s)
+  slider = each(sliders)
+  tab = open_touch_screen(1280, 800)
+  buy_stroke(tab)
+  tab.tap("Practice")
+  wait(1s)
+  land(tab, slider, 0.8)
+  move_to(tab, slider, 0.45)
+  expect not shows_bought(tab)
+  tab.press("p")
+  move_to(tab, slider, 0.457)
+  tab.finger_up()
+  for _ in 0..2 {
+    expect shows_bought(tab) and tab.is_visible("Retake (2)")
+    tab.reload()
+  }
+
+  tab.press("s")
+  wait(4s)
+  expect verdict(tab)[0] == "Hoop 1 passed"
+
+  tab.press("p")
+  land(tab, slider, 0.8)
+  tab.press("p")
+  tab.finger_up()
+  before = tab.value(slider)
+  land(tab, slider, 0.97)
+  tab.finger_up()
+  expect tab.value(slider) != before
+}
