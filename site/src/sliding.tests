@@ -216,3 +216,43 @@ test "a finger that's on a slider as practice ends leaves my run alone, and the 
   tab.finger_up()
   expect tab.value(slider) != before
 }
+
+type Away = practicing | rolling_in_practice | watching
+
+fn go_away(tab: BrowserTab, away: Away) {
+  if away == :watching {
+    tab.press_in("Watch the gardener's round", "enter")
+  } else {
+    tab.press("p")
+  }
+
+  if away == :rolling_in_practice { tab.press("s") }
+}
+
+fn come_back(tab: BrowserTab, away: Away) {
+  if away == :watching { tab.press_in("Stop watching", "enter") } else { tab.press("p") }
+}
+
+test "no touch that began in practice or a replay changes my run, whatever it's on" {
+  set_time_limit(120s)
+  (away, width) = (each(Away.all), each(1280, 390))
+  tab = open_touch_screen(width, 1400)
+  play(tab, bought)
+  (shown, kept) = (tab.texts(css(".game")), tab.stored(:local, "run/vicarage"))
+
+  // The buttons come from the page, so one that's added later is tried too.
+  go_away(tab, away)
+  buttons = tab.texts(css(".game button"))
+  come_back(tab, away)
+  touches = buttons.map(it => (it, false))
+    + [css(".court"), "Strength"].flat_map(it => [(it, false), (it, true)])
+
+  for (target, does_slide) in touches {
+    go_away(tab, away)
+    tab.finger_down(target, 40.0, 12.0)
+    come_back(tab, away)
+    if does_slide { tab.finger_move(target, 200.0, 12.0) }
+    tab.finger_up()
+    expect tab.texts(css(".game")) == shown and tab.stored(:local, "run/vicarage") == kept
+  }
+}
