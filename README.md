@@ -127,7 +127,8 @@ And this is how it goes.
   never varies, and a device that's four times slower could take over five seconds. He
   thinks in a worker. If that can't be loaded, he still answers, but the page waits for him.
 - **Back to my run** (P) drops the practice, even while its balls roll. So does visiting another
-  garden, starting a replay or reloading.
+  garden, starting a replay or reloading. A finger that's down as practice or a replay ends does
+  nothing to your run, whether it's on the lawn, a slider or a button.
 - **Use this stroke** goes back with the practice stroke lined up in your run, unplayed, for one
   retake. It needs a retake left, a lined-up stroke with room, and practice standing on exactly your
   run's strokes, or on all but the last, which the same retake then takes back. A run that's a full
@@ -232,6 +233,8 @@ are only tested:
   width and a phone's. A script does the same for some with a finger, a pen and a slow mouse.
 - **Touches that scroll,** from the lawn, a button, a label and each slider, in six directions. A
   script flicks the page, and stops it on a slider.
+- **Touches that outlast practice or a replay,** on the lawn, the sliders and each of the game's
+  buttons.
 - **Kept runs on the page:** reloads with a stroke dragged, rolling or without room, and in practice;
   two tabs; damaged text, which leaves the records and stars alone; and a browser that keeps nothing.
 - **Damaged records on the page.** Generated damage is done to any gardens' saved rounds, and every

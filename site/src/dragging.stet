@@ -54,9 +54,8 @@ fn grip_of(event: PointerEvent) -> Grip? {
   if @drag is some(drag) and drag.pointer == event.id { drag.grip } else { none }
 }
 
-// A key can move the game on in the middle of a drag, which then belongs to a stroke that's gone.
 task let_go {
-  restart on game.is_aiming, game.is_practice, game.garden, game.shown.run.strokes.size
+  restart on game.turn
 
   @drag = none
 }

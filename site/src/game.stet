@@ -39,12 +39,17 @@ pub live is_idle = @outcome is none and watching.replay is none
 pub live is_aiming = @is_idle and not @current.active().run.card.is_over
 pub live is_untouched = @current.is_untouched()
 pub live is_practice = @current.practice is not none
+pub live shows_own_run = not @is_practice and watching.replay is none
 pub live can_practice = @is_idle and not @is_practice
 pub live can_ask = @is_aiming and @is_practice
 pub live can_take_back = @is_idle and @current.can_take_back()
 pub live can_use_stroke = @is_idle and @previewed.can_use_stroke()
 pub live forecast = @previewed.forecast()
 pub live has_room = @previewed.active().run.has_room_for(@previewed.active().shot)
+
+// A key can move the game on in the middle of a drag or a slide. Once this changes, that belongs to
+// a stroke that's gone.
+pub live turn = (@garden, @is_practice, @is_aiming, @shown.run.strokes.size)
 
 fn last_garden() -> Garden {
   Garden.from_name(Storage.get(:local, garden_key) else "") else :vicarage

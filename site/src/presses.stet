@@ -1,6 +1,8 @@
 // Makes a double click or a double tap on a button count once. The first press may have moved or
 // removed the button, so the second is stopped at the window, before it reaches whatever is there.
+// So is a tap that began in practice or a replay, and ends on the player's own run.
 import browser
+import ./game
 import ./rules/vector { Vector }
 
 // A browser counts a mouse's clicks, by the player's own setting. It has no count for a finger or a
@@ -14,8 +16,13 @@ var tap_place: Vector? = none
 
 var is_second_tap = false
 
+// A finger presses what's there as it lifts, and a key may have put Retake where Undo was.
+var has_landed_elsewhere = false
+var is_stray_tap = false
+
 pub fn watch() {
   window.on_pointerdown(event => land(event), capture: true)
+  window.on_pointerup(event => lift(event), capture: true)
   window.on_mousedown(event => press(event), capture: true)
   window.on_click(event => click(event), capture: true)
 
@@ -25,6 +32,7 @@ pub fn watch() {
 
 fn land(event: browser.PointerEvent) {
   @is_second_tap = false
+  @is_stray_tap = false
   if event.pointer_type == "mouse" {
     @tap_place = none
 
@@ -36,6 +44,7 @@ fn land(event: browser.PointerEvent) {
     return
   }
 
+  @has_landed_elsewhere = not game.shows_own_run
   place = Vector { x: event.client_x, y: event.client_y }
   is_soon = @click_time is some(time) and event.time_stamp - time < double_tap_time
   is_near = @tap_place is some(first) and place.distance_to(first) < double_tap_reach
@@ -48,12 +57,16 @@ fn land(event: browser.PointerEvent) {
   }
 }
 
+fn lift(event: browser.PointerEvent) {
+  @is_stray_tap = event.pointer_type != "mouse" and @has_landed_elsewhere and game.shows_own_run
+}
+
 fn press(event: MouseEvent) {
-  if is_second(event) { drop(event) } else { @click_time = none }
+  if is_second(event) or is_stray(event) { drop(event) } else { @click_time = none }
 }
 
 fn click(event: MouseEvent) {
-  if is_second(event) { return drop(event) }
+  if is_second(event) or is_stray(event) { return drop(event) }
 
   // The shade round a dialog closes it as a button would, and its clicks go to the dialog itself.
   target = event.target_element else return
@@ -66,6 +79,8 @@ fn click(event: MouseEvent) {
 fn is_second(event: MouseEvent) -> Bool {
   @click_time is not none and (event.detail > 1 or event.detail == 1 and @is_second_tap)
 }
+
+fn is_stray(event: MouseEvent) -> Bool { @is_stray_tap and event.detail > 0 }
 
 fn drop(event: Event) {
   event.prevent_default()

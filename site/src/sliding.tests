@@ -113,6 +113,11 @@ test "in the middle of a slide, the gardener is silent and Strike plays the stro
   wait(4s)
   tab.finger_up()
   expect verdict(tab)[0] == "The run is over"
+
+  // The finger lifted from a slider that was disabled, which mustn't go on waiting for it.
+  tab.press("r")
+  tab.press_in("Strength", "right")
+  expect lined_up(tab).strength == 10.5
 }
 
 test "a slide that the browser cancels changes nothing, and the keys then work the slider" {
@@ -217,7 +222,7 @@ test "a finger that's on a slider as practice ends leaves my run alone, and the 
   expect tab.value(slider) != before
 }
 
-type Away = practicing | rolling_in_practice | watching
+type Away = practicing | practicing_until_click | rolling_in_practice | watching
 
 fn go_away(tab: BrowserTab, away: Away) {
   if away == :watching {
@@ -230,7 +235,11 @@ fn go_away(tab: BrowserTab, away: Away) {
 }
 
 fn come_back(tab: BrowserTab, away: Away) {
-  if away == :watching { tab.press_in("Stop watching", "enter") } else { tab.press("p") }
+  match away {
+    :practicing | :rolling_in_practice => tab.press("p")
+    :practicing_until_click => tab.click("Back to my run")
+    :watching => tab.press_in("Stop watching", "enter")
+  }
 }
 
 test "no touch that began in practice or a replay changes my run, whatever it's on" {
@@ -249,9 +258,13 @@ test "no touch that began in practice or a replay changes my run, whatever it's 
 
   for (target, does_slide) in touches {
     go_away(tab, away)
-    tab.finger_down(target, 40.0, 12.0)
+
+    // A step refuses a target that's disabled, but a finger can land on one.
+    (box, main) = (tab.bounding_box(target), tab.bounding_box(css("main")))
+    (x, y) = (box.x - main.x + 40.0, box.y - main.y + 12.0)
+    tab.finger_down(css("main"), x, y)
     come_back(tab, away)
-    if does_slide { tab.finger_move(target, 200.0, 12.0) }
+    if does_slide { tab.finger_move(css("main"), x + 160.0, y) }
     tab.finger_up()
     expect tab.texts(css(".game")) == shown and tab.stored(:local, "run/vicarage") == kept
   }

@@ -62,6 +62,12 @@ type Finger =
 view Slider(label: Str, reading: Str, range: (F64, F64), setting: F64, on.slide: F64) {
   var finger = Finger.away
 
+  task let_go {
+    restart on game.turn
+
+    lose_finger()
+  }
+
   fn watch(input: HTMLElement) {
     input.on_touchstart(event => land(event), passive: false)
     input.on_touchmove(_ => if @finger is :resting(_) | :braking { @finger = :sliding }, passive: true)
