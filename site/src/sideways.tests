@@ -1,4 +1,4 @@
-// Plays on a phone that's held sideways, and scrolls only by swiping.
+// Plays on phones, most of them held sideways, and scrolls only by swiping.
 import test_tabs { BrowserTab, css, wait }
 import ./helpers { line_up, lined_up, open_touch_screen, place_of, stroke, verdict }
 
@@ -12,18 +12,29 @@ fn open_phone(size: (Int, Int)) -> Phone {
 
 fn Phone.scrolled(self) -> F64 { -@tab.bounding_box(css("body")).y }
 
+// Being under Strike or the lawn doesn't count.
 fn Phone.shows(self, target: Str) -> Bool {
   box = @tab.bounding_box(target)
-  0.0 <= box.y and box.y + box.height <= @height and 0.0 <= box.x and box.x + box.width <= @width
+  0.0 <= box.y
+    and box.y + box.height <= @height
+    and 0.0 <= box.x
+    and box.x + box.width <= @width
+    and lawn_and_strike.all(it => it == target or not @tab.bounding_box(it).overlaps(box))
 }
 
-// The finger goes 200 pixels, halfway between the lawn and the right of the screen.
+// The finger goes 200 pixels. It lands beside the lawn, or under it if the phone is upright.
 fn Phone.swipe(self, is_up: Bool) {
   lawn = @tab.bounding_box(css(".court"))
-  x = (lawn.x + lawn.width + @width) / 2.0
-  (middle, reach) = (@scrolled() + @height / 2.0, if is_up { 100.0 } else { -100.0 })
-  @tab.finger_down(css("body"), x, middle + reach)
-  @tab.finger_move(css("body"), x, middle - reach)
+  reach = if is_up { -200.0 } else { 200.0 }
+  (x, y) = if @width > @height {
+    ((lawn.x + lawn.width + @width) / 2.0, (@height - reach) / 2.0)
+  } else {
+    (@width / 2.0, max((@height - reach) / 2.0, lawn.y + lawn.height + 15.0))
+  }
+
+  from = @scrolled() + y
+  @tab.finger_down(css("body"), x, from)
+  @tab.finger_move(css("body"), x, from + reach)
   @tab.finger_up()
 }
 
@@ -37,7 +48,7 @@ fn Phone.reach(self, targets: [Text]) {
   expect targets.filter(it => not @shows(it)) == []
 }
 
-const lawn_and_strike: List<Text> = [css(".court"), css("#strike")]
+const lawn_and_strike: List<Text> = [css(".court"), css(".buttons .primary")]
 const sliders: List<Text> = ["Placement", "Aim", "Follow-through", "Strength"]
 
 test "swipes bring the lawn and Strike together, reach everything else, and leave the stroke" {
@@ -80,4 +91,35 @@ test "a ring is dragged, the phone is turned and back, and a round is played" {
   phone.reach(["Practice"])
   tab.tap("Practice")
   for button in ["Ask the gardener", "Use this stroke", "Back to my run"] { phone.reach([button]) }
+}
+
+fn Phone.press(self, target: Str) {
+  @reach([target])
+  @tab.tap(target)
+  wait(4s)
+}
+
+// These are the smallest and largest phones, one with its browser's bars showing, each side of the
+// width where the layout changes, a small tablet, and two that are upright.
+const screens: List<(Int, Int)> = [
+  (568, 320), (956, 440), (740, 290), (831, 384), (832, 384), (800, 600), (375, 667), (430, 932),
+]
+
+test "on any phone, swipes and taps alone play a round, and show each stroke whole" {
+  set_time_limit(120s)
+  phone = open_phone(each(screens))
+  for _ in 0..3 {
+    for button in ["Practice", "Ask the gardener"] { phone.press(button) }
+    phone.reach(lawn_and_strike)
+    phone.reach(["Strength"])
+    phone.press("Use this stroke")
+    phone.reach(lawn_and_strike)
+    phone.press("Strike")
+    expect not phone.tab.overflows_horizontally(css("html, .game button"))
+  }
+
+  expect verdict(phone.tab)[0] == "A full round!"
+  phone.press("Replay it on the lawn")
+  expect phone.shows(css(".court"))
+  for button in ["Stop watching", "Next: Rectory", "How to play"] { phone.press(button) }
 }
