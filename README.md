@@ -58,6 +58,9 @@ The brief left these open, so they were decided here.
   stops the page gliding. The browser says whether a touch scrolls, so a finger that taps a slider or
   slides along it lines the stroke up as it lifts. The lawn follows a slide meanwhile, and a key or a
   click then acts on the stroke that's showing.
+- **On a phone that's held sideways,** the panel is beside the lawn, and is where you swipe, since a
+  drag on the lawn lines up a stroke. The lawn and Strike stay in view as the panel goes by. Any
+  window that's wider than it's high, and under 832 pixels wide or 512 high, is laid out so.
 - **A record is only its shots,** which are ruled on afresh whenever they're read. So a change to
   the physics or a garden may alter it.
 - **A garden's record is its saved shots up to the first damaged one.** A shot is damaged if a
@@ -228,7 +231,8 @@ are only tested:
 - **The gardener on the page.** Each kind of change stops him, and takes his words away. A script
   times him in a real worker, and checks that the page goes on meanwhile.
 - **The layout.** Practice fits 1280 by 800 and a phone, the Drag labels stay on the lawn, and a phone
-  opens with its garden's tab in view.
+  opens with its garden's tab in view. A round is played by swipes and taps alone on eight screens,
+  sideways and upright.
 - **Double presses.** A double click on each button is compared with a single one, at a desktop's
   width and a phone's. A script does the same for some with a finger, a pen and a slow mouse.
 - **Touches that scroll,** from the lawn, a button, a label and each slider, in six directions. A

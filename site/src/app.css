@@ -49,7 +49,7 @@ aside {
 .practice :global(:is(.forecast, .verdict:not(:has(+ .forecast)))) { flex: 1 1 auto }
 
 /* The lawn sets the panel's height. If there are more contacts than fit, the last stroke's give way. */
-@media (width >= 52rem) {
+@media (width >= 52rem) and (height >= 32rem) {
   .practice aside { contain: size; contain-intrinsic-height: 38rem }
   .practice :global(.verdict) { min-height: 2.5rem; overflow-y: auto; align-content: safe center }
   .practice :global(.forecast) { flex-shrink: 0 }
@@ -80,7 +80,7 @@ aside {
 .note { margin: 0; font-size: 0.93em }
 .note:not(.danger) { color: var(--muted-foreground) }
 
-@media (width < 52rem) {
+@media (width < 52rem) or (height < 32rem) {
   main { padding-inline: 0.5rem }
   hgroup p { display: none }
   .game { grid-template-columns: 1fr; gap: 0.6rem }
@@ -92,4 +92,27 @@ aside {
   aside > :global(.verdict) { order: -1 }
   aside > :global(.scorecard) { order: 1 }
   .practice aside { grid-area: auto; margin-top: 0.6rem; padding-top: 1.1rem }
+}
+
+/* A phone that's held sideways. A swipe on the lawn doesn't scroll, so the panel goes beside it, to
+   be swiped on. The lawn fits the screen, and stays in view as the panel goes by. */
+@media (orientation: landscape) and ((width < 52rem) or (height < 32rem)) {
+  main {
+    --panel-width: max(17rem, 100% - (100svh - 1rem) * 1.238 - 0.75rem);
+    padding-inline: 1rem;
+  }
+
+  /* It's a swipe taller than the lawn, so that no swipe can carry the whole lawn past. */
+  .game {
+    grid-template-columns: minmax(0, 1fr) var(--panel-width);
+    gap: 0.6rem 0.75rem;
+    min-height: calc(min(100svh, 32rem) + 12rem);
+  }
+
+  .game > :global(.court) { position: sticky; top: 0.5rem; scroll-margin: 0.5rem }
+  .practice > :global(.court) { grid-row: span 2 }
+  .practice > :global(.practice-bar) { grid-area: 1 / 2 }
+
+  .game aside { display: flex; flex-flow: row wrap; align-content: start; gap: 0.6rem 0.35rem }
+  .game aside > :global(:not(.legend)) { flex: 1 1 100% }
 }

@@ -52,6 +52,11 @@ figcaption p { margin: 0.3rem 0; font: italic 1.1rem var(--font-heading) }
   text-align: center;
 }
 
-@media (width < 52rem) {
+@media (width < 52rem) or (height < 32rem) {
   .book { grid-template-columns: 1fr; gap: 0.8rem; margin-top: 1.2rem }
+}
+
+/* On a phone that's held sideways, the diagram fits the screen as the lawn does. */
+@media (orientation: landscape) and ((width < 52rem) or (height < 32rem)) {
+  .book { grid-template-columns: minmax(0, 1fr) var(--panel-width) }
 }

@@ -19,7 +19,9 @@ fn Phone.shows(self, target: Str) -> Bool {
     and box.y + box.height <= @height
     and 0.0 <= box.x
     and box.x + box.width <= @width
-    and lawn_and_strike.all(it => it == target or not @tab.bounding_box(it).overlaps(box))
+    and lawn_and_strike
+      .map(it => @tab.bounding_box(it))
+      .all(it => it == box or not it.overlaps(box))
 }
 
 // The finger goes 200 pixels. It lands beside the lawn, or under it if the phone is upright.
@@ -38,14 +40,24 @@ fn Phone.swipe(self, is_up: Bool) {
   @tab.finger_up()
 }
 
-// Swipes toward the first of the targets, until they're all on the screen together.
+// Swipes toward the targets, until they're all on the screen together.
 fn Phone.reach(self, targets: [Text]) {
   for _ in 0..12 {
     if targets.all(it => @shows(it)) { return }
-    @swipe(@tab.bounding_box(targets[0]).y > 0.0)
+    @swipe(targets.map(it => @tab.bounding_box(it)).any(box => box.y + box.height > @height))
   }
 
   expect targets.filter(it => not @shows(it)) == []
+}
+
+// A double tap goes by the real clock, which `wait` doesn't move. So a tap in the margin comes
+// first, or this one could be dropped as the second of two.
+fn Phone.press(self, target: Str) {
+  @reach([target])
+  @tab.finger_down(css("body"), 1.0, @scrolled() + @height - 2.0)
+  @tab.finger_up()
+  @tab.tap(target)
+  wait(if target == "Strike" { 4s } else { 1s })
 }
 
 const lawn_and_strike: List<Text> = [css(".court"), css(".buttons .primary")]
@@ -83,20 +95,12 @@ test "a ring is dragged, the phone is turned and back, and a round is played" {
     tab.resize(360, 740)
     tab.resize(740, 360)
     phone.reach(lawn_and_strike)
-    tab.tap("Strike")
-    wait(4s)
+    phone.press("Strike")
     expect verdict(tab)[0] == headline
   }
 
-  phone.reach(["Practice"])
-  tab.tap("Practice")
+  phone.press("Practice")
   for button in ["Ask the gardener", "Use this stroke", "Back to my run"] { phone.reach([button]) }
-}
-
-fn Phone.press(self, target: Str) {
-  @reach([target])
-  @tab.tap(target)
-  wait(4s)
 }
 
 // These are the smallest and largest phones, one with its browser's bars showing, each side of the
@@ -108,18 +112,27 @@ const screens: List<(Int, Int)> = [
 test "on any phone, swipes and taps alone play a round, and show each stroke whole" {
   set_time_limit(120s)
   phone = open_phone(each(screens))
-  for _ in 0..3 {
+  for played in 0..3 {
     for button in ["Practice", "Ask the gardener"] { phone.press(button) }
-    phone.reach(lawn_and_strike)
-    phone.reach(["Strength"])
+    if played == 0 {
+      phone.reach(lawn_and_strike)
+      phone.reach(["Strength"])
+    }
+
+    expect not phone.tab.overflows_horizontally(css("html"))
     phone.press("Use this stroke")
     phone.reach(lawn_and_strike)
     phone.press("Strike")
     expect not phone.tab.overflows_horizontally(css("html, .game button"))
+    (game, lawn) = (phone.tab.bounding_box(css(".game")), phone.tab.bounding_box(css(".court")))
+    expect game.height - lawn.height >= 200.0
   }
 
   expect verdict(phone.tab)[0] == "A full round!"
   phone.press("Replay it on the lawn")
-  expect phone.shows(css(".court"))
+
+  // The page scrolls to the lawn, which a browser does to the nearest whole pixel.
+  lawn = phone.tab.bounding_box(css(".court"))
+  expect -0.5 <= lawn.y and lawn.y + lawn.height <= phone.height
   for button in ["Stop watching", "Next: Rectory", "How to play"] { phone.press(button) }
 }

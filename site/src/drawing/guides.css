@@ -37,6 +37,6 @@ polyline { fill: none; stroke: var(--trace); stroke-linecap: round; stroke-linej
 @keyframes appear { from { opacity: 0 } }
 @keyframes ripple { from { opacity: 1; transform: scale(0.3) } }
 
-@media (width < 32rem) {
+@media (width < 32rem) or (height < 32rem) {
   .caption > * { transform: scale(1.6) }
 }

@@ -14,7 +14,13 @@ button:disabled { border-color: var(--rule) }
   font: italic 1rem / 1 var(--font-heading);
 }
 
-@media (width < 52rem) {
+@media (width < 52rem) or (height < 32rem) {
   button { min-height: 2.5rem; padding-inline: 0.55rem }
   .gardener { flex-basis: 8rem; min-width: calc(100% - 12rem); min-height: 3em; font-size: 0.95rem }
+}
+
+/* On a phone that's held sideways, the bar is only as wide as the panel. */
+@media (orientation: landscape) and ((width < 52rem) or (height < 32rem)) {
+  .ways-out { flex-wrap: wrap }
+  .ways-out :global(svg) { display: none }
 }

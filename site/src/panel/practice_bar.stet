@@ -1,4 +1,4 @@
-// The bar under the practice lawn.
+// The bar that goes with the practice lawn.
 import icons { Icon }
 import ../game
 
