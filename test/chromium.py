@@ -56,6 +56,16 @@ class Page:
             assert time.monotonic() < deadline, f"never true: {condition}"
             time.sleep(0.05)
 
+    def open_record(self, garden, shots):
+        """Reloads in this garden, with these shots as its record."""
+        names = ["line", "aim", "strength", "follow_through"]
+        saved = json.dumps({"shots": {garden: [dict(zip(names, shot)) for shot in shots]}})
+        self.read(f"""localStorage.setItem('garden', '{garden}')
+          localStorage.setItem('longest-runs', {json.dumps(saved)})
+          window.is_old = true""")
+        self.call("Page.reload")
+        self.wait_until("!window.is_old && document.querySelector('.strokes') !== null")
+
     def settle(self):
         self.read("""(async () => {
           for (let i = 0; i < 3; i++) await new Promise(requestAnimationFrame)

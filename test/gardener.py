@@ -36,13 +36,7 @@ def click(page, label):
 
 def practice(chromium, garden, shots):
     page = Page(chromium, 1280)
-    names = ["line", "aim", "strength", "follow_through"]
-    saved = json.dumps({"shots": {garden: [dict(zip(names, shot)) for shot in shots]}})
-    page.read(f"""localStorage.setItem('garden', '{garden}')
-      localStorage.setItem('longest-runs', {json.dumps(saved)})
-      window.is_old = true""")
-    page.call("Page.reload")
-    page.wait_until("!window.is_old && document.querySelector('.strokes') !== null")
+    page.open_record(garden, shots)
     click(page, "Practice it")
     page.wait_until("document.querySelector('.gardener') !== null")
     return page
