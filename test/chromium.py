@@ -64,7 +64,7 @@ class Page:
           localStorage.setItem('longest-runs', {json.dumps(saved)})
           window.is_old = true""")
         self.call("Page.reload")
-        self.wait_until("!window.is_old && document.querySelector('.strokes') !== null")
+        self.wait_until("!window.is_old && document.querySelector('.diagram') !== null")
 
     def settle(self):
         self.read("""(async () => {
