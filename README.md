@@ -15,7 +15,7 @@ It's written in Stet, whose pages are experimental. It has been tried only in Ch
 
     stet run --watch    # serves it at http://127.0.0.1:8080 (needs Node 22.15 or later)
     stet test           # runs the tests, some of them in Chromium
-    stet test --scripts # also tries double taps and flicks, and times the gardener (needs Python 3.10 or later)
+    stet test --scripts # also runs the scripts in test/, in Chromium (needs Python 3.10 or later)
     stet prove          # proves the claims
     stet release        # writes the site to site/dist
 
@@ -61,6 +61,9 @@ The brief left these open, so they were decided here.
 - **On a phone that's held sideways,** the panel is beside the lawn, and is where you swipe, since a
   drag on the lawn lines up a stroke. The lawn and Strike stay in view as the panel goes by. Any
   window that's wider than it's high, and under 832 pixels wide or 512 high, is laid out so.
+- **In a high-contrast theme** the diagram takes the theme's paper and ink, and the other balls keep
+  their colors and letters. A hoop that hasn't been passed is dotted. The other strokes still fade
+  while you point at one.
 - **A record is only its shots,** which are ruled on afresh whenever they're read. So a change to
   the physics or a garden may alter it.
 - **A garden's record is its saved shots up to the first damaged one.** A shot is damaged if a
@@ -233,6 +236,7 @@ are only tested:
 - **The layout.** Practice fits 1280 by 800 and a phone, the Drag labels stay on the lawn, and a phone
   opens with its garden's tab in view. A round is played by swipes and taps alone on eight screens,
   sideways and upright.
+- **High contrast.** A script measures every shape of the diagram, in a dark theme and a light one.
 - **Double presses.** A double click on each button is compared with a single one, at a desktop's
   width and a phone's. A script does the same for some with a finger, a pen and a slow mouse.
 - **Touches that scroll,** from the lawn, a button, a label and each slider, in six directions. A

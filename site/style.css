@@ -20,3 +20,12 @@ h2, h3 { font-family: var(--font-heading) }
 .red { --ball: #e5402f; --on-ball: #fff; --trace: #ff8f80; --ink: #c0301f }
 .yellow { --ball: #ffd23a; --on-ball: #4a3800; --trace: #ffe066; --ink: #ad7c00 }
 .blue { --ball: #2f7bf0; --on-ball: #fff; --trace: #8fc2ff; --ink: #1f5fc4 }
+
+/* A high-contrast theme chooses the paper, but leaves what's drawn in SVG to us. */
+@media (forced-colors: active) {
+  .white { --ink: CanvasText }
+}
+
+@media (forced-colors: active) and (prefers-color-scheme: dark) {
+  .red, .yellow, .blue { --ink: var(--trace) }
+}

@@ -18,6 +18,10 @@ figure {
   box-shadow: 0 6px 18px -10px #0006;
 }
 
+@media (forced-colors: active) {
+  figure { --plate: Canvas; --print: CanvasText }
+}
+
 figcaption { color: var(--print); text-align: center }
 figcaption p { margin: 0.3rem 0; font: italic 1.1rem var(--font-heading) }
 

@@ -51,3 +51,9 @@ text { font-family: var(--font-heading); text-anchor: middle; dominant-baseline:
 
 .key li { display: flex; align-items: center; gap: 0.4rem; margin: 0 }
 .key svg { width: 36px }
+
+/* In a high-contrast theme, a hoop that hasn't been passed is dotted where it would be faint. */
+@media (forced-colors: active) {
+  .hoop { opacity: 1 }
+  .hoop:not(.passed) path { stroke-dasharray: 2 4 }
+}
