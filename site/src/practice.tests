@@ -140,18 +140,22 @@ test "a drag that's held as practice ends doesn't move my run's stroke" {
   expect not is_practice(tab) and lined_up(tab) == before
 }
 
-test "nor does a slider that's held" {
+test "nor does a slider that's held, in any layout" {
   set_time_limit(120s)
   tab = open_muted()
+  (width, height) = each((1280, 800), (390, 844), (740, 360))
+  tab.resize(width, height)
   before = lined_up(tab)
   tab.press("p")
   tab.point_at("Strength", 200.0, 10.0)
   tab.pointer_down()
   expect lined_up(tab) != before
   tab.press("p")
-  tab.point_at("Strength", 280.0, 10.0)
+  tab.point_at("Strength", 120.0, 10.0)
   tab.pointer_up()
   expect not is_practice(tab) and lined_up(tab) == before
+  tab.press_in("Strength", "right")
+  expect lined_up(tab).strength == before.strength + 0.5
 }
 
 test "Enter that's held on a way out of practice doesn't go on to strike in my run" {
