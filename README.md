@@ -134,7 +134,7 @@ And this is how it goes.
   thinks in a worker. If that can't be loaded, he still answers, but the page waits for him.
 - **Back to my run** (P) drops the practice, even while its balls roll. So does visiting another
   garden, starting a replay or reloading. A finger that's down as practice or a replay ends does
-  nothing to your run, whether it's on the lawn, a slider or a button.
+  nothing to your run, whether it's on the lawn, a slider or a button. Nor does a mouse's drag.
 - **Use this stroke** goes back with the practice stroke lined up in your run, unplayed, for one
   retake. It needs a retake left, a lined-up stroke with room, and practice standing on exactly your
   run's strokes, or on all but the last, which the same retake then takes back. A run that's a full

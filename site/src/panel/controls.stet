@@ -8,7 +8,12 @@ import ../watching
 pub view Sliders() {
   live lined_up = game.shown.shot
 
-  <fieldset class="sliders" aria-label="Your stroke" disabled={not game.is_aiming} on.mount={watch_presses()}>
+  <fieldset
+    class="sliders"
+    aria-label="Your stroke"
+    disabled={not game.is_aiming}
+    on.mount={watch_presses()}
+  >
     <Slider
       label="Placement"
       reading={degrees(@lined_up.line)}
@@ -58,19 +63,32 @@ type Finger =
   | sliding
   | lost  // The slider is no longer this finger's to set.
 
+// A mouse sets the slider at once, but can lose it as a finger does.
+type Mouse = up | down | lost
+
 // `on.slide` has to show the setting as a preview, which this then accepts or drops.
 view Slider(label: Str, reading: Str, range: (F64, F64), setting: F64, on.slide: F64) {
   var finger = Finger.away
+  var mouse = Mouse.up
 
   task let_go {
     restart on game.turn
 
     lose_finger()
+    if @mouse == :down { @mouse = :lost }
   }
 
   fn watch(input: HTMLElement) {
+    input.on_pointerdown(event => if event.pointer_type == "mouse" and event.button == 0 {
+      @mouse = :down
+    })
+
+    window.on_pointerup(event => if event.pointer_type == "mouse" { @mouse = :up })
     input.on_touchstart(event => land(event), passive: false)
-    input.on_touchmove(_ => if @finger is :resting(_) | :braking { @finger = :sliding }, passive: true)
+    input.on_touchmove(
+      _ => if @finger is :resting(_) | :braking { @finger = :sliding },
+      passive: true,
+    )
     input.on_pointercancel(_ => lose_finger())
     input.on_touchend(event => lift(event))
     input.on_touchcancel(event => lift(event))
@@ -79,11 +97,18 @@ view Slider(label: Str, reading: Str, range: (F64, F64), setting: F64, on.slide:
   // A touch can't be cancelled if the page is moving, whether it glides or another finger has it.
   fn land(event: TouchEvent) {
     if @finger != :away { return }
-    @finger = if event.cancelable { :resting(none) } else if event.touches.size == 1 { :braking } else { :lost }
+    @finger = if event.cancelable {
+      :resting(none)
+    } else if event.touches.size == 1 {
+      :braking
+    } else {
+      :lost
+    }
   }
 
   fn follow(value: F64) {
     match @finger {
+      :away if @mouse == :lost => {}
       :away => {
         on.slide(value)
         game.accept_preview()
