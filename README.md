@@ -36,12 +36,14 @@ The brief left these open, so they were decided here.
 - **Without a hoop,** you borrow the last fresh ball that you hit. Hitting a used ball as well, or
   passing a wrong hoop, costs nothing.
 - **A hoop is passed** when your ball's center crosses the line between its legs. One stroke can pass
-  several, and the last one finishes the round.
+  several, and the last one finishes the round. A hoop stays scored even if your ball is knocked back
+  out of it.
 - **Nothing goes out of play.** Balls bounce off the boards, hedges, beds and hoops. A stroke is
   refused while there's no room to put your ball down.
 - **A boxed-in partner isn't moved,** since balls are played where they lie. If no setting of the
   Placement slider has room, the page says that your partner is boxed in, and you can only retake or
-  start over.
+  start over. But see [Limits](#limits).
+- **The readings are rounded,** so a stroke that's copied from them may differ.
 - **The longest run** has the most hoops, and then the most strokes that kept it alive. Of two full
   rounds, the one with fewer strokes is kept. A tie goes to the newer run.
 - **A run has three retakes,** each of which undoes a stroke. A run in progress waits while you visit
@@ -50,6 +52,7 @@ The brief left these open, so they were decided here.
 - **Start over** begins a new run, with three retakes. It works once a stroke stands or a retake has
   been spent, except when the main button reads "Play again".
 - **Watching never changes your run.** In a replay, playing or finished, S, R, P and N do nothing.
+  Replay it, pressed while balls roll, shows the record that was on show.
 - **A double click or tap on a button does what one click does,** whatever lies under its second
   press, and so does one on the shade round How to play. So one press of a button, single or double,
   spends at most one retake and plays at most one stroke. The browser says what a double click is. A
@@ -89,9 +92,10 @@ And this is how it goes.
 - **A run is kept whenever it changes:** when you line up, strike, retake, use a stroke from practice,
   start over or play again. A stroke that's still rolling comes back finished.
 - **With two tabs,** each garden keeps the run that was changed last, even if only its lined-up
-  stroke was, or a drag was begun and cancelled. Visiting, practicing and watching change nothing,
-  and nor does N on a run that's just as it opens. A tab reads a garden's run when it first shows
-  that garden, and doesn't follow other tabs.
+  stroke was, or a drag on the lawn was begun and cancelled. So a deliberate nudge in an older tab
+  replaces the newer run. Scrolling, visiting, practicing and watching change nothing, and nor does N
+  on a run that's just as it opens. A tab reads a garden's run when it first shows that garden, and
+  doesn't follow other tabs. A reload opens the garden last visited in any tab.
 - **A damaged run is dropped whole,** and its garden starts a new one. It's damaged if it can't be
   read, if a setting or the count of retakes is missing or out of range, or if one of its strokes had
   no room or came after the end. Like a record, it's ruled on afresh when it's read.
@@ -131,7 +135,8 @@ And this is how it goes.
   1,237 positions he found no way on in 227, and ten times the search found one in 2 of those. The
   slowest took 1.3 seconds in Chromium. He goes by this count and not by a clock, so that his advice
   never varies, and a device that's four times slower could take over five seconds. He
-  thinks in a worker. If that can't be loaded, he still answers, but the page waits for him.
+  thinks in a worker. If that can't be loaded, he still answers, but the page waits for him. His
+  time doesn't include that download.
 - **Back to my run** (P) drops the practice, even while its balls roll. So does visiting another
   garden, starting a replay or reloading. A finger that's down as practice or a replay ends does
   nothing to your run, whether it's on the lawn, a slider or a button. Nor does a mouse's drag.
@@ -139,6 +144,12 @@ And this is how it goes.
   retake. It needs a retake left, a lined-up stroke with room, and practice standing on exactly your
   run's strokes, or on all but the last, which the same retake then takes back. A run that's a full
   round can't use one.
+
+## Limits
+
+- A drag may find a sliver of room round a partner that the page calls boxed in, between two settings
+  of the Placement slider. That stroke can be played.
+- The page can spill over the side of a screen that's narrower than 375 pixels.
 
 ## What's proved
 
@@ -248,7 +259,8 @@ are only tested:
 - **Damaged records on the page.** Generated damage is done to any gardens' saved rounds, and every
   garden's record and star are read back, at opening and after a save.
 
-No test listens to the sound.
+No test listens to the sound. Touch, screen sizes and high contrast are emulated, and haven't been
+tried on real devices.
 
 ## The code
 
@@ -257,7 +269,8 @@ the rules, shot.stet for the split, roll.stet for the physics, visit.stet for pr
 advice.stet for the gardener and kept.stet for what's kept of a run. drawing/ has the SVG, panel/ has
 the controls and the score, and game.stet has the state that joins them. A new way to change the
 player's run goes through its `change_visit`, which keeps the run. presses.stet stops the second press
-of a double click or tap for the whole page, so a new button needs no guard of its own.
+of a double click or tap for the whole page, and a tap that outlasts practice or a replay, so a new
+button needs no guard of its own.
 
 The page uses Stet's look, icons, tabs, dialog, tooltips and shortcuts. It leaves three parts that
 might have fitted:
