@@ -150,6 +150,8 @@ And this is how it goes.
 - A drag may find a sliver of room round a partner that the page calls boxed in, between two settings
   of the Placement slider. That stroke can be played.
 - The page can spill over the side of a screen that's narrower than 375 pixels.
+- A mouse that's held on Strike or Undo as P ends practice, and let go on Strike or Retake, clicks
+  that button in your own run.
 
 ## What's proved
 
