@@ -1,14 +1,12 @@
 import test_tabs { css, wait }
 import ./helpers {
-  feeble_tap, go_to, line_up, open_muted, place_of, play, play_like_gardener, readings, score,
-  verdict,
+  go_to, line_up, open_muted, place_of, play, play_like_gardener, readings, score, verdict,
 }
-import ./rules/shot { Shot }
+import ./rules/sample_shots {
+  both_through_hoop, feeble_tap, hoop_three, north_split, stroke, to_the_boards,
+}
 
 with test_tabs
-
-// From Red's place at (130, 385), this rolls both balls east through the first hoop.
-const straight_roll = Shot { line: 93.0, aim: 0.0, strength: 60.0, follow_through: 100.0 }
 
 test "the first screen has the hoops, the balls and what to do" {
   tab = open_muted()
@@ -25,7 +23,7 @@ test "the first screen has the hoops, the balls and what to do" {
 
 test "the sliders place your ball and the rings, and the balls stop on the rings" {
   tab = open_muted()
-  line_up(tab, Shot { line: 0.0, aim: 30.0, strength: 40.0, follow_through: 50.0 })
+  line_up(tab, north_split)
   expect readings(tab) == ["0.0°", "30.0° right", "half roll, 50%", "40%"]
   expect place_of(tab, ".ball.white") == "130.0 407.0"
 
@@ -43,7 +41,7 @@ test "the sliders place your ball and the rings, and the balls stop on the rings
 
 test "a hoop earns a stroke, but only once the balls have stopped" {
   tab = open_muted()
-  line_up(tab, straight_roll)
+  line_up(tab, both_through_hoop)
   tab.click("Strike")
   wait(1s)
   expect score(tab) == ["0 of 3", "0", "3"] and tab.is_disabled("Aim")
@@ -58,7 +56,7 @@ test "a hoop earns a stroke, but only once the balls have stopped" {
 
 test "the balls wait for the mallet, and afterward only yours is carried" {
   tab = open_muted()
-  line_up(tab, straight_roll)
+  line_up(tab, both_through_hoop)
   tab.click("Strike")
   wait(300ms)
   expect place_of(tab, ".ball.red") == "130.0 385.0" and tab.count(css(".tracks *")) == 0
@@ -92,7 +90,7 @@ test "a run that ends says why, and a retake brings back the same stroke" {
   tab.click("Retake (3)")
   expect readings(tab) == ["0.0°", "straight", "stop shot, 0%", "10%"]
   expect place_of(tab, ".ball.red") == "130.0 385.0" and tab.count(css(".guide")) == 2
-  play(tab, Shot { line: 93.0, aim: 0.0, strength: 40.0, follow_through: 0.0 })
+  play(tab, stroke(93.0, 0.0, 40.0, 0.0))
   expect verdict(tab)[1] == "Red went through hoop 1, but only your own ball scores."
   expect tab.is_visible("Retake (2)")
 }
@@ -131,7 +129,7 @@ test "a double click on Play again doesn't play the first stroke too" {
 test "a double click plays one stroke" {
   set_time_limit(120s)
   tab = open_muted()
-  line_up(tab, straight_roll)
+  line_up(tab, both_through_hoop)
   tab.double_click("Strike")
   wait(8s)
   expect score(tab) == ["1 of 3", "1", "3"]
@@ -142,7 +140,7 @@ test "a full round is showered with petals, and leads on to the next garden" {
   tab = open_muted()
   play_like_gardener(tab, :vicarage, 2)
   expect tab.count(css(".petals")) == 0
-  play(tab, par.gardeners_round(:vicarage)[2])
+  play(tab, hoop_three)
   expect tab.count(css(".petals")) == 1
   tab.click("Next: Rectory")
   expect score(tab) == ["0 of 4", "0", "5"] and tab.is_focused("Strike")
@@ -155,18 +153,18 @@ test "a full round is showered with petals, and leads on to the next garden" {
 test "a borrowed ball, a leg and a hoop out of order each end the run, until the retakes are gone" {
   set_time_limit(120s)
   tab = open_muted()
-  play(tab, Shot { line: 310.0, aim: 5.0, strength: 100.0, follow_through: 100.0 })
+  play(tab, stroke(310.0, 5.0, 100.0, 100.0))
   expect verdict(tab)[1]
     == "Your ball touched Red, but you'd already borrowed it on the way to hoop 1."
   expect tab.texts(css(".verdict .contacts li")) == ["Hit Red"]
   expect tab.count(css(".verdict .counts")) == 0
 
   tab.click("Retake (3)")
-  play(tab, Shot { line: 195.0, aim: -35.0, strength: 90.0, follow_through: 50.0 })
+  play(tab, stroke(195.0, -35.0, 90.0, 50.0))
   expect verdict(tab)[1] == "Your ball clipped a leg of hoop 1, and didn't get through."
 
   tab.click("Retake (2)")
-  play(tab, Shot { line: 125.0, aim: -45.0, strength: 100.0, follow_through: 100.0 })
+  play(tab, stroke(125.0, -45.0, 100.0, 100.0))
   expect verdict(tab)[1] == "Hoop 2 doesn't count yet. Hoop 1 was next."
   expect score(tab) == ["0 of 3", "1", "3"]
 
@@ -178,8 +176,8 @@ test "a borrowed ball, a leg and a hoop out of order each end the run, until the
 test "a partner that rebounds into your ball is said to have been touched" {
   tab = open_muted()
   go_to(tab, :fountain)
-  play(tab, Shot { line: 347.0, aim: -16.0, strength: 58.0, follow_through: 82.5 })
-  play(tab, Shot { line: 359.0, aim: 11.5, strength: 99.0, follow_through: 7.0 })
+  play(tab, stroke(347.0, -16.0, 58.0, 82.5))
+  play(tab, stroke(359.0, 11.5, 99.0, 7.0))
   reason = "Your ball touched Red, but you'd already borrowed it on the way to hoop 2."
   expect verdict(tab) == ["The run is over", reason] and score(tab)[0] == "1 of 4"
   expect tab.texts(css(".verdict .contacts li")) == ["Hit Red"]
@@ -188,7 +186,7 @@ test "a partner that rebounds into your ball is said to have been touched" {
 
 test "a partner that knocks your ball through the hoop has been hit, and the hoop counts" {
   tab = open_muted()
-  play(tab, Shot { line: 270.0, aim: 0.0, strength: 100.0, follow_through: 0.0 })
+  play(tab, stroke(270.0, 0.0, 100.0, 0.0))
   expect verdict(tab)
     == ["Hoop 1 passed", "Play from Red. Your ball must pass hoop 2, or hit Yellow."]
   expect tab.texts(css(".verdict .contacts li")) == ["Hit Red", "Through hoop 1"]
@@ -197,9 +195,9 @@ test "a partner that knocks your ball through the hoop has been hit, and the hoo
 test "a hoop doesn't count from the wrong side" {
   tab = open_muted()
   go_to(tab, :rectory)
-  play(tab, Shot { line: 150.0, aim: -45.0, strength: 90.0, follow_through: 50.0 })
+  play(tab, stroke(150.0, -45.0, 90.0, 50.0))
   expect verdict(tab)[0] == "Yellow was fresh"
-  play(tab, Shot { line: 320.0, aim: -45.0, strength: 90.0, follow_through: 100.0 })
+  play(tab, stroke(320.0, -45.0, 90.0, 100.0))
   expect verdict(tab)[1] == "Your ball went through hoop 1 from the wrong side. Follow the arrows."
   expect tab.texts(css(".verdict .contacts li")).has("Backward through hoop 1")
   expect score(tab) == ["0 of 4", "2", "5"]
@@ -208,9 +206,7 @@ test "a hoop doesn't count from the wrong side" {
 test "a stroke is refused while there's no room for your ball" {
   tab = open_muted()
   warning = "There's no room for your ball there. Move it round."
-
-  // This passes the hoop, and leaves Red close to the bottom boards.
-  play(tab, Shot { line: 185.0, aim: -45.0, strength: 60.0, follow_through: 50.0 })
+  play(tab, to_the_boards)
   expect not tab.is_visible(warning) and not tab.is_disabled("Strike")
   tab.type("Placement", "0")
   expect tab.is_visible(warning) and tab.is_disabled("Strike") and tab.count(css(".no-room")) == 1
@@ -225,9 +221,9 @@ test "a partner that's boxed in is said to be, and the stroke can be retaken" {
   go_to(tab, :rose_garden)
 
   // These leave Red in a corner, with Yellow across the way out.
-  play(tab, Shot { line: 242.0, aim: 24.0, strength: 98.0, follow_through: 87.0 })
-  play(tab, Shot { line: 290.5, aim: 37.5, strength: 72.0, follow_through: 32.0 })
-  play(tab, Shot { line: 124.5, aim: 31.5, strength: 100.0, follow_through: 34.0 })
+  play(tab, stroke(242.0, 24.0, 98.0, 87.0))
+  play(tab, stroke(290.5, 37.5, 72.0, 32.0))
+  play(tab, stroke(124.5, 31.5, 100.0, 34.0))
   expect verdict(tab) == [
     "Red is boxed in",
     "There's no room for your ball anywhere round it, so the run can go no farther.",
@@ -242,9 +238,9 @@ test "a partner that's boxed in is said to be, and the stroke can be retaken" {
 test "the buttons stay on the screen after your ball has rattled in a narrow gap" {
   set_time_limit(120s)
   tab = open_muted()
-  play(tab, Shot { line: 50.5, aim: 13.5, strength: 90.5, follow_through: 83.5 })
-  play(tab, Shot { line: 336.0, aim: 43.0, strength: 84.5, follow_through: 18.5 })
-  play(tab, Shot { line: 223.0, aim: 31.0, strength: 82.5, follow_through: 93.5 })
+  play(tab, stroke(50.5, 13.5, 90.5, 83.5))
+  play(tab, stroke(336.0, 43.0, 84.5, 18.5))
+  play(tab, stroke(223.0, 31.0, 82.5, 93.5))
   expect verdict(tab)[1]
     == "Your ball touched Red, but you'd already borrowed it on the way to hoop 3."
   expect tab.texts(css(".verdict .contacts li")) == ["Hit Red ×65", "Off the boards ×57"]

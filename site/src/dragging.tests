@@ -1,15 +1,10 @@
 import test_tabs { BrowserTab, css, open_blank_tab, wait }
 import ./helpers { go_to, line_up, open_muted, place_of, readings, verdict }
 import ./rules/gardens { Garden }
+import ./rules/sample_shots { both_through_hoop, north_split }
 import ./rules/shot { Shot }
 
 with test_tabs
-
-// Your ball starts at (130, 407) and would stop at (230, 363.7), and Red at (130, 255.1).
-const split = Shot { line: 0.0, aim: 30.0, strength: 40.0, follow_through: 50.0 }
-
-// This passes the first hoop, and Red's ring is at (294.8, 393.6).
-const straight_roll = Shot { line: 93.0, aim: 0.0, strength: 60.0, follow_through: 100.0 }
 
 fn point(tab: BrowserTab, x: F64, y: F64) { tab.point_at(css(".court"), x, y) }
 
@@ -28,7 +23,7 @@ fn ring_is_near(tab: BrowserTab, ball: Str, x: F64, y: F64) -> Bool {
 test "two drags send your ball through the hoop and Red to the next" {
   set_time_limit(120s)
   tab = open_muted()
-  line_up(tab, split)
+  line_up(tab, north_split)
   expect tab.count(css(".caption")) == 2
   pull(tab, (130.0, 255.1), (360.0, 265.0))
   expect ring_is_near(tab, "red", 360.0, 265.0) and tab.count(css(".caption")) == 0
@@ -45,7 +40,7 @@ test "two drags send your ball through the hoop and Red to the next" {
 test "a drag that's still held when the stroke is played doesn't move the next one" {
   set_time_limit(120s)
   tab = open_muted()
-  line_up(tab, straight_roll)
+  line_up(tab, both_through_hoop)
   point(tab, 295.0, 394.0)
   tab.pointer_down()
   tab.press_in("Strike", "enter")
@@ -63,7 +58,7 @@ fn open_phone() -> BrowserTab {
   tab.add_touch_screen()
   tab.resize(390, 800)
   tab.visit("/")
-  line_up(tab, split)
+  line_up(tab, north_split)
   tab
 }
 
@@ -100,13 +95,13 @@ test "a drag that the browser cancels puts the shot back, and the next drag work
 test "a drag that's cancelled after its stroke was played doesn't touch the next one" {
   set_time_limit(120s)
   tab = open_phone()
-  line_up(tab, straight_roll)
+  line_up(tab, both_through_hoop)
   tab.finger_down(css(".court"), 295.0, 394.0)
   tab.press_in("Strike", "enter")
   wait(4s)
   expect verdict(tab)[0] == "Hoop 1 passed"
 
-  line_up(tab, split)
+  line_up(tab, north_split)
   before = readings(tab)
   tab.cancel_touch()
   expect readings(tab) == before
@@ -127,7 +122,7 @@ test "a second finger neither moves the shot nor ends the drag" {
 test "a right click on the lawn leaves the shot alone" {
   set_time_limit(120s)
   tab = open_muted()
-  line_up(tab, split)
+  line_up(tab, north_split)
   point(tab, 300.0, 400.0)
   tab.right_click(css(".court"))
   expect shows_split(tab)

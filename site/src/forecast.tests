@@ -1,7 +1,6 @@
 import test_tabs { BrowserTab, css, wait }
-import ./helpers {
-  feeble_tap, forecast, go_to, line_up, open_muted, place_of, play, stroke, verdict,
-}
+import ./helpers { forecast, go_to, line_up, open_muted, place_of, play, verdict }
+import ./rules/sample_shots { feeble_tap, hoop_one, stroke, to_the_boards }
 
 with test_tabs
 
@@ -14,7 +13,7 @@ test "the forecast follows the sliders, shows a bounce, and is what Strike then 
   expect forecast(tab).is_empty() and tab.count(css(".true-path")) == 0
   tab.click("Practice")
   expect forecast(tab)[0] == "Would end the run"
-  line_up(tab, stroke(64.5, 8.0, 89.0, 70.0))
+  line_up(tab, hoop_one)
   expect forecast(tab)[0] == "Would pass hoop 1"
 
   line_up(tab, stroke(270.0, 0.0, 100.0, 0.0))
@@ -47,9 +46,7 @@ test "the forecast shows where a ball that's hit would stop" {
 test "there's no forecast without room, once the run is over, or back in my run" {
   tab = open_muted()
   tab.click("Practice")
-
-  // This passes the hoop, and leaves Red close to the bottom boards.
-  play(tab, stroke(185.0, -45.0, 60.0, 50.0))
+  play(tab, to_the_boards)
   expect not forecast(tab).is_empty() and tab.count(css(".true-path")) == 2
   tab.type("Placement", "0")
   expect forecast(tab).is_empty() and tab.count(css(".true-path")) == 0

@@ -1,9 +1,10 @@
 import test_tabs { BrowserTab, css, wait }
 import ./helpers {
-  badges, caption, feeble_tap, forecast, go_to, is_practice, line_up, lined_up, open_muted, play,
-  score, stroke, verdict,
+  badges, caption, forecast, go_to, is_practice, line_up, lined_up, open_muted, play, score,
+  verdict,
 }
 import ./rules/gardens { Garden }
+import ./rules/sample_shots { feeble_tap, hoop_one, hoop_three, hoop_two, stroke }
 import ./rules/shot { Shot }
 
 with test_tabs
@@ -37,9 +38,9 @@ fn strike(tab: BrowserTab) {
 test "the gardener gives his own round a stroke at a time, and it sets no record" {
   tab = practice(:vicarage, [])
   for played, (shot, sentence) in [
-    (stroke(64.5, 8.0, 89.0, 70.0), leads_on),
-    (stroke(77.0, -20.0, 46.0, 50.0), leads_on),
-    (stroke(262.5, -20.0, 89.0, 5.0), finishes),
+    (hoop_one, leads_on),
+    (hoop_two, leads_on),
+    (hoop_three, finishes),
   ] {
     expect ask(tab) == sentence and lined_up(tab) == shot and score(tab)[1] == "{played}"
     strike(tab)
@@ -69,7 +70,7 @@ test "off his round he searches, has a stroke after it, and gives the same advic
 
 test "off his round he finds a stroke that finishes" {
   set_time_limit(120s)
-  tab = practice(:vicarage, [stroke(65.0, 8.0, 89.0, 70.0), stroke(77.0, -20.0, 46.0, 50.0)])
+  tab = practice(:vicarage, [stroke(65.0, 8.0, 89.0, 70.0), hoop_two])
   expect ask(tab) == finishes
   strike(tab)
   expect verdict(tab)[0] == "A full round, in practice"
@@ -139,7 +140,7 @@ test "any change stops him while he thinks, and takes his words away once he has
   set_time_limit(120s)
   (change, has_spoken) = (each(Change.all), each(false, true))
   tab = open_muted()
-  play(tab, stroke(64.5, 8.0, 89.0, 70.0))
+  play(tab, hoop_one)
   tab.press("p")
   tab.press("g")
   if has_spoken { wait(1s) }

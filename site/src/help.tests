@@ -1,5 +1,6 @@
 import test_tabs { css, open_tab, wait }
-import ./helpers { feeble_tap, line_up, open_muted, play_like_gardener, score, verdict }
+import ./helpers { line_up, open_muted, play_like_gardener, score, verdict }
+import ./rules/sample_shots { feeble_tap }
 
 with test_tabs
 

@@ -1,7 +1,8 @@
 import test_tabs { BrowserTab, css, open_blank_tab, open_tab, wait }
 import ./rules/gardens { Garden }
 import ./rules/par { gardeners_round }
-import ./rules/shot { Aim, Bearing, FollowThrough, Shot, Strength }
+import ./rules/sample_shots { stroke }
+import ./rules/shot { Shot }
 
 // Sound needs a real browser, where a test has to sit through every frame.
 pub fn open_muted() -> BrowserTab {
@@ -41,11 +42,6 @@ pub fn play_like_gardener(tab: BrowserTab, garden: Garden, strokes: Int) {
   for shot in gardeners_round(garden)[..strokes] { play(tab, shot) }
 }
 
-// In the order that a ticket writes them.
-pub fn stroke(line: Bearing, aim: Aim, strength: Strength, follow_through: FollowThrough) -> Shot {
-  Shot { line, aim, strength, follow_through }
-}
-
 pub fn lined_up(tab: BrowserTab) -> Shot {
   [line, aim, strength, follow_through] = ["Placement", "Aim", "Strength", "Follow-through"].map(
     slider => tab.value(slider).to_float() else panic("a slider has no number")
@@ -54,9 +50,6 @@ pub fn lined_up(tab: BrowserTab) -> Shot {
 }
 
 pub fn is_practice(tab: BrowserTab) -> Bool { tab.is_visible("Back to my run") }
-
-// The partner rolls 47.5 units north, and your ball 2.5, which touches nothing.
-pub const feeble_tap = Shot { line: 0.0, aim: 0.0, strength: 10.0, follow_through: 0.0 }
 
 pub fn verdict(tab: BrowserTab) -> List<Text> { tab.texts(css(".verdict h2, .verdict .detail")) }
 

@@ -1,15 +1,14 @@
 import json
 import test_tabs { BrowserTab, css, open_blank_tab, wait }
 import ./helpers {
-  badges, feeble_tap, go_to, has_star, line_up, lined_up, open_muted, place_of, play, score, stroke,
-  verdict,
+  badges, go_to, has_star, line_up, lined_up, open_muted, place_of, play, score, verdict,
 }
+import ./rules/gardens { Garden }
 import ./rules/par { gardeners_round }
+import ./rules/sample_shots { feeble_tap, hoop_one, hoop_three, hoop_two, stroke, to_the_boards }
 
 with test_tabs
 
-const hoop_one = stroke(64.5, 8.0, 89.0, 70.0)
-const hoop_two = stroke(77.0, -20.0, 46.0, 50.0)
 const in_rectory = stroke(61.5, 9.0, 80.0, 100.0)
 const in_fountain = stroke(41.0, -37.0, 44.0, 10.0)
 
@@ -32,7 +31,7 @@ test "a run comes back at each stroke, then as a full round, until Play again re
   tab.reload()
   expect verdict(tab)[0] == "Hoop 2 passed" and place_of(tab, ".ball.red") == "554.4 221.4"
 
-  play(tab, stroke(262.5, -20.0, 89.0, 5.0))
+  play(tab, hoop_three)
   for _ in 0..2 {
     expect verdict(tab) == ["A full round!", "Every hoop in 3 strokes, which is par."]
     expect has_star(tab, :vicarage) and tab.is_visible("Next: Rectory")
@@ -82,7 +81,7 @@ test "a run that's over comes back with its reason, and its last stroke can be r
 
 test "the stroke that's lined up comes back, even if it has no room" {
   tab = open_muted()
-  play(tab, stroke(185.0, -45.0, 60.0, 50.0))
+  play(tab, to_the_boards)
   tab.type("Placement", "0")
   tab.reload()
   expect lined_up(tab) == stroke(0.0, 30.0, 40.0, 50.0) and tab.is_disabled("Strike")

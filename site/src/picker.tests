@@ -1,12 +1,10 @@
 import json
 import test_tabs { BrowserTab, css, wait }
-import ./helpers {
-  badges, feeble_tap, go_to, line_up, open_muted, play, play_like_gardener, score, verdict,
-}
+import ./helpers { badges, go_to, line_up, open_muted, play, play_like_gardener, score, verdict }
 import ./rules/gardens { Garden }
 import ./rules/longest { Records }
 import ./rules/par { gardeners_round }
-import ./rules/shot { Shot }
+import ./rules/sample_shots { feeble_tap, hoop_one, hoop_three, hoop_two, stroke }
 
 with test_tabs
 
@@ -25,8 +23,8 @@ test "each garden shows its own best, which lasts through a reload and a worse r
 
 fn play_one_over_par(tab: BrowserTab) {
   play_like_gardener(tab, :vicarage, 2)
-  play(tab, Shot { line: 270.0, aim: 45.0, strength: 10.0, follow_through: 100.0 })
-  play(tab, Shot { line: 155.0, aim: 5.0, strength: 100.0, follow_through: 100.0 })
+  play(tab, stroke(270.0, 45.0, 10.0, 100.0))
+  play(tab, stroke(155.0, 5.0, 100.0, 100.0))
   expect verdict(tab) == ["A full round!", "Every hoop in 4 strokes, 1 over par."]
 }
 
@@ -68,7 +66,7 @@ test "the balls are fresh, on loan or used, until a hoop" {
 
 test "a run waits while you visit another garden, and a stroke that you left rolling stands" {
   tab = open_muted()
-  line_up(tab, gardeners_round(:vicarage)[0])
+  line_up(tab, hoop_one)
   tab.click("Strike")
   wait(500ms)
   go_to(tab, :maze)
@@ -82,7 +80,7 @@ test "a winning stroke earns its star even if the page is left before the balls 
   set_time_limit(120s)
   tab = open_muted()
   play_like_gardener(tab, :vicarage, 2)
-  line_up(tab, gardeners_round(:vicarage)[2])
+  line_up(tab, hoop_three)
   tab.click("Strike")
   tab.hide()
   wait(1m)
@@ -93,7 +91,7 @@ test "a winning stroke earns its star even if the page is left before the balls 
 test "two tabs that play at once both keep their records" {
   (first, second) = (open_muted(), open_muted())
   go_to(second, :maze)
-  line_up(first, gardeners_round(:vicarage)[0])
+  line_up(first, hoop_one)
   line_up(second, gardeners_round(:maze)[0])
   first.click("Strike")
   second.click("Strike")
@@ -121,7 +119,7 @@ test "a run that's shorter than another tab's record leaves that record alone" {
   set_time_limit(120s)
   (first, second) = (open_muted(), open_muted())
   play_like_gardener(first, :vicarage, 1)
-  line_up(first, gardeners_round(:vicarage)[1])
+  line_up(first, hoop_two)
   line_up(second, feeble_tap)
   first.click("Strike")
   second.click("Strike")

@@ -1,11 +1,12 @@
 import json
 import test_tabs { BoundingBox, BrowserTab, css, open_blank_tab, role, wait }
 import ./helpers {
-  badges, caption, feeble_tap, forecast, go_to, is_practice, line_up, lined_up, open_muted, play,
-  play_like_gardener, score, stroke, verdict,
+  badges, caption, forecast, go_to, is_practice, line_up, lined_up, open_muted, play,
+  play_like_gardener, score, verdict,
 }
 import ./rules/longest { Records }
 import ./rules/par { gardeners_round }
+import ./rules/sample_shots { feeble_tap, hoop_one, hoop_two, opening_shot_in_vicarage, stroke }
 
 with test_tabs
 
@@ -22,7 +23,7 @@ test "practice opens on the same stroke, looks like practice, and leaves my run 
   expect tab.is_enabled("Undo") and not tab.is_visible("Retake (3)") and tab.is_focused("Strike")
   expect tab.count(role(:button, "Practice")) == 0 and tab.is_disabled("Practice it")
 
-  play(tab, gardeners_round(:vicarage)[1])
+  play(tab, hoop_two)
   expect score(tab) == ["2 of 3", "2", "3"]
   tab.click("Back to my run")
   expect tab.screen() == before and tab.is_focused("Strike")
@@ -41,7 +42,7 @@ test "a full round in practice is headed so, earns nothing, and Play again stays
 
 test "practice can't be opened while balls roll or in a replay, but can be left while they roll" {
   tab = open_muted()
-  line_up(tab, gardeners_round(:vicarage)[0])
+  line_up(tab, hoop_one)
   tab.click("Strike")
   tab.press("p")
   expect not is_practice(tab) and tab.is_disabled("Practice")
@@ -89,7 +90,7 @@ test "practice opens with no retakes left, Undo is unlimited, and N stays in pra
   tab.click("Practice")
   expect tab.is_disabled("Use this stroke")
   for _ in 0..5 {
-    play(tab, stroke(63.0, 30.0, 40.0, 50.0))
+    play(tab, opening_shot_in_vicarage)
     expect score(tab)[1] == "1"
     tab.click("Undo")
     expect score(tab)[1] == "0"
@@ -174,14 +175,13 @@ test "Enter that's held on a way out of practice doesn't go on to strike in my r
 
 test "Use this stroke takes back the stroke that ended my run, for one retake" {
   set_time_limit(120s)
-  better = stroke(77.0, -20.0, 46.0, 50.0)
   tab = open_muted()
-  play(tab, stroke(64.5, 8.0, 89.0, 70.0))
+  play(tab, hoop_one)
   play(tab, feeble_tap)
   before = tab.screen()
   tab.click("Practice")
   expect score(tab) == ["1 of 3", "1", "3"] and lined_up(tab) == feeble_tap
-  play(tab, better)
+  play(tab, hoop_two)
   expect tab.is_disabled("Use this stroke") and badges(tab)[0] == "1/3"
   tab.click("Back to my run")
   expect tab.screen() == before
@@ -189,10 +189,10 @@ test "Use this stroke takes back the stroke that ended my run, for one retake" {
 
   wait(1s)
   tab.click("Practice")
-  line_up(tab, better)
+  line_up(tab, hoop_two)
   tab.double_click("Use this stroke")
   expect score(tab) == ["1 of 3", "1", "3"] and tab.is_visible("Retake (2)")
-  expect not is_practice(tab) and lined_up(tab) == better and badges(tab)[0] == "1/3"
+  expect not is_practice(tab) and lined_up(tab) == hoop_two and badges(tab)[0] == "1/3"
   wait(1s)
   tab.click("Strike")
   wait(4s)

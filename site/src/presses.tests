@@ -1,5 +1,6 @@
 import test_tabs { BrowserTab, css, open_blank_tab, wait }
-import ./helpers { feeble_tap, open_muted, place_of, play, play_like_gardener, readings, score }
+import ./helpers { open_muted, place_of, play, play_like_gardener, readings, score }
+import ./rules/sample_shots { feeble_tap }
 
 with test_tabs
 

@@ -1,9 +1,9 @@
 import json
 import test_tabs { BrowserTab, css, open_blank_tab }
-import ./helpers { caption, feeble_tap, go_to, open_muted, play, play_like_gardener }
+import ./helpers { caption, go_to, open_muted, play, play_like_gardener }
 import ./rules/longest { Records }
 import ./rules/par { gardeners_round }
-import ./rules/shot { Shot }
+import ./rules/sample_shots { feeble_tap, stroke }
 
 with test_tabs
 
@@ -24,7 +24,7 @@ test "the diagram draws each ball's path, through a bounce, and where the run en
 
   // Red has 190 units to roll west. It meets the boards after 119, and gets back 0.7 of the other
   // 71. Your ball has 10 units to roll after it.
-  play(tab, Shot { line: 270.0, aim: 0.0, strength: 40.0, follow_through: 0.0 })
+  play(tab, stroke(270.0, 0.0, 40.0, 0.0))
   expect line_of(tab, "red") == "130.0,385.0 11.0,385.0 60.7,385.0"
   expect line_of(tab, "white") == "152.0,385.0 142.0,385.0"
   expect tab.attribute(css(".diagram .number"), "transform") == "translate(152.0 385.0)"

@@ -1,7 +1,9 @@
 import json
 import test_tabs { BrowserTab, css }
-import ./helpers { badges, caption, feeble_tap, go_to, has_star, line_up, open_muted, play }
+import ./helpers { badges, caption, go_to, has_star, line_up, open_muted, play }
+import ./rules/gardens { Garden }
 import ./rules/par { gardeners_round }
+import ./rules/sample_shots { feeble_tap, hoop_one, stroke }
 import ./rules/shot { Shot }
 
 with test_tabs
@@ -39,7 +41,7 @@ test "a damaged shot cuts its own garden's record short, and no other, even at t
   expect caption(tab) == ["Fig. 2. Rectory: 1 of 4 hoops in 2 strokes."]
 
   go_to(tab, :maze)
-  play(tab, Shot { line: 70.5, aim: 7.0, strength: 100.0, follow_through: 80.0 })
+  play(tab, stroke(70.5, 7.0, 100.0, 80.0))
   tab.reload()
   expect has_star(tab, :vicarage) and badges(tab)[1..] == ["1/4", "0/3", "0/6", "0/4", "0/4", "1/5"]
 }
@@ -150,6 +152,6 @@ test "text that can't be read garden by garden gives no records, and is kept at 
   cut_off = `{"shots":{"vicarage":` + json.encode(gardeners_round(:vicarage))
   tab = open_with(cut_off)
   expect badges(tab) == ["0/3", "0/4", "0/3", "0/6", "0/4", "0/4", "0/5"]
-  play(tab, gardeners_round(:vicarage)[0])
+  play(tab, hoop_one)
   expect badges(tab)[0] == "1/3" and tab.stored(:local, "longest-runs.unread") == cut_off
 }

@@ -1,8 +1,9 @@
 // Takes generated steps on the page and in a plain model, which only counts strokes.
 import test_tabs { BrowserTab, css, wait }
-import ./helpers { feeble_tap, forecast, go_to, is_practice, line_up, open_muted, score }
+import ./helpers { forecast, go_to, is_practice, line_up, open_muted, score }
 import ./rules/gardens { Garden }
 import ./rules/par { gardeners_round }
+import ./rules/sample_shots { feeble_tap }
 
 with test_tabs
 

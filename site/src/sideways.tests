@@ -1,6 +1,7 @@
 // Plays on phones, most of them held sideways, and scrolls only by swiping.
 import test_tabs { BrowserTab, css, wait }
-import ./helpers { line_up, lined_up, open_touch_screen, place_of, stroke, verdict }
+import ./helpers { line_up, lined_up, open_touch_screen, place_of, verdict }
+import ./rules/sample_shots { hoop_one, hoop_three, hoop_two, opening_shot_in_vicarage }
 
 with test_tabs
 
@@ -71,7 +72,7 @@ test "swipes bring the lawn and Strike together, reach everything else, and leav
     phone.reach([target])
   }
 
-  expect lined_up(phone.tab) == stroke(63.0, 30.0, 40.0, 50.0)
+  expect lined_up(phone.tab) == opening_shot_in_vicarage
   expect not phone.tab.overflows_horizontally(css("html"))
 }
 
@@ -87,9 +88,9 @@ test "a ring is dragged, the phone is turned and back, and a round is played" {
   expect phone.scrolled() == scrolled and place_of(tab, ".guide.red .ring") != ring
 
   for (shot, headline) in [
-    (stroke(64.5, 8.0, 89.0, 70.0), "Hoop 1 passed"),
-    (stroke(77.0, -20.0, 46.0, 50.0), "Hoop 2 passed"),
-    (stroke(262.5, -20.0, 89.0, 5.0), "A full round!"),
+    (hoop_one, "Hoop 1 passed"),
+    (hoop_two, "Hoop 2 passed"),
+    (hoop_three, "A full round!"),
   ] {
     line_up(tab, shot)
     tab.resize(360, 740)

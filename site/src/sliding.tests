@@ -1,12 +1,10 @@
 import test_tabs { BrowserTab, css, wait }
-import ./helpers {
-  forecast, line_up, lined_up, open_touch_screen, play, readings, score, stroke, verdict,
-}
+import ./helpers { forecast, line_up, lined_up, open_touch_screen, play, readings, score, verdict }
+import ./rules/sample_shots { hoop_one, hoop_two }
 
 with test_tabs
 
 const sliders: List<Text> = ["Placement", "Aim", "Follow-through", "Strength"]
-const bought = stroke(64.5, 8.0, 89.0, 70.0)
 
 fn ask_gardener(tab: BrowserTab) {
   tab.press("p")
@@ -20,8 +18,8 @@ fn buy_stroke(tab: BrowserTab) {
   wait(1s)
 }
 
-fn shows_bought(tab: BrowserTab) -> Bool {
-  lined_up(tab) == bought and readings(tab) == ["64.5°", "8.0° right", "half roll, 70%", "89%"]
+fn shows_hoop_one(tab: BrowserTab) -> Bool {
+  lined_up(tab) == hoop_one and readings(tab) == ["64.5°", "8.0° right", "half roll, 70%", "89%"]
 }
 
 // `part` is how far along the track the finger is, and `rise` how many pixels above it.
@@ -49,11 +47,11 @@ test "a swipe up from each slider scrolls a phone, and leaves the stroke that I 
   buy_stroke(tab)
   for slider in sliders {
     scroll_from(tab, slider, 0.3)
-    expect shows_bought(tab)
+    expect shows_hoop_one(tab)
   }
 
   tab.reload()
-  expect shows_bought(tab) and tab.is_visible("Retake (2)")
+  expect shows_hoop_one(tab) and tab.is_visible("Retake (2)")
 }
 
 test "in practice it leaves the gardener's stroke, his words and the forecast" {
@@ -62,7 +60,7 @@ test "in practice it leaves the gardener's stroke, his words and the forecast" {
   ask_gardener(tab)
   for slider in sliders {
     scroll_from(tab, slider, 0.3)
-    expect shows_bought(tab) and forecast(tab)[0] == "Would pass hoop 1"
+    expect shows_hoop_one(tab) and forecast(tab)[0] == "Would pass hoop 1"
     expect tab.is_visible("This keeps the run alive, and I see a stroke after it.")
   }
 }
@@ -70,8 +68,8 @@ test "in practice it leaves the gardener's stroke, his words and the forecast" {
 test "in an older tab it leaves the run that I've played in the other" {
   set_time_limit(120s)
   (first, second) = (open_touch_screen(390, 844), open_touch_screen(1280, 800))
-  play(second, bought)
-  play(second, stroke(77.0, -20.0, 46.0, 50.0))
+  play(second, hoop_one)
+  play(second, hoop_two)
   scroll_from(first, "Placement", 0.7)
   second.reload()
   expect score(second) == ["2 of 3", "2", "3"]
@@ -126,9 +124,9 @@ test "a slide that the browser cancels changes nothing, and the keys then work t
   buy_stroke(tab)
   land(tab, "Strength", 0.8)
   move_to(tab, "Strength", 0.3)
-  expect not shows_bought(tab)
+  expect not shows_hoop_one(tab)
   tab.cancel_touch()
-  expect shows_bought(tab)
+  expect shows_hoop_one(tab)
   tab.press_in("Strength", "right")
   tab.reload()
   expect lined_up(tab).strength == 89.5
@@ -155,7 +153,7 @@ test "wherever a touch lands and whichever way it goes, if it scrolls then nothi
   newer = "another tab's run"
   var scrolls = 0
   for (across, down) in swipes {
-    if is_practice { ask_gardener(tab) } else if not shows_bought(tab) { line_up(tab, bought) }
+    if is_practice { ask_gardener(tab) } else if not shows_hoop_one(tab) { line_up(tab, hoop_one) }
     tab.store(:local, "run/vicarage", newer)
     tab.scroll_by(css("html"), 0.0, tab.bounding_box(target).y - 100.0)
     before = tab.screen()
@@ -165,7 +163,7 @@ test "wherever a touch lands and whichever way it goes, if it scrolls then nothi
     tab.finger_up()
     if page_top(tab) != top {
       scrolls += 1
-      expect tab.screen() == before and shows_bought(tab)
+      expect tab.screen() == before and shows_hoop_one(tab)
       expect tab.stored(:local, "run/vicarage") == newer
     }
 
@@ -187,7 +185,7 @@ test "nor does a second finger that lands on a slider or the lawn while the firs
   tab.finger_move(target, 200.0, y - 20.0)
   tab.finger_up()
   tab.finger_up(finger: 2)
-  expect shows_bought(tab)
+  expect shows_hoop_one(tab)
 }
 
 test "a finger that's on a slider as practice ends leaves my run alone, and the next one sets it" {
@@ -199,12 +197,12 @@ test "a finger that's on a slider as practice ends leaves my run alone, and the 
   wait(1s)
   land(tab, slider, 0.8)
   move_to(tab, slider, 0.45)
-  expect not shows_bought(tab)
+  expect not shows_hoop_one(tab)
   tab.press("p")
   move_to(tab, slider, 0.457)
   tab.finger_up()
   for _ in 0..2 {
-    expect shows_bought(tab) and tab.is_visible("Retake (2)")
+    expect shows_hoop_one(tab) and tab.is_visible("Retake (2)")
     tab.reload()
   }
 
@@ -246,7 +244,7 @@ test "no touch that began in practice or a replay changes my run, whatever it's 
   set_time_limit(120s)
   (away, width) = (each(Away.all), each(1280, 390))
   tab = open_touch_screen(width, 1400)
-  play(tab, bought)
+  play(tab, hoop_one)
   (shown, kept) = (tab.texts(css(".game")), tab.stored(:local, "run/vicarage"))
 
   // The buttons come from the page, so one that's added later is tried too.

@@ -1,10 +1,10 @@
 import test_tabs { css, wait }
 import ./help
 import ./helpers {
-  feeble_tap, go_to, line_up, lined_up, open_muted, place_of, play, play_like_gardener, readings,
-  score, verdict,
+  go_to, line_up, lined_up, open_muted, place_of, play, play_like_gardener, readings, score,
+  verdict,
 }
-import ./rules/par { gardeners_round }
+import ./rules/sample_shots { feeble_tap, hoop_one, hoop_three }
 
 with test_tabs
 
@@ -42,7 +42,7 @@ test "the longest run is replayed, and stopping brings back the run in hand" {
 test "a stroke that's rolling stands when a replay begins, and another garden ends the replay" {
   set_time_limit(120s)
   tab = open_muted()
-  line_up(tab, gardeners_round(:vicarage)[0])
+  line_up(tab, hoop_one)
   tab.click("Strike")
   wait(1s)
   tab.click("Watch the gardener's round")
@@ -56,10 +56,9 @@ test "a stroke that's rolling stands when a replay begins, and another garden en
 
 test "N does nothing in a replay, playing or finished, and still starts a new run outside one" {
   set_time_limit(120s)
-  last = gardeners_round(:vicarage)[2]
   tab = open_muted()
   play_like_gardener(tab, :vicarage, 2)
-  line_up(tab, last)
+  line_up(tab, hoop_three)
   tab.click(each("Watch the gardener's round", "Replay it on the lawn"))
   for pause in [2s, 30s] {
     wait(pause)
@@ -69,7 +68,7 @@ test "N does nothing in a replay, playing or finished, and still starts a new ru
 
   tab.click("Stop watching")
   for _ in 0..2 {
-    expect score(tab)[1] == "2" and tab.is_visible("Retake (3)") and lined_up(tab) == last
+    expect score(tab)[1] == "2" and tab.is_visible("Retake (3)") and lined_up(tab) == hoop_three
     tab.reload()
   }
 

@@ -1,9 +1,5 @@
 import ./run { replay }
-import ./shot { Aim, Bearing, FollowThrough, Strength }
-
-fn stroke(line: Bearing, aim: Aim, strength: Strength, follow_through: FollowThrough) -> Shot {
-  Shot { line, aim, strength, follow_through }
-}
+import ./sample_shots { stroke }
 
 fn ask(garden: Garden, shots: [Shot]) -> Advice? {
   run = replay(garden.lawn(), shots)

@@ -1,5 +1,6 @@
 import ./gardens { Garden }
 import ./par { gardeners_round }
+import ./sample_shots { feeble_tap }
 
 fn comes_back(attempt: Attempt) -> Bool {
   read_attempt(attempt.run.lawn, Kept(attempt).text()) == attempt
@@ -25,42 +26,42 @@ test "whatever is lined up, played or retaken, the attempt reads back as it was"
   expect comes_back(attempt)
 }
 
-const hoop_one = `{"line":64.5,"aim":8,"strength":89,"follow_through":70}`
-const miss = `{"line":0,"aim":0,"strength":10,"follow_through":0}`
+// These are spelled out as the browser has them, so a change to the format can't go unnoticed.
+const hoop_one_text = `{"line":64.5,"aim":8,"strength":89,"follow_through":70}`
+const feeble_tap_text = `{"line":0,"aim":0,"strength":10,"follow_through":0}`
+const to_the_boards_text = `{"line":185,"aim":-45,"strength":60,"follow_through":50}`
 
-// After this, there's no room for the miss.
-const to_the_boards = `{"line":185,"aim":-45,"strength":60,"follow_through":50}`
-
-fn in_vicarage(shots: [Text], lined_up: Str = miss, retakes: Str = "2") -> Attempt? {
+fn in_vicarage(shots: [Text], lined_up: Str = feeble_tap_text, retakes: Str = "2") -> Attempt? {
   fields = "\"shots\":[{shots.join(",")}],\"lined_up\":{lined_up},\"retakes_left\":{retakes}"
   read_attempt(Garden.vicarage.lawn(), "\{{fields}}")
 }
 
 test "a kept run gives its strokes, its retakes and the stroke that's lined up" {
-  attempt = in_vicarage([hoop_one]) else panic("it should be read")
+  attempt = in_vicarage([hoop_one_text]) else panic("it should be read")
   expect attempt.run.shots() == gardeners_round(:vicarage)[..1] and attempt.run.card.hoops == 1
-  expect attempt.shot == Shot { line: 0.0, aim: 0.0, strength: 10.0, follow_through: 0.0 }
+  expect attempt.shot == feeble_tap
   expect attempt.retakes_left == 2
 }
 
 test "a stroke with no room may be lined up, but can't have been played" {
-  expect in_vicarage([to_the_boards]) is some(it) and not it.run.has_room_for(it.shot)
-  expect in_vicarage([to_the_boards, miss]) is none
+  expect in_vicarage([to_the_boards_text]) is some(it) and not it.run.has_room_for(it.shot)
+  expect in_vicarage([to_the_boards_text, feeble_tap_text]) is none
 }
 
 test "a run may be over, but no stroke can come after its end" {
-  ended: List<Text> = [hoop_one, miss]
+  ended: List<Text> = [hoop_one_text, feeble_tap_text]
   full_round = gardeners_round(:vicarage).map(shot => json.encode(shot))
   for shots in [ended, full_round] {
     expect in_vicarage(shots) is some(it) and it.run.card.is_over
-    expect in_vicarage(shots + [miss]) is none
+    expect in_vicarage(shots + [feeble_tap_text]) is none
   }
 }
 
 test "a damaged stroke, whether it's played or lined up, loses the whole run" {
-  damaged = each(miss.replace("10", "9"), miss.replace(`"aim":0,`, ""), "null", "7")
-  expect in_vicarage([hoop_one, damaged]) is none
-  expect in_vicarage([hoop_one], lined_up: damaged) is none
+  damaged =
+    each(feeble_tap_text.replace("10", "9"), feeble_tap_text.replace(`"aim":0,`, ""), "null", "7")
+  expect in_vicarage([hoop_one_text, damaged]) is none
+  expect in_vicarage([hoop_one_text], lined_up: damaged) is none
 }
 
 test "a kept run has from none to three retakes" {

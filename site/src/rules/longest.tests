@@ -1,6 +1,5 @@
 import ./par { gardeners_round }
-
-const miss = Shot { line: 0.0, aim: 0.0, strength: 10.0, follow_through: 0.0 }
+import ./sample_shots { feeble_tap }
 
 fn unfinished(hoops: Size, strokes: Size) -> Length {
   Length { hoops, strokes, is_complete: false }
@@ -21,9 +20,9 @@ test "the stroke that ends a run is kept with it, and a shorter run changes noth
   two_strokes = gardeners_round(:rectory)[..2]
   var records = Records {}
   records.offer(:rectory, two_strokes)
-  records.offer(:rectory, two_strokes + [miss])
-  records.offer(:rectory, two_strokes[..1] + [miss])
-  expect records.longest(:rectory).shots() == two_strokes + [miss]
+  records.offer(:rectory, two_strokes + [feeble_tap])
+  records.offer(:rectory, two_strokes[..1] + [feeble_tap])
+  expect records.longest(:rectory).shots() == two_strokes + [feeble_tap]
   expect records.longest(:vicarage).strokes.is_empty()
 }
 

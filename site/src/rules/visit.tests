@@ -1,8 +1,8 @@
 import ./gardens { Garden }
 import ./par { gardeners_round }
+import ./sample_shots { feeble_tap, to_the_boards }
 
 const round: List<Shot> = gardeners_round(:vicarage)
-const feeble_tap = Shot { line: 0.0, aim: 0.0, strength: 10.0, follow_through: 0.0 }
 
 fn after(shots: [Shot]) -> Visit { Visit(Attempt.resumed(Garden.vicarage.lawn(), shots)) }
 
@@ -86,8 +86,7 @@ test "a stroke can't be used from a position that only looks like yours" {
 }
 
 test "a stroke can't be used without room, or once the practice has ended as your run did" {
-  // This leaves Red close to the bottom boards.
-  var visit = after([Shot { line: 185.0, aim: -45.0, strength: 60.0, follow_through: 50.0 }])
+  var visit = after([to_the_boards])
   visit.practice_own_run()
   expect visit.can_use_stroke()
   visit.line_up(feeble_tap)
