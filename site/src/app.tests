@@ -1,6 +1,6 @@
 import test_tabs { css, wait }
 import ./helpers {
-  go_to, line_up, open_muted, place_of, play, play_like_gardener, readings, score, verdict,
+  go_to, line_up, open_game, place_of, play, play_like_gardener, readings, score, strike, verdict,
 }
 import ./rules/sample_shots {
   both_through_hoop, feeble_tap, hoop_three, north_split, stroke, to_the_boards,
@@ -9,7 +9,7 @@ import ./rules/sample_shots {
 with test_tabs
 
 test "the first screen has the hoops, the balls and what to do" {
-  tab = open_muted()
+  tab = open_game()
   expect tab.texts(css(".court .hoop-number")) == ["1", "2", "3"]
   expect tab.texts(css(".court .next .hoop-number")) == ["1"]
   expect tab.attribute(css(".court .next > g"), "transform")
@@ -22,7 +22,7 @@ test "the first screen has the hoops, the balls and what to do" {
 }
 
 test "the sliders place your ball and the rings, and the balls stop on the rings" {
-  tab = open_muted()
+  tab = open_game()
   line_up(tab, north_split)
   expect readings(tab) == ["0.0°", "30.0° right", "half roll, 50%", "40%"]
   expect place_of(tab, ".ball.white") == "130.0 407.0"
@@ -33,14 +33,13 @@ test "the sliders place your ball and the rings, and the balls stop on the rings
 
   tab.type("Aim", "-30")
   expect readings(tab)[1] == "30.0° left" and place_of(tab, ".guide.white .ring") == "30.0 363.7"
-  tab.click("Strike")
-  wait(4s)
+  strike(tab)
   expect place_of(tab, ".ball.red") == "130.0 255.1"
     and place_of(tab, ".ball.white") == "30.0 363.7"
 }
 
 test "a hoop earns a stroke, but only once the balls have stopped" {
-  tab = open_muted()
+  tab = open_game()
   line_up(tab, both_through_hoop)
   tab.click("Strike")
   wait(1s)
@@ -55,7 +54,7 @@ test "a hoop earns a stroke, but only once the balls have stopped" {
 }
 
 test "the balls wait for the mallet, and afterward only yours is carried" {
-  tab = open_muted()
+  tab = open_game()
   line_up(tab, both_through_hoop)
   tab.click("Strike")
   wait(300ms)
@@ -72,7 +71,7 @@ test "the balls wait for the mallet, and afterward only yours is carried" {
 }
 
 test "a full round is played to the end, and then again" {
-  tab = open_muted()
+  tab = open_game()
   play_like_gardener(tab, :vicarage, 3)
   expect verdict(tab) == ["A full round!", "Every hoop in 3 strokes, which is par."]
   expect score(tab) == ["3 of 3", "3", "3"] and tab.is_disabled("Retake (3)")
@@ -81,7 +80,7 @@ test "a full round is played to the end, and then again" {
 }
 
 test "a run that ends says why, and a retake brings back the same stroke" {
-  tab = open_muted()
+  tab = open_game()
   play(tab, feeble_tap)
   expect verdict(tab) == ["The run is over", "Your ball didn't pass hoop 1, and hit no fresh ball."]
   expect tab.texts(css(".verdict .contacts li")) == ["No contacts"]
@@ -96,7 +95,7 @@ test "a run that ends says why, and a retake brings back the same stroke" {
 }
 
 test "starting over while the balls roll leaves nothing of that run on the lawn" {
-  tab = open_muted()
+  tab = open_game()
   play_like_gardener(tab, :vicarage, 1)
   tab.click("Strike")
   wait(1s)
@@ -107,7 +106,7 @@ test "starting over while the balls roll leaves nothing of that run on the lawn"
 }
 
 test "Start over brings back the retakes after the first stroke has been retaken" {
-  tab = open_muted()
+  tab = open_game()
   expect tab.is_disabled("Start over")
   play(tab, feeble_tap)
   tab.click("Retake (3)")
@@ -119,7 +118,7 @@ test "Start over brings back the retakes after the first stroke has been retaken
 
 test "a double click on Play again doesn't play the first stroke too" {
   set_time_limit(120s)
-  tab = open_muted()
+  tab = open_game()
   play(tab, feeble_tap)
   tab.double_click("Play again")
   wait(4s)
@@ -128,7 +127,7 @@ test "a double click on Play again doesn't play the first stroke too" {
 
 test "a double click plays one stroke" {
   set_time_limit(120s)
-  tab = open_muted()
+  tab = open_game()
   line_up(tab, both_through_hoop)
   tab.double_click("Strike")
   wait(8s)
@@ -137,7 +136,7 @@ test "a double click plays one stroke" {
 
 test "a full round is showered with petals, and leads on to the next garden" {
   set_time_limit(120s)
-  tab = open_muted()
+  tab = open_game()
   play_like_gardener(tab, :vicarage, 2)
   expect tab.count(css(".petals")) == 0
   play(tab, hoop_three)
@@ -152,7 +151,7 @@ test "a full round is showered with petals, and leads on to the next garden" {
 
 test "a borrowed ball, a leg and a hoop out of order each end the run, until the retakes are gone" {
   set_time_limit(120s)
-  tab = open_muted()
+  tab = open_game()
   play(tab, stroke(310.0, 5.0, 100.0, 100.0))
   expect verdict(tab)[1]
     == "Your ball touched Red, but you'd already borrowed it on the way to hoop 1."
@@ -174,7 +173,7 @@ test "a borrowed ball, a leg and a hoop out of order each end the run, until the
 }
 
 test "a partner that rebounds into your ball is said to have been touched" {
-  tab = open_muted()
+  tab = open_game()
   go_to(tab, :fountain)
   play(tab, stroke(347.0, -16.0, 58.0, 82.5))
   play(tab, stroke(359.0, 11.5, 99.0, 7.0))
@@ -185,7 +184,7 @@ test "a partner that rebounds into your ball is said to have been touched" {
 }
 
 test "a partner that knocks your ball through the hoop has been hit, and the hoop counts" {
-  tab = open_muted()
+  tab = open_game()
   play(tab, stroke(270.0, 0.0, 100.0, 0.0))
   expect verdict(tab)
     == ["Hoop 1 passed", "Play from Red. Your ball must pass hoop 2, or hit Yellow."]
@@ -193,7 +192,7 @@ test "a partner that knocks your ball through the hoop has been hit, and the hoo
 }
 
 test "a hoop doesn't count from the wrong side" {
-  tab = open_muted()
+  tab = open_game()
   go_to(tab, :rectory)
   play(tab, stroke(150.0, -45.0, 90.0, 50.0))
   expect verdict(tab)[0] == "Yellow was fresh"
@@ -204,7 +203,7 @@ test "a hoop doesn't count from the wrong side" {
 }
 
 test "a stroke is refused while there's no room for your ball" {
-  tab = open_muted()
+  tab = open_game()
   warning = "There's no room for your ball there. Move it round."
   play(tab, to_the_boards)
   expect not tab.is_visible(warning) and not tab.is_disabled("Strike")
@@ -217,7 +216,7 @@ test "a stroke is refused while there's no room for your ball" {
 
 test "a partner that's boxed in is said to be, and the stroke can be retaken" {
   set_time_limit(120s)
-  tab = open_muted()
+  tab = open_game()
   go_to(tab, :rose_garden)
 
   // These leave Red in a corner, with Yellow across the way out.
@@ -237,7 +236,7 @@ test "a partner that's boxed in is said to be, and the stroke can be retaken" {
 
 test "the buttons stay on the screen after your ball has rattled in a narrow gap" {
   set_time_limit(120s)
-  tab = open_muted()
+  tab = open_game()
   play(tab, stroke(50.5, 13.5, 90.5, 83.5))
   play(tab, stroke(336.0, 43.0, 84.5, 18.5))
   play(tab, stroke(223.0, 31.0, 82.5, 93.5))
@@ -251,11 +250,11 @@ test "the buttons stay on the screen after your ball has rattled in a narrow gap
 
 test "nothing that's clicked or typed breaks the page" {
   set_time_limit(120s)
-  open_muted().run_random_steps(60)
+  open_game().run_random_steps(60)
 }
 
 test "hedges, beds and the fountain are drawn where the balls meet them" {
-  tab = open_muted()
+  tab = open_game()
   expect tab.count(css(".court [transform='translate(105.0 105.0)'] > .cast-shadow[r='58']")) == 1
   go_to(tab, :fountain)
   expect tab.count(css(".court [transform='translate(350.0 280.0)'] > .stone[r='70']")) == 1

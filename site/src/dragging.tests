@@ -1,5 +1,7 @@
-import test_tabs { BrowserTab, css, open_blank_tab, wait }
-import ./helpers { go_to, line_up, open_muted, place_of, readings, verdict }
+import test_tabs { BrowserTab, css, wait }
+import ./helpers {
+  go_to, line_up, open_game, open_touch_screen, place_of, readings, strike, verdict,
+}
 import ./rules/gardens { Garden }
 import ./rules/sample_shots { both_through_hoop, north_split }
 import ./rules/shot { Shot }
@@ -22,7 +24,7 @@ fn ring_is_near(tab: BrowserTab, ball: Str, x: F64, y: F64) -> Bool {
 
 test "two drags send your ball through the hoop and Red to the next" {
   set_time_limit(120s)
-  tab = open_muted()
+  tab = open_game()
   line_up(tab, north_split)
   expect tab.count(css(".caption")) == 2
   pull(tab, (130.0, 255.1), (360.0, 265.0))
@@ -32,14 +34,13 @@ test "two drags send your ball through the hoop and Red to the next" {
 
   point(tab, 500.0, 500.0)
   expect ring_is_near(tab, "white", 270.0, 392.0)
-  tab.click("Strike")
-  wait(4s)
+  strike(tab)
   expect verdict(tab)[0] == "Hoop 1 passed"
 }
 
 test "a drag that's still held when the stroke is played doesn't move the next one" {
   set_time_limit(120s)
-  tab = open_muted()
+  tab = open_game()
   line_up(tab, both_through_hoop)
   point(tab, 295.0, 394.0)
   tab.pointer_down()
@@ -53,15 +54,6 @@ test "a drag that's still held when the stroke is played doesn't move the next o
   expect readings(tab) == before
 }
 
-fn open_phone() -> BrowserTab {
-  tab = open_blank_tab()
-  tab.add_touch_screen()
-  tab.resize(390, 800)
-  tab.visit("/")
-  line_up(tab, north_split)
-  tab
-}
-
 fn shows_split(tab: BrowserTab) -> Bool {
   readings(tab) == ["0.0°", "30.0° right", "half roll, 50%", "40%"]
     and place_of(tab, ".guide.white .ring") == "230.0 363.7"
@@ -70,7 +62,8 @@ fn shows_split(tab: BrowserTab) -> Bool {
 
 test "on a phone the page fits, and a finger moves a ring from a distance" {
   set_time_limit(120s)
-  tab = open_phone()
+  tab = open_touch_screen(390, 800)
+  line_up(tab, north_split)
   expect not tab.overflows_horizontally(css("html"))
   tab.finger_down(css(".court"), 330.0, 400.0)
   tab.finger_move(css(".court"), 360.0, 380.0)
@@ -80,7 +73,8 @@ test "on a phone the page fits, and a finger moves a ring from a distance" {
 
 test "a drag that the browser cancels puts the shot back, and the next drag works" {
   set_time_limit(120s)
-  tab = open_phone()
+  tab = open_touch_screen(390, 800)
+  line_up(tab, north_split)
 
   // These take hold of your ring, Red's ring and your ball.
   for (x, y) in [(230.0, 363.7), (130.0, 255.1), (130.0, 407.0)] {
@@ -94,7 +88,7 @@ test "a drag that the browser cancels puts the shot back, and the next drag work
 
 test "a drag that's cancelled after its stroke was played doesn't touch the next one" {
   set_time_limit(120s)
-  tab = open_phone()
+  tab = open_touch_screen(390, 800)
   line_up(tab, both_through_hoop)
   tab.finger_down(css(".court"), 295.0, 394.0)
   tab.press_in("Strike", "enter")
@@ -109,7 +103,8 @@ test "a drag that's cancelled after its stroke was played doesn't touch the next
 
 test "a second finger neither moves the shot nor ends the drag" {
   set_time_limit(120s)
-  tab = open_phone()
+  tab = open_touch_screen(390, 800)
+  line_up(tab, north_split)
   tab.finger_down(css(".court"), 230.0, 363.7)
   tab.finger_down(css(".court"), 130.0, 255.1, finger: 2)
   tab.finger_move(css(".court"), 200.0, 200.0, finger: 2)
@@ -121,7 +116,7 @@ test "a second finger neither moves the shot nor ends the drag" {
 
 test "a right click on the lawn leaves the shot alone" {
   set_time_limit(120s)
-  tab = open_muted()
+  tab = open_game()
   line_up(tab, north_split)
   point(tab, 300.0, 400.0)
   tab.right_click(css(".court"))
@@ -139,8 +134,7 @@ fn expect_labels_on_grass(tab: BrowserTab) {
 
 test "both Drag labels are wholly on the lawn, in every garden and when a ring is off it" {
   set_time_limit(120s)
-  tab = open_muted()
-  tab.resize(each(1280, 390), 800)
+  tab = open_game(size: (each(1280, 390), 800))
   for garden in Garden.all {
     go_to(tab, garden)
     expect_labels_on_grass(tab)

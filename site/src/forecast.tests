@@ -1,5 +1,5 @@
-import test_tabs { BrowserTab, css, wait }
-import ./helpers { forecast, go_to, line_up, open_muted, place_of, play, verdict }
+import test_tabs { BrowserTab, css }
+import ./helpers { forecast, go_to, line_up, open_game, place_of, play, strike, verdict }
 import ./rules/sample_shots { feeble_tap, hoop_one, stroke, to_the_boards }
 
 with test_tabs
@@ -9,7 +9,7 @@ fn path_of(tab: BrowserTab, ball: Str) -> Text? {
 }
 
 test "the forecast follows the sliders, shows a bounce, and is what Strike then does" {
-  tab = open_muted()
+  tab = open_game()
   expect forecast(tab).is_empty() and tab.count(css(".true-path")) == 0
   tab.click("Practice")
   expect forecast(tab)[0] == "Would end the run"
@@ -27,14 +27,13 @@ test "the forecast follows the sliders, shows a bounce, and is what Strike then 
   expect place_of(tab, ".guide.red .ring") == "-345.0 385.0"
 
   paths = [path_of(tab, "white"), path_of(tab, "red")]
-  tab.click("Strike")
-  wait(4s)
+  strike(tab)
   expect place_of(tab, ".ball.red") == "128.3 385.0" and verdict(tab)[0] == "Hoop 1 passed"
   expect ["white", "red"].map(ball => tab.attribute(css(".tracks .{ball}"), "points")) == paths
 }
 
 test "the forecast shows where a ball that's hit would stop" {
-  tab = open_muted()
+  tab = open_game()
   go_to(tab, :rectory)
   tab.click("Practice")
   play(tab, stroke(61.5, 9.0, 80.0, 100.0))
@@ -44,7 +43,7 @@ test "the forecast shows where a ball that's hit would stop" {
 }
 
 test "there's no forecast without room, once the run is over, or back in my run" {
-  tab = open_muted()
+  tab = open_game()
   tab.click("Practice")
   play(tab, to_the_boards)
   expect not forecast(tab).is_empty() and tab.count(css(".true-path")) == 2
@@ -55,8 +54,7 @@ test "there's no forecast without room, once the run is over, or back in my run"
   tab.click("Start over")
   line_up(tab, feeble_tap)
   expect forecast(tab) == ["Would end the run", "No contacts"]
-  tab.click("Strike")
-  wait(4s)
+  strike(tab)
   expect forecast(tab).is_empty() and tab.count(css(".true-path")) == 0
 
   tab.click("Undo")
@@ -67,7 +65,7 @@ test "there's no forecast without room, once the run is over, or back in my run"
 
 test "the forecast follows a drag before it's let go" {
   set_time_limit(120s)
-  tab = open_muted()
+  tab = open_game()
   tab.click("Practice")
   line_up(tab, stroke(93.0, 0.0, 20.0, 100.0))
   expect forecast(tab)[0] == "Would end the run"

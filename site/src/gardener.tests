@@ -1,6 +1,6 @@
 import test_tabs { BrowserTab, css, wait }
 import ./helpers {
-  badges, caption, forecast, go_to, is_practice, line_up, lined_up, open_muted, play, score,
+  badges, caption, forecast, go_to, is_practice, line_up, lined_up, open_game, play, score, strike,
   verdict,
 }
 import ./rules/gardens { Garden }
@@ -15,7 +15,7 @@ const leads_nowhere = "This keeps the run alive, but I see nothing after it."
 const no_way = "I can find no way on from here."
 
 fn practice(garden: Garden, shots: [Shot]) -> BrowserTab {
-  tab = open_muted()
+  tab = open_game()
   go_to(tab, garden)
   tab.click("Practice")
   for shot in shots { play(tab, shot) }
@@ -28,11 +28,6 @@ fn ask(tab: BrowserTab) -> Text {
   tab.click("Ask the gardener")
   wait(1s)
   said(tab)
-}
-
-fn strike(tab: BrowserTab) {
-  tab.click("Strike")
-  wait(4s)
 }
 
 test "the gardener gives his own round a stroke at a time, and it sets no record" {
@@ -90,7 +85,7 @@ test "he says when a stroke leads nowhere" {
 
 test "he finds no way out of a corner, and his stroke from before it can be used" {
   set_time_limit(120s)
-  tab = open_muted()
+  tab = open_game()
   go_to(tab, :six_hoops)
   play(tab, stroke(350.0, 15.0, 90.0, 0.0))
   tab.click("Practice")
@@ -105,7 +100,7 @@ test "he finds no way out of a corner, and his stroke from before it can be used
 
 test "leaving while he thinks leaves my run untouched" {
   set_time_limit(120s)
-  tab = open_muted()
+  tab = open_game()
   go_to(tab, :fountain)
   (before, opening) = (tab.screen(), lined_up(tab))
   tab.click("Practice")
@@ -139,7 +134,7 @@ fn make(tab: BrowserTab, change: Change) {
 test "any change stops him while he thinks, and takes his words away once he has spoken" {
   set_time_limit(120s)
   (change, has_spoken) = (each(Change.all), each(false, true))
-  tab = open_muted()
+  tab = open_game()
   play(tab, hoop_one)
   tab.press("p")
   tab.press("g")
@@ -155,7 +150,7 @@ test "any change stops him while he thinks, and takes his words away once he has
 }
 
 test "he can't be asked in my own run, or while the balls roll" {
-  tab = open_muted()
+  tab = open_game()
   opening = lined_up(tab)
   tab.press("g")
   wait(1s)

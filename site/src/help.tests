@@ -1,11 +1,11 @@
-import test_tabs { css, open_tab, wait }
-import ./helpers { line_up, open_muted, play_like_gardener, score, verdict }
+import test_tabs { css, wait }
+import ./helpers { line_up, open_game, play_like_gardener, score, verdict }
 import ./rules/sample_shots { feeble_tap }
 
 with test_tabs
 
 test "the keys strike, retake and start a new run" {
-  tab = open_muted()
+  tab = open_game()
   line_up(tab, feeble_tap)
   tab.press("s")
   tab.press("r")
@@ -21,7 +21,7 @@ test "the keys strike, retake and start a new run" {
 }
 
 test "a key that's held down takes back only one stroke" {
-  tab = open_muted()
+  tab = open_game()
   play_like_gardener(tab, :vicarage, 2)
   tab.key_down("r")
   tab.key_repeat("r")
@@ -30,7 +30,7 @@ test "a key that's held down takes back only one stroke" {
 }
 
 test "no key plays the player's run during a replay, or behind the rules" {
-  tab = open_muted()
+  tab = open_game()
   tab.click("Watch the gardener's round")
   tab.press("s")
   wait(4s)
@@ -44,20 +44,20 @@ test "no key plays the player's run during a replay, or behind the rules" {
 }
 
 test "the rules say that any touch is a hit" {
-  tab = open_muted()
+  tab = open_game()
   tab.click("How to play")
   rule = "any touch between your ball and another is a hit, whichever ran into which."
   expect tab.has_text(css("dialog"), rule)
 }
 
 test "the rules say that runs are kept" {
-  tab = open_muted()
+  tab = open_game()
   tab.click("How to play")
   expect tab.has_text(css("dialog"), "Your runs are kept in this browser.")
 }
 
 test "the rules explain practice, and list its keys" {
-  tab = open_muted()
+  tab = open_game()
   tab.click("How to play")
   for words in [
     "Undo is unlimited",
@@ -71,7 +71,7 @@ test "the rules explain practice, and list its keys" {
 
 test "a stroke plays with the sound on, and the sound stays off after a reload" {
   set_time_limit(120s)
-  tab = open_tab("/")
+  tab = open_game(has_sound: true)
   tab.click("Strike")
   wait(3s)
   expect score(tab)[1] == "1"

@@ -1,29 +1,52 @@
-import test_tabs { BrowserTab, css, open_blank_tab, open_tab, wait }
+import json
+import test_tabs { BrowserTab, css, open_blank_tab, wait }
 import ./rules/gardens { Garden }
 import ./rules/par { gardeners_round }
 import ./rules/sample_shots { stroke }
 import ./rules/shot { Shot }
 
-// Sound needs a real browser, where a test has to sit through every frame.
-pub fn open_muted() -> BrowserTab {
-  tab = open_tab("/")
-  tab.store(:local, "muted", "true")
+// Tabs share what's saved, unless they name different browsers. Sound needs a real browser, where a
+// test has to sit through every frame, so it's off unless it's asked for. A long test of fingers or
+// layout runs there anyway, and is quicker with fewer frames.
+pub fn open_game(
+  size: (Int, Int) = (1280, 800),
+  has_touch: Bool = false,
+  has_sound: Bool = false,
+  has_few_frames: Bool = false,
+  browser: Str = "tab",
+) -> BrowserTab {
+  tab = open_blank_tab(browser: browser)
+  if has_touch { tab.add_touch_screen() }
+  if not has_sound { tab.store(:local, "muted", "true") }
+  tab.resize(size.0, size.1)
+  tab.visit("/")
+  if has_few_frames { tab.set_frame_rate(10) }
   tab
 }
 
 pub fn open_touch_screen(width: Int, height: Int) -> BrowserTab {
-  tab = open_blank_tab()
-  tab.add_touch_screen()
-  tab.resize(width, height)
-  tab.store(:local, "muted", "true")
-  tab.visit("/")
-  tab.set_frame_rate(10)
-  tab
+  open_game(size: (width, height), has_touch: true, has_few_frames: true)
+}
+
+// The key and the shape are spelled out here, since players' browsers have records saved just so.
+pub fn stored_records(tab: BrowserTab) -> Text? { tab.stored(:local, "longest-runs") }
+pub fn store_records(tab: BrowserTab, text: Str) { tab.store(:local, "longest-runs", text) }
+
+// Each garden's entry is given as text, so that it can be damaged.
+pub fn records_text(entries: [(Garden, Text)]) -> Text {
+  `{"shots":{` + entries.map(((garden, entry)) => "\"{garden.name}\":{entry}").join(",") + "}}"
+}
+
+// This replaces all of the records with one.
+pub fn store_record(tab: BrowserTab, garden: Garden, shots: List<Shot>) {
+  store_records(tab, records_text([(garden, json.encode(shots))]))
 }
 
 pub fn go_to(tab: BrowserTab, garden: Garden) {
   tab.click(css(".gardens .title", text: garden.title))
 }
+
+pub const sliders: List<Text> = ["Placement", "Aim", "Follow-through", "Strength"]
 
 pub fn line_up(tab: BrowserTab, shot: Shot) {
   tab.type("Placement", "{shot.line}")
@@ -32,10 +55,15 @@ pub fn line_up(tab: BrowserTab, shot: Shot) {
   tab.type("Strength", "{shot.strength}")
 }
 
-pub fn play(tab: BrowserTab, shot: Shot) {
-  line_up(tab, shot)
+// Waits for the balls to stop.
+pub fn strike(tab: BrowserTab) {
   tab.click("Strike")
   wait(4s)
+}
+
+pub fn play(tab: BrowserTab, shot: Shot) {
+  line_up(tab, shot)
+  strike(tab)
 }
 
 pub fn play_like_gardener(tab: BrowserTab, garden: Garden, strokes: Int) {

@@ -1,7 +1,8 @@
 import json
-import test_tabs { BrowserTab, css, open_blank_tab, wait }
+import test_tabs { BrowserTab, css, wait }
 import ./helpers {
-  badges, go_to, has_star, line_up, lined_up, open_muted, place_of, play, score, verdict,
+  badges, go_to, has_star, line_up, lined_up, open_game, place_of, play, records_text, score,
+  store_record, store_records, stored_records, strike, verdict,
 }
 import ./rules/gardens { Garden }
 import ./rules/par { gardeners_round }
@@ -18,7 +19,7 @@ fn rings(tab: BrowserTab) -> List<Text> {
 
 test "a run comes back at each stroke, then as a full round, until Play again replaces it" {
   set_time_limit(120s)
-  tab = open_muted()
+  tab = open_game()
   play(tab, hoop_one)
   line_up(tab, hoop_two)
   tab.reload()
@@ -26,8 +27,7 @@ test "a run comes back at each stroke, then as a full round, until Play again re
   expect tab.texts(css(".verdict .contacts li")) == ["Through hoop 1"]
   expect place_of(tab, ".ball.red") == "396.5 257.9" and lined_up(tab) == hoop_two
 
-  tab.click("Strike")
-  wait(4s)
+  strike(tab)
   tab.reload()
   expect verdict(tab)[0] == "Hoop 2 passed" and place_of(tab, ".ball.red") == "554.4 221.4"
 
@@ -45,7 +45,7 @@ test "a run comes back at each stroke, then as a full round, until Play again re
 
 test "each garden's run comes back, and one that I haven't changed opens new" {
   set_time_limit(120s)
-  tab = open_muted()
+  tab = open_game()
   go_to(tab, :rectory)
   play(tab, in_rectory)
   play(tab, stroke(16.5, 43.0, 69.0, 45.0))
@@ -66,7 +66,7 @@ test "each garden's run comes back, and one that I haven't changed opens new" {
 }
 
 test "a run that's over comes back with its reason, and its last stroke can be retaken" {
-  tab = open_muted()
+  tab = open_game()
   play(tab, hoop_one)
   play(tab, feeble_tap)
   tab.reload()
@@ -80,7 +80,7 @@ test "a run that's over comes back with its reason, and its last stroke can be r
 }
 
 test "the stroke that's lined up comes back, even if it has no room" {
-  tab = open_muted()
+  tab = open_game()
   play(tab, to_the_boards)
   tab.type("Placement", "0")
   tab.reload()
@@ -92,9 +92,7 @@ test "a stroke that was dragged comes back, and does what it would have done" {
   set_time_limit(120s)
   var shown = List<(List<Text>, Text, Text?)>()
   for is_reloaded in [false, true] {
-    tab = open_blank_tab(browser: "reloaded: {is_reloaded}")
-    tab.store(:local, "muted", "true")
-    tab.visit("/")
+    tab = open_game(browser: "reloaded: {is_reloaded}")
     go_to(tab, :maze)
     opening = rings(tab)
     tab.point_at(css(".court"), 308.0, 513.0)
@@ -107,10 +105,9 @@ test "a stroke that was dragged comes back, and does what it would have done" {
     expect rings(tab) == dragged
 
     // The record has every digit of the stroke.
-    tab.click("Strike")
-    wait(4s)
+    strike(tab)
     expect score(tab)[1] == "1"
-    shown.push((verdict(tab), place_of(tab, ".ball.red"), tab.stored(:local, "longest-runs")))
+    shown.push((verdict(tab), place_of(tab, ".ball.red"), stored_records(tab)))
     tab.close()
   }
 
@@ -118,7 +115,7 @@ test "a stroke that was dragged comes back, and does what it would have done" {
 }
 
 test "Start over replaces the kept run, and leaves the record" {
-  tab = open_muted()
+  tab = open_game()
   go_to(tab, :six_hoops)
   play(tab, stroke(350.0, 15.0, 90.0, 0.0))
   tab.click("Start over")
@@ -128,7 +125,7 @@ test "Start over replaces the kept run, and leaves the record" {
 }
 
 test "a stroke that's rolling comes back finished, and nothing moves afterward" {
-  tab = open_muted()
+  tab = open_game()
   line_up(tab, hoop_one)
   tab.click("Strike")
   tab.reload()
@@ -139,9 +136,8 @@ test "a stroke that's rolling comes back finished, and nothing moves afterward" 
 }
 
 test "a damaged run starts again, keeps its star, and is replaced at the next stroke" {
-  tab = open_muted()
-  record = `{"shots":{"rectory":` + json.encode(gardeners_round(:rectory)) + "}}"
-  tab.store(:local, "longest-runs", record)
+  tab = open_game()
+  store_record(tab, :rectory, gardeners_round(:rectory))
   tab.reload()
   go_to(tab, :rectory)
   expect score(tab)[1] == "0" and has_star(tab, :rectory)
@@ -158,7 +154,7 @@ test "a damaged run starts again, keeps its star, and is replaced at the next st
 
 test "two tabs each keep the run of their own garden" {
   set_time_limit(120s)
-  (first, second) = (open_muted(), open_muted())
+  (first, second) = (open_game(), open_game())
   play(first, hoop_one)
   go_to(second, :fountain)
   play(second, in_fountain)
@@ -172,7 +168,7 @@ test "two tabs each keep the run of their own garden" {
 
 test "of two tabs in one garden, the one that changed its run last is kept" {
   set_time_limit(120s)
-  (first, second) = (open_muted(), open_muted())
+  (first, second) = (open_game(), open_game())
   play(first, hoop_one)
 
   // The other tab's change comes while these balls roll, so it's the later.
@@ -187,7 +183,7 @@ test "of two tabs in one garden, the one that changed its run last is kept" {
 
 // The second tab is behind, since it opened before the first played.
 fn expect_to_leave_other_tabs_run(steps: fn(BrowserTab)) {
-  (first, second) = (open_muted(), open_muted())
+  (first, second) = (open_game(), open_game())
   line_up(first, hoop_one)
   first.click("Strike")
   steps(second)
@@ -228,7 +224,7 @@ test "nor does a click on my ball or a ring that moves nothing" {
 }
 
 test "a reload in practice comes back to my own run and my own stroke" {
-  tab = open_muted()
+  tab = open_game()
   play(tab, hoop_one)
   line_up(tab, feeble_tap)
   before = tab.screen()
@@ -239,7 +235,7 @@ test "a reload in practice comes back to my own run and my own stroke" {
 }
 
 test "if nothing can be kept, runs still wait in their gardens, and a reload starts them again" {
-  tab = open_muted()
+  tab = open_game()
   tab.set_storage_full(true)
   before = tab.screen()
   play(tab, hoop_one)
@@ -252,14 +248,14 @@ test "if nothing can be kept, runs still wait in their gardens, and a reload sta
 
 test "whatever a kept run is damaged to, the records and the other gardens' runs stand" {
   set_time_limit(120s)
-  tab = open_muted()
-  record = `{"shots":{"vicarage":` + json.encode(gardeners_round(:vicarage)) + "}}"
-  tab.store(:local, "longest-runs", record)
+  tab = open_game()
+  record = records_text([(:vicarage, json.encode(gardeners_round(:vicarage)))])
+  store_records(tab, record)
   play(tab, hoop_one)
   go_to(tab, :rectory)
   play(tab, in_rectory)
   go_to(tab, :vicarage)
-  records = tab.stored(:local, "longest-runs")
+  records = stored_records(tab)
   whole = tab.stored(:local, "run/vicarage") else panic("the run should be kept")
   played = json.encode(hoop_one)
   for damaged in [
@@ -277,7 +273,7 @@ test "whatever a kept run is damaged to, the records and the other gardens' runs
     tab.store(:local, "run/vicarage", damaged)
     tab.reload()
     expect score(tab)[1] == "0" and tab.is_visible("Retake (3)") and has_star(tab, :vicarage)
-    expect tab.stored(:local, "longest-runs") == records
+    expect stored_records(tab) == records
   }
 
   go_to(tab, :rectory)

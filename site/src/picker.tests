@@ -1,15 +1,17 @@
 import json
 import test_tabs { BrowserTab, css, wait }
-import ./helpers { badges, go_to, line_up, open_muted, play, play_like_gardener, score, verdict }
+import ./helpers {
+  badges, go_to, line_up, open_game, play, play_like_gardener, records_text, score, store_record,
+  store_records, verdict,
+}
 import ./rules/gardens { Garden }
-import ./rules/longest { Records }
 import ./rules/par { gardeners_round }
 import ./rules/sample_shots { feeble_tap, hoop_one, hoop_three, hoop_two, stroke }
 
 with test_tabs
 
 test "each garden shows its own best, which lasts through a reload and a worse run" {
-  tab = open_muted()
+  tab = open_game()
   expect badges(tab) == ["0/3", "0/4", "0/3", "0/6", "0/4", "0/4", "0/5"]
   go_to(tab, :rectory)
   play_like_gardener(tab, :rectory, 3)
@@ -30,7 +32,7 @@ fn play_one_over_par(tab: BrowserTab) {
 
 test "a round that's one over par earns a tick, and one in par earns a star that stays" {
   set_time_limit(120s)
-  tab = open_muted()
+  tab = open_game()
   play_one_over_par(tab)
   expect tab.count(css(".progress.star")) == 0 and tab.count(css(".progress.done")) == 1
 
@@ -46,15 +48,14 @@ test "a round that's one over par earns a tick, and one in par earns a star that
 // par.tests runs as native code, whose sines needn't round as the page's do.
 test "the page itself finds that each garden's par round earns its star" {
   set_time_limit(120s)
-  tab = open_muted()
-  var saved = Records {}
-  for garden in Garden.all { saved.shots[garden.name] = gardeners_round(garden) }
-  tab.store(:local, "longest-runs", json.encode(saved))
+  tab = open_game()
+  rounds = Garden.all.map(garden => (garden, json.encode(gardeners_round(garden))))
+  store_records(tab, records_text(rounds))
   expect tab.count(css(".progress.star")) == 7
 }
 
 test "the balls are fresh, on loan or used, until a hoop" {
-  tab = open_muted()
+  tab = open_game()
   go_to(tab, :rose_garden)
   expect tab.texts(css(".standing")) == ["On loan", "Fresh", "Fresh"]
   play(tab, gardeners_round(:rose_garden)[0])
@@ -65,7 +66,7 @@ test "the balls are fresh, on loan or used, until a hoop" {
 }
 
 test "a run waits while you visit another garden, and a stroke that you left rolling stands" {
-  tab = open_muted()
+  tab = open_game()
   line_up(tab, hoop_one)
   tab.click("Strike")
   wait(500ms)
@@ -78,18 +79,18 @@ test "a run waits while you visit another garden, and a stroke that you left rol
 
 test "a winning stroke earns its star even if the page is left before the balls stop" {
   set_time_limit(120s)
-  tab = open_muted()
+  tab = open_game()
   play_like_gardener(tab, :vicarage, 2)
   line_up(tab, hoop_three)
   tab.click("Strike")
   tab.hide()
   wait(1m)
   tab.close()
-  expect open_muted().count(css(".progress.star")) == 1
+  expect open_game().count(css(".progress.star")) == 1
 }
 
 test "two tabs that play at once both keep their records" {
-  (first, second) = (open_muted(), open_muted())
+  (first, second) = (open_game(), open_game())
   go_to(second, :maze)
   line_up(first, hoop_one)
   line_up(second, gardeners_round(:maze)[0])
@@ -101,15 +102,13 @@ test "two tabs that play at once both keep their records" {
 }
 
 test "saved text is ruled on afresh, and nonsense is ignored" {
-  tab = open_muted()
-  var forged = Records {}
-  forged.shots["vicarage"] = [feeble_tap] + gardeners_round(:vicarage)
-  tab.store(:local, "longest-runs", json.encode(forged))
+  tab = open_game()
+  store_record(tab, :vicarage, [feeble_tap] + gardeners_round(:vicarage))
   tab.store(:local, "garden", "moon")
   tab.reload()
   expect badges(tab)[0] == "0/3" and score(tab) == ["0 of 3", "0", "3"]
 
-  tab.store(:local, "longest-runs", "[not json")
+  store_records(tab, "[not json")
   tab.reload()
   play_like_gardener(tab, :vicarage, 1)
   expect badges(tab)[0] == "1/3"
@@ -117,7 +116,7 @@ test "saved text is ruled on afresh, and nonsense is ignored" {
 
 test "a run that's shorter than another tab's record leaves that record alone" {
   set_time_limit(120s)
-  (first, second) = (open_muted(), open_muted())
+  (first, second) = (open_game(), open_game())
   play_like_gardener(first, :vicarage, 1)
   line_up(first, hoop_two)
   line_up(second, feeble_tap)
@@ -128,7 +127,7 @@ test "a run that's shorter than another tab's record leaves that record alone" {
 }
 
 test "the game goes on when nothing can be saved" {
-  tab = open_muted()
+  tab = open_game()
   tab.set_storage_full(true)
   go_to(tab, :rectory)
   play_like_gardener(tab, :rectory, 2)
@@ -137,8 +136,7 @@ test "the game goes on when nothing can be saved" {
 
 test "a phone that opens in a garden has that garden's tab in view" {
   set_time_limit(120s)
-  tab = open_muted()
-  tab.resize(390, 800)
+  tab = open_game(size: (390, 800))
   for garden in Garden.all.reversed() {
     tab.store(:local, "garden", garden.name)
     tab.reload()

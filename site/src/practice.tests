@@ -1,17 +1,15 @@
-import json
-import test_tabs { BoundingBox, BrowserTab, css, open_blank_tab, role, wait }
+import test_tabs { BoundingBox, BrowserTab, css, role, wait }
 import ./helpers {
-  badges, caption, forecast, go_to, is_practice, line_up, lined_up, open_muted, play,
-  play_like_gardener, score, verdict,
+  badges, caption, forecast, go_to, is_practice, line_up, lined_up, open_game, play,
+  play_like_gardener, score, store_record, stored_records, strike, verdict,
 }
-import ./rules/longest { Records }
 import ./rules/par { gardeners_round }
 import ./rules/sample_shots { feeble_tap, hoop_one, hoop_two, opening_shot_in_vicarage, stroke }
 
 with test_tabs
 
 test "practice opens on the same stroke, looks like practice, and leaves my run as it was" {
-  tab = open_muted()
+  tab = open_game()
   play_like_gardener(tab, :vicarage, 1)
   line_up(tab, feeble_tap)
   before = tab.screen()
@@ -30,18 +28,18 @@ test "practice opens on the same stroke, looks like practice, and leaves my run 
 }
 
 test "a full round in practice is headed so, earns nothing, and Play again stays in practice" {
-  tab = open_muted()
+  tab = open_game()
   tab.press("p")
   play_like_gardener(tab, :vicarage, 3)
   expect verdict(tab) == ["A full round, in practice", "Every hoop in 3 strokes, which is par."]
-  expect badges(tab)[0] == "0/3" and tab.stored(:local, "longest-runs") is none
+  expect badges(tab)[0] == "0/3" and stored_records(tab) is none
   expect tab.count(css(".onward")) == 0
   tab.click("Play again")
   expect is_practice(tab) and score(tab) == ["0 of 3", "0", "3"] and tab.is_disabled("Start over")
 }
 
 test "practice can't be opened while balls roll or in a replay, but can be left while they roll" {
-  tab = open_muted()
+  tab = open_game()
   line_up(tab, hoop_one)
   tab.click("Strike")
   tab.press("p")
@@ -65,7 +63,7 @@ test "practice can't be opened while balls roll or in a replay, but can be left 
 
 test "a replay or a reload drops the practice" {
   is_reload = each(false, true)
-  tab = open_muted()
+  tab = open_game()
   tab.press("p")
   play_like_gardener(tab, :vicarage, 1)
   if is_reload {
@@ -81,7 +79,7 @@ test "a replay or a reload drops the practice" {
 
 test "practice opens with no retakes left, Undo is unlimited, and N stays in practice" {
   set_time_limit(120s)
-  tab = open_muted()
+  tab = open_game()
   for left in [3, 2, 1] {
     play(tab, feeble_tap)
     tab.click("Retake ({left})")
@@ -103,18 +101,15 @@ test "practice opens with no retakes left, Undo is unlimited, and N stays in pra
 }
 
 test "Practice it opens a full round before its last stroke, and a visit drops it" {
-  tab = open_muted()
-  var saved = Records {}
-  saved.shots["rectory"] = gardeners_round(:rectory)
-  tab.store(:local, "longest-runs", json.encode(saved))
+  tab = open_game()
+  store_record(tab, :rectory, gardeners_round(:rectory))
   go_to(tab, :rectory)
   before = tab.screen()
 
   tab.click("Practice it")
   expect score(tab) == ["3 of 4", "4", "5"] and lined_up(tab) == stroke(261.0, 19.0, 95.0, 95.0)
   expect forecast(tab)[0] == "Would finish the round" and tab.is_disabled("Use this stroke")
-  tab.click("Strike")
-  wait(4s)
+  strike(tab)
   for shot in reverse gardeners_round(:rectory) {
     tab.click("Undo")
     expect lined_up(tab) == shot
@@ -129,7 +124,7 @@ test "Practice it opens a full round before its last stroke, and a visit drops i
 
 test "a drag that's held as practice ends doesn't move my run's stroke" {
   set_time_limit(120s)
-  tab = open_muted()
+  tab = open_game()
   before = lined_up(tab)
   tab.press("p")
   tab.point_at(css(".court"), 300.0, 300.0)
@@ -143,9 +138,7 @@ test "a drag that's held as practice ends doesn't move my run's stroke" {
 
 test "nor does a slider that's held, in any layout" {
   set_time_limit(120s)
-  tab = open_muted()
-  (width, height) = each((1280, 800), (390, 844), (740, 360))
-  tab.resize(width, height)
+  tab = open_game(size: each((1280, 800), (390, 844), (740, 360)))
   before = lined_up(tab)
   tab.press("p")
   tab.point_at("Strength", 200.0, 10.0)
@@ -160,7 +153,7 @@ test "nor does a slider that's held, in any layout" {
 }
 
 test "Enter that's held on a way out of practice doesn't go on to strike in my run" {
-  tab = open_muted()
+  tab = open_game()
   tab.press("p")
   tab.focus(each("Use this stroke", "Back to my run"))
   tab.key_down("enter")
@@ -175,7 +168,7 @@ test "Enter that's held on a way out of practice doesn't go on to strike in my r
 
 test "Use this stroke takes back the stroke that ended my run, for one retake" {
   set_time_limit(120s)
-  tab = open_muted()
+  tab = open_game()
   play(tab, hoop_one)
   play(tab, feeble_tap)
   before = tab.screen()
@@ -194,13 +187,12 @@ test "Use this stroke takes back the stroke that ended my run, for one retake" {
   expect score(tab) == ["1 of 3", "1", "3"] and tab.is_visible("Retake (2)")
   expect not is_practice(tab) and lined_up(tab) == hoop_two and badges(tab)[0] == "1/3"
   wait(1s)
-  tab.click("Strike")
-  wait(4s)
+  strike(tab)
   expect verdict(tab)[0] == "Hoop 2 passed" and badges(tab)[0] == "2/3"
 }
 
 test "Use this stroke costs a retake even when it takes nothing back" {
-  tab = open_muted()
+  tab = open_game()
   tab.click("Practice")
   line_up(tab, feeble_tap)
   tab.click("Use this stroke")
@@ -209,33 +201,27 @@ test "Use this stroke costs a retake even when it takes nothing back" {
 }
 
 // The last of these strokes has three rows of contacts.
-fn open_crowded_panel(width: Int, has_touch: Bool) -> BrowserTab {
-  tab = open_blank_tab()
-  if has_touch { tab.add_touch_screen() }
-  tab.resize(width, 800)
-  tab.store(:local, "muted", "true")
-  tab.visit("/")
-  tab.set_frame_rate(10)
+fn crowd_the_panel(tab: BrowserTab) {
   go_to(tab, :maze)
   play(tab, stroke(16.0, 33.5, 81.0, 53.0))
   play(tab, stroke(148.5, -33.5, 96.0, 100.0))
   play(tab, stroke(351.0, 35.5, 100.0, 100.0))
-  tab
 }
 
 test "at 1280 by 800, Practice, the forecast and the practice buttons need no scrolling" {
   set_time_limit(120s)
-  tab = open_crowded_panel(1280, each(false, true))
+  tab = open_game(has_touch: each(false, true), has_few_frames: true)
+  crowd_the_panel(tab)
   top = tab.bounding_box(css("main")).y
   button = tab.bounding_box("Practice")
   expect top == 0.0 and button.y + button.height <= 800.0
 
   tab.press("p")
-  sliders = tab.bounding_box(css(".sliders"))
+  at_first = tab.bounding_box(css(".sliders"))
   for key in ["g", "r"] {
     tab.press(key)
     wait(1s)
-    expect tab.bounding_box(css(".sliders")) == sliders
+    expect tab.bounding_box(css(".sliders")) == at_first
     for box in tab.bounding_boxes(css(".game button, .forecast, .forecast li, .gardener")) {
       expect 0.0 <= box.y and box.y + box.height <= 800.0
     }
@@ -244,7 +230,8 @@ test "at 1280 by 800, Practice, the forecast and the practice buttons need no sc
 
 test "on a phone, nothing in practice overlaps or spills over the side" {
   set_time_limit(120s)
-  tab = open_crowded_panel(each(320, 390), each(false, true))
+  tab = open_game(size: (each(320, 390), 800), has_touch: each(false, true), has_few_frames: true)
+  crowd_the_panel(tab)
   for key in ["p", "r", "r", "r", "g"] {
     tab.press(key)
     wait(1s)

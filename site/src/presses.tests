@@ -1,12 +1,12 @@
-import test_tabs { BrowserTab, css, open_blank_tab, wait }
-import ./helpers { open_muted, place_of, play, play_like_gardener, readings, score }
+import test_tabs { BrowserTab, css, wait }
+import ./helpers { open_game, place_of, play, play_like_gardener, readings, score }
 import ./rules/sample_shots { feeble_tap }
 
 with test_tabs
 
 test "a double click on Retake takes back one stroke, and a later click another" {
   set_time_limit(120s)
-  tab = open_muted()
+  tab = open_game()
   play_like_gardener(tab, :vicarage, 2)
   tab.double_click("Retake (3)")
   expect score(tab) == ["1 of 3", "1", "3"] and tab.is_visible("Retake (2)")
@@ -18,7 +18,7 @@ test "a double click on Retake takes back one stroke, and a later click another"
 
 test "two separate clicks on Retake, or two presses of R, take back two strokes, however quick" {
   by_key = each(false, true)
-  tab = open_muted()
+  tab = open_game()
   play_like_gardener(tab, :vicarage, 2)
   for left in [3, 2] {
     if by_key { tab.press("r") } else { tab.click("Retake ({left})") }
@@ -29,7 +29,7 @@ test "two separate clicks on Retake, or two presses of R, take back two strokes,
 
 test "a double click on To the lawn leaves the stroke as it was, and a later drag moves a ring" {
   set_time_limit(120s)
-  tab = open_muted()
+  tab = open_game()
   tab.click("How to play")
   wait(2s)
   tab.double_click("To the lawn")
@@ -67,12 +67,7 @@ table Control | target: Text {
   back        | "Back to my run"
 }
 
-fn open_to_press(control: Control, width: Int, browser: Str) -> BrowserTab {
-  tab = open_blank_tab(browser: browser)
-  tab.resize(width, 800)
-  tab.store(:local, "muted", "true")
-  tab.visit("/")
-  tab.set_frame_rate(10)
+fn make_pressable(tab: BrowserTab, control: Control) {
   match control {
     :lawn | :shade => tab.click("How to play")
     :play_again => play(tab, feeble_tap)
@@ -88,12 +83,12 @@ fn open_to_press(control: Control, width: Int, browser: Str) -> BrowserTab {
   }
 
   wait(2s)
-  tab
 }
 
 // All that the page shows once any stroke has stopped, and where the focus is.
 fn outcome(control: Control, width: Int, is_double: Bool) -> (Text, List<Text>) {
-  tab = open_to_press(control, width, if is_double { "double" } else { "single" })
+  tab = open_game(size: (width, 800), has_few_frames: true, browser: "double: {is_double}")
+  make_pressable(tab, control)
   if control == :shade { tab.point_at(control.target, -3.0, 200.0) }
   if is_double {
     tab.double_click(control.target)

@@ -1,9 +1,8 @@
-import json
-import test_tabs { BrowserTab, css, open_blank_tab }
-import ./helpers { caption, go_to, open_muted, play, play_like_gardener }
-import ./rules/longest { Records }
-import ./rules/par { gardeners_round }
-import ./rules/sample_shots { feeble_tap, stroke }
+import test_tabs { BrowserTab, css }
+import ./helpers {
+  caption, go_to, open_game, open_touch_screen, play, play_like_gardener, store_record,
+}
+import ./rules/sample_shots { feeble_tap, hoop_one, hoop_three, hoop_two, stroke }
 
 with test_tabs
 
@@ -12,7 +11,7 @@ fn line_of(tab: BrowserTab, ball: Str) -> Text? {
 }
 
 test "before any run, the diagram is just the garden" {
-  tab = open_muted()
+  tab = open_game()
   expect caption(tab) == ["Fig. 1. Vicarage: no run yet."]
   expect tab.attribute(css(".diagram .hoop:nth-of-type(2) > g"), "transform")
     == "translate(400.0 200.0) rotate(30.0)"
@@ -20,7 +19,7 @@ test "before any run, the diagram is just the garden" {
 }
 
 test "the diagram draws each ball's path, through a bounce, and where the run ended" {
-  tab = open_muted()
+  tab = open_game()
 
   // Red has 190 units to roll west. It meets the boards after 119, and gets back 0.7 of the other
   // 71. Your ball has 10 units to roll after it.
@@ -34,7 +33,7 @@ test "the diagram draws each ball's path, through a bounce, and where the run en
 
 test "the longest run stays drawn through a shorter one, with each stroke accounted for" {
   set_time_limit(120s)
-  tab = open_muted()
+  tab = open_game()
   go_to(tab, :rectory)
   play_like_gardener(tab, :rectory, 3)
   play(tab, feeble_tap)
@@ -56,7 +55,7 @@ test "the longest run stays drawn through a shorter one, with each stroke accoun
 }
 
 test "pointing at a stroke picks it out, until the garden changes" {
-  tab = open_muted()
+  tab = open_game()
   play_like_gardener(tab, :vicarage, 3)
   expect caption(tab) == ["Fig. 1. Vicarage: a full round in 3 strokes."]
   tab.focus(css(".strokes > li:nth-child(2)"))
@@ -68,11 +67,7 @@ test "pointing at a stroke picks it out, until the garden changes" {
 
 test "a finger that scrolls past the strokes picks none out" {
   set_time_limit(120s)
-  tab = open_blank_tab()
-  tab.add_touch_screen()
-  tab.resize(390, 800)
-  tab.store(:local, "muted", "true")
-  tab.visit("/")
+  tab = open_touch_screen(390, 800)
   play_like_gardener(tab, :vicarage, 2)
   second = css(".strokes > li:nth-child(2)")
   tab.finger_down(second, 100.0, 10.0)
@@ -84,18 +79,11 @@ test "a finger that scrolls past the strokes picks none out" {
 type Pointing = hover | focus | tap | swipe
 type Leaving = moving_on | new_record
 
-fn store_record(tab: BrowserTab, strokes: Int) {
-  var saved = Records {}
-  saved.shots["vicarage"] = gardeners_round(:vicarage)[..strokes]
-  tab.store(:local, "longest-runs", json.encode(saved))
-}
-
 test "a stroke is picked out only while it's pointed at, however that begins and ends" {
   set_time_limit(120s)
   (pointing, leaving) = (each(Pointing.all), each(Leaving.all))
-  tab = open_muted()
-  tab.resize(1280, 2000)
-  store_record(tab, 3)
+  tab = open_game(size: (1280, 2000))
+  store_record(tab, :vicarage, [hoop_one, hoop_two, hoop_three])
   third = css(".strokes > li:nth-child(3)")
   match pointing {
     :hover => tab.hover(third)
@@ -115,7 +103,7 @@ test "a stroke is picked out only while it's pointed at, however that begins and
   match leaving {
     :moving_on if pointing is :tap | :swipe => tab.tap(css("h1"))
     :moving_on => tab.click(css("h1"))
-    :new_record => store_record(tab, 2)
+    :new_record => store_record(tab, :vicarage, [hoop_one, hoop_two])
   }
 
   expect tab.count(css(".diagram .faint")) == 0

@@ -1,6 +1,8 @@
 import json
 import test_tabs { BrowserTab, css }
-import ./helpers { badges, caption, go_to, has_star, line_up, open_muted, play }
+import ./helpers {
+  badges, caption, go_to, has_star, line_up, open_game, play, records_text, store_records,
+}
 import ./rules/gardens { Garden }
 import ./rules/par { gardeners_round }
 import ./rules/sample_shots { feeble_tap, hoop_one, stroke }
@@ -8,17 +10,14 @@ import ./rules/shot { Shot }
 
 with test_tabs
 
-fn open_with(saved: Str) -> BrowserTab {
-  tab = open_muted()
-  tab.store(:local, "longest-runs", saved)
+fn reload_with(tab: BrowserTab, records: Str) {
+  store_records(tab, records)
   tab.reload()
-  tab
 }
 
 // The Vicarage has the gardener's round, and the Rectory has this in place of its list.
-fn open_with_rectory(entry: Str) -> BrowserTab {
-  vicarage = json.encode(gardeners_round(:vicarage))
-  open_with(`{"shots":{"vicarage":` + vicarage + `,"rectory":` + entry + "}}")
+fn records_with_rectory(entry: Text) -> Text {
+  records_text([(:vicarage, json.encode(gardeners_round(:vicarage))), (:rectory, entry)])
 }
 
 fn rectory_round_with(setting: Str, changed: Str) -> Text {
@@ -29,13 +28,13 @@ fn rectory_round_with(setting: Str, changed: Str) -> Text {
 
 test "a damaged shot cuts its own garden's record short, and no other, even at the next save" {
   set_time_limit(120s)
-  tab = open_with_rectory(
-    each(
-      rectory_round_with(`"strength":72`, `"strength":720`),
-      rectory_round_with(`"aim":14,`, ""),
-      rectory_round_with(`"strength":72`, `"strength":"hard"`),
-    )
+  damaged = each(
+    rectory_round_with(`"strength":72`, `"strength":720`),
+    rectory_round_with(`"aim":14,`, ""),
+    rectory_round_with(`"strength":72`, `"strength":"hard"`),
   )
+  tab = open_game()
+  reload_with(tab, records_with_rectory(damaged))
   go_to(tab, :rectory)
   expect has_star(tab, :vicarage) and badges(tab)[1] == "1/4"
   expect caption(tab) == ["Fig. 2. Rectory: 1 of 4 hoops in 2 strokes."]
@@ -47,7 +46,8 @@ test "a damaged shot cuts its own garden's record short, and no other, even at t
 }
 
 test "a garden whose entry isn't a list has no record, and the others keep theirs" {
-  tab = open_with_rectory("7")
+  tab = open_game()
+  reload_with(tab, records_with_rectory("7"))
   go_to(tab, :rectory)
   expect has_star(tab, :vicarage) and caption(tab) == ["Fig. 2. Rectory: no run yet."]
 }
@@ -134,8 +134,8 @@ test "whatever is damaged, each garden keeps its own shots up to that, before an
 ) {
   set_time_limit(120s)
   rounds = Garden.all.map(garden => damaged_round(garden, damages))
-  entries = Garden.all.map(garden => "\"{garden.name}\":{rounds[Int(garden)].0}")
-  tab = open_with(`{"shots":{` + entries.join(",") + "}}")
+  tab = open_game()
+  reload_with(tab, records_text(Garden.all.map(garden => (garden, rounds[Int(garden)].0))))
   var strokes = rounds.map(round => round.1)
   expect_records(tab, strokes)
 
@@ -150,7 +150,8 @@ test "whatever is damaged, each garden keeps its own shots up to that, before an
 
 test "text that can't be read garden by garden gives no records, and is kept at the next save" {
   cut_off = `{"shots":{"vicarage":` + json.encode(gardeners_round(:vicarage))
-  tab = open_with(cut_off)
+  tab = open_game()
+  reload_with(tab, cut_off)
   expect badges(tab) == ["0/3", "0/4", "0/3", "0/6", "0/4", "0/4", "0/5"]
   play(tab, hoop_one)
   expect badges(tab)[0] == "1/3" and tab.stored(:local, "longest-runs.unread") == cut_off

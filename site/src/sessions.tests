@@ -1,6 +1,6 @@
 // Takes generated steps on the page and in a plain model, which only counts strokes.
 import test_tabs { BrowserTab, css, wait }
-import ./helpers { forecast, go_to, is_practice, line_up, open_muted, score }
+import ./helpers { forecast, go_to, is_practice, line_up, open_game, score }
 import ./rules/gardens { Garden }
 import ./rules/par { gardeners_round }
 import ./rules/sample_shots { feeble_tap }
@@ -181,8 +181,7 @@ fn expect_to_show(tab: BrowserTab, model: Model) {
 }
 
 fn follow(steps: [Step]) {
-  tab = open_muted()
-  tab.set_frame_rate(10)
+  tab = open_game(has_few_frames: true)
   var model = Model {}
   for step in steps {
     take_step(tab, step, model)

@@ -1,13 +1,13 @@
 // Plays on phones, most of them held sideways, and scrolls only by swiping.
 import test_tabs { BrowserTab, css, wait }
-import ./helpers { line_up, lined_up, open_touch_screen, place_of, verdict }
+import ./helpers { line_up, lined_up, open_touch_screen, place_of, sliders, verdict }
 import ./rules/sample_shots { hoop_one, hoop_three, hoop_two, opening_shot_in_vicarage }
 
 with test_tabs
 
 data Phone { tab: BrowserTab, width: F64, height: F64 }
 
-fn open_phone(size: (Int, Int)) -> Phone {
+fn Phone.new(size: (Int, Int)) -> Phone {
   Phone { tab: open_touch_screen(size.0, size.1), width: F64(size.0), height: F64(size.1) }
 }
 
@@ -62,11 +62,10 @@ fn Phone.press(self, target: Str) {
 }
 
 const lawn_and_strike: List<Text> = [css(".court"), css(".buttons .primary")]
-const sliders: List<Text> = ["Placement", "Aim", "Follow-through", "Strength"]
 
 test "swipes bring the lawn and Strike together, reach everything else, and leave the stroke" {
   set_time_limit(120s)
-  phone = open_phone(each((667, 375), (740, 360), (800, 360), (844, 390), (932, 430)))
+  phone = Phone(each((667, 375), (740, 360), (800, 360), (844, 390), (932, 430)))
   phone.reach(lawn_and_strike)
   for target in sliders + ["Practice", css(".diagram .hoop:nth-of-type(2)"), css("#gardens")] {
     phone.reach([target])
@@ -78,7 +77,7 @@ test "swipes bring the lawn and Strike together, reach everything else, and leav
 
 test "a ring is dragged, the phone is turned and back, and a round is played" {
   set_time_limit(120s)
-  phone = open_phone((740, 360))
+  phone = Phone((740, 360))
   tab = phone.tab
   phone.reach(lawn_and_strike)
   (scrolled, ring) = (phone.scrolled(), place_of(tab, ".guide.red .ring"))
@@ -112,7 +111,7 @@ const screens: List<(Int, Int)> = [
 
 test "on any phone, swipes and taps alone play a round, and show each stroke whole" {
   set_time_limit(120s)
-  phone = open_phone(each(screens))
+  phone = Phone(each(screens))
   for played in 0..3 {
     for button in ["Practice", "Ask the gardener"] { phone.press(button) }
     if played == 0 {

@@ -1,10 +1,10 @@
 import test_tabs { BrowserTab, css, wait }
-import ./helpers { forecast, line_up, lined_up, open_touch_screen, play, readings, score, verdict }
+import ./helpers {
+  forecast, line_up, lined_up, open_touch_screen, play, readings, score, sliders, verdict,
+}
 import ./rules/sample_shots { hoop_one, hoop_two }
 
 with test_tabs
-
-const sliders: List<Text> = ["Placement", "Aim", "Follow-through", "Strength"]
 
 fn ask_gardener(tab: BrowserTab) {
   tab.press("p")

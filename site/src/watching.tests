@@ -1,8 +1,7 @@
 import test_tabs { css, wait }
 import ./help
 import ./helpers {
-  go_to, line_up, lined_up, open_muted, place_of, play, play_like_gardener, readings, score,
-  verdict,
+  go_to, line_up, lined_up, open_game, place_of, play, play_like_gardener, readings, score, verdict,
 }
 import ./rules/sample_shots { feeble_tap, hoop_one, hoop_three }
 
@@ -10,7 +9,7 @@ with test_tabs
 
 test "the gardener's round is played to the end, and earns the player nothing" {
   set_time_limit(120s)
-  tab = open_muted()
+  tab = open_game()
   line_up(tab, feeble_tap)
   tab.click("Watch the gardener's round")
   expect readings(tab) == ["64.5°", "8.0° right", "half roll, 70%", "89%"]
@@ -25,7 +24,7 @@ test "the gardener's round is played to the end, and earns the player nothing" {
 
 test "the longest run is replayed, and stopping brings back the run in hand" {
   set_time_limit(120s)
-  tab = open_muted()
+  tab = open_game()
   expect tab.is_disabled("Replay it on the lawn")
   play_like_gardener(tab, :vicarage, 2)
   tab.click("Start over")
@@ -41,7 +40,7 @@ test "the longest run is replayed, and stopping brings back the run in hand" {
 
 test "a stroke that's rolling stands when a replay begins, and another garden ends the replay" {
   set_time_limit(120s)
-  tab = open_muted()
+  tab = open_game()
   line_up(tab, hoop_one)
   tab.click("Strike")
   wait(1s)
@@ -56,7 +55,7 @@ test "a stroke that's rolling stands when a replay begins, and another garden en
 
 test "N does nothing in a replay, playing or finished, and still starts a new run outside one" {
   set_time_limit(120s)
-  tab = open_muted()
+  tab = open_game()
   play_like_gardener(tab, :vicarage, 2)
   line_up(tab, hoop_three)
   tab.click(each("Watch the gardener's round", "Replay it on the lawn"))
@@ -80,8 +79,7 @@ test "N does nothing in a replay, playing or finished, and still starts a new ru
 test "no key ends a replay, or changes the run behind it or what's kept of that" {
   set_time_limit(120s)
   (key, is_over) = (each(help.commands.map(it => it.keys)), each(false, true))
-  tab = open_muted()
-  tab.set_frame_rate(10)
+  tab = open_game(has_few_frames: true)
   play(tab, feeble_tap)
   tab.click("Retake (3)")
   play_like_gardener(tab, :vicarage, 1)
