@@ -2,6 +2,7 @@ import test_tabs { css, wait }
 import ./helpers {
   go_to, line_up, open_game, place_of, play, play_like_gardener, readings, score, strike, verdict,
 }
+import ./rules/par { gardeners_round }
 import ./rules/sample_shots {
   both_through_hoop, feeble_tap, hoop_three, north_split, stroke, to_the_boards,
 }
@@ -70,6 +71,17 @@ test "the balls wait for the mallet, and afterward only yours is carried" {
     and place_of(tab, ".ball.white") != "242.8 390.9"
 }
 
+test "the balls are fresh, on loan or used, until a hoop" {
+  tab = open_game()
+  go_to(tab, :rose_garden)
+  expect tab.texts(css(".standing")) == ["On loan", "Fresh", "Fresh"]
+  play(tab, gardeners_round(:rose_garden)[0])
+  expect tab.texts(css(".standing")) == ["Used", "On loan", "Fresh"]
+  play(tab, gardeners_round(:rose_garden)[1])
+  expect tab.texts(css(".standing")) == ["On loan", "Fresh", "Fresh"]
+  expect score(tab) == ["1 of 4", "2", "5"]
+}
+
 test "a full round is played to the end, and then again" {
   tab = open_game()
   play_like_gardener(tab, :vicarage, 3)
@@ -114,24 +126,6 @@ test "Start over brings back the retakes after the first stroke has been retaken
   tab.click("Start over")
   expect readings(tab) == ["63.0°", "30.0° right", "half roll, 50%", "40%"]
   expect tab.is_visible("Retake (3)") and tab.is_disabled("Start over")
-}
-
-test "a double click on Play again doesn't play the first stroke too" {
-  set_time_limit(120s)
-  tab = open_game()
-  play(tab, feeble_tap)
-  tab.double_click("Play again")
-  wait(4s)
-  expect score(tab) == ["0 of 3", "0", "3"]
-}
-
-test "a double click plays one stroke" {
-  set_time_limit(120s)
-  tab = open_game()
-  line_up(tab, both_through_hoop)
-  tab.double_click("Strike")
-  wait(8s)
-  expect score(tab) == ["1 of 3", "1", "3"]
 }
 
 test "a full round is showered with petals, and leads on to the next garden" {
@@ -234,31 +228,7 @@ test "a partner that's boxed in is said to be, and the stroke can be retaken" {
   expect score(tab) == ["1 of 4", "2", "5"] and tab.is_enabled("Strike")
 }
 
-test "the buttons stay on the screen after your ball has rattled in a narrow gap" {
-  set_time_limit(120s)
-  tab = open_game()
-  play(tab, stroke(50.5, 13.5, 90.5, 83.5))
-  play(tab, stroke(336.0, 43.0, 84.5, 18.5))
-  play(tab, stroke(223.0, 31.0, 82.5, 93.5))
-  expect verdict(tab)[1]
-    == "Your ball touched Red, but you'd already borrowed it on the way to hoop 3."
-  expect tab.texts(css(".verdict .contacts li")) == ["Hit Red ×65", "Off the boards ×57"]
-
-  (top, button) = (tab.bounding_box(css("main")), tab.bounding_box("Play again"))
-  expect button.y + button.height - top.y < 800.0
-}
-
 test "nothing that's clicked or typed breaks the page" {
   set_time_limit(120s)
   open_game().run_random_steps(60)
-}
-
-test "hedges, beds and the fountain are drawn where the balls meet them" {
-  tab = open_game()
-  expect tab.count(css(".court [transform='translate(105.0 105.0)'] > .cast-shadow[r='58']")) == 1
-  go_to(tab, :fountain)
-  expect tab.count(css(".court [transform='translate(350.0 280.0)'] > .stone[r='70']")) == 1
-  go_to(tab, :maze)
-  expect tab.count(css(".court .hedge[stroke-width='26']")) == 3
-  expect tab.count(css(".court .hedge :not(.shadow)[points='500.0,380.0 500.0,170.0']")) == 1
 }

@@ -49,7 +49,7 @@ test "the gardener gives his own round a stroke at a time, and it sets no record
   }
 }
 
-test "off his round he searches, has a stroke after it, and gives the same advice again" {
+test "off his round the gardener searches, has a stroke after it, and repeats his advice" {
   set_time_limit(120s)
   tab = practice(:fountain, [stroke(41.0, -37.0, 44.0, 10.0)])
   expect verdict(tab)[0] == "Hoop 1 passed" and ask(tab) == leads_on
@@ -63,7 +63,7 @@ test "off his round he searches, has a stroke after it, and gives the same advic
   expect ask(tab) == leads_on and lined_up(tab) == first
 }
 
-test "off his round he finds a stroke that finishes" {
+test "off his round the gardener finds a stroke that finishes" {
   set_time_limit(120s)
   tab = practice(:vicarage, [stroke(65.0, 8.0, 89.0, 70.0), hoop_two])
   expect ask(tab) == finishes
@@ -71,7 +71,7 @@ test "off his round he finds a stroke that finishes" {
   expect verdict(tab)[0] == "A full round, in practice"
 }
 
-test "he says when a stroke leads nowhere" {
+test "the gardener says when a stroke leads nowhere" {
   set_time_limit(120s)
   tab = practice(:rectory, [
     stroke(155.5, -17.5, 79.0, 42.0),
@@ -83,7 +83,7 @@ test "he says when a stroke leads nowhere" {
   expect tab.is_enabled("Aim") and ask(tab) == no_way
 }
 
-test "he finds no way out of a corner, and his stroke from before it can be used" {
+test "the gardener finds no way out of a corner, and his stroke from before it can be used" {
   set_time_limit(120s)
   tab = open_game()
   go_to(tab, :six_hoops)
@@ -98,7 +98,7 @@ test "he finds no way out of a corner, and his stroke from before it can be used
   expect lined_up(tab) == stroke(6.0, 43.0, 99.0, 95.0) and badges(tab)[3] == "1/6"
 }
 
-test "leaving while he thinks leaves my run untouched" {
+test "leaving practice while the gardener thinks leaves my run untouched" {
   set_time_limit(120s)
   tab = open_game()
   go_to(tab, :fountain)
@@ -131,7 +131,7 @@ fn make(tab: BrowserTab, change: Change) {
   }
 }
 
-test "any change stops him while he thinks, and takes his words away once he has spoken" {
+test "any change stops the gardener thinking, and takes his words away once he has spoken" {
   set_time_limit(120s)
   (change, has_spoken) = (each(Change.all), each(false, true))
   tab = open_game()
@@ -149,7 +149,7 @@ test "any change stops him while he thinks, and takes his words away once he has
   expect said(tab) == "" and lined_up(tab) == left
 }
 
-test "he can't be asked in my own run, or while the balls roll" {
+test "the gardener can't be asked in my own run, or while the balls roll" {
   tab = open_game()
   opening = lined_up(tab)
   tab.press("g")

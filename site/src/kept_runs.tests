@@ -212,7 +212,7 @@ test "a tab that only visits, practices, watches or presses idle keys overwrites
   })
 }
 
-test "nor does a click on my ball or a ring that moves nothing" {
+test "a click on my ball or a ring that moves nothing overwrites no other tab's run" {
   set_time_limit(120s)
   expect_to_leave_other_tabs_run(tab => {
     for (x, y) in [(110.0, 395.0), (108.0, 401.0), (103.0, 383.0), (246.0, 326.0)] {

@@ -1,4 +1,4 @@
-import test_tabs { BoundingBox, BrowserTab, css, role, wait }
+import test_tabs { css, role, wait }
 import ./helpers {
   badges, caption, forecast, go_to, is_practice, line_up, lined_up, open_game, play,
   play_like_gardener, score, store_record, stored_records, strike, verdict,
@@ -122,50 +122,6 @@ test "Practice it opens a full round before its last stroke, and a visit drops i
   expect tab.screen() == before and tab.count(css(".progress.star")) == 1
 }
 
-test "a drag that's held as practice ends doesn't move my run's stroke" {
-  set_time_limit(120s)
-  tab = open_game()
-  before = lined_up(tab)
-  tab.press("p")
-  tab.point_at(css(".court"), 300.0, 300.0)
-  tab.pointer_down()
-  expect lined_up(tab) != before
-  tab.press("p")
-  tab.point_at(css(".court"), 400.0, 100.0)
-  tab.pointer_up()
-  expect not is_practice(tab) and lined_up(tab) == before
-}
-
-test "nor does a slider that's held, in any layout" {
-  set_time_limit(120s)
-  tab = open_game(size: each((1280, 800), (390, 844), (740, 360)))
-  before = lined_up(tab)
-  tab.press("p")
-  tab.point_at("Strength", 200.0, 10.0)
-  tab.pointer_down()
-  expect lined_up(tab) != before
-  tab.press("p")
-  tab.point_at("Strength", 120.0, 10.0)
-  tab.pointer_up()
-  expect not is_practice(tab) and lined_up(tab) == before
-  tab.press_in("Strength", "right")
-  expect lined_up(tab).strength == before.strength + 0.5
-}
-
-test "Enter that's held on a way out of practice doesn't go on to strike in my run" {
-  tab = open_game()
-  tab.press("p")
-  tab.focus(each("Use this stroke", "Back to my run"))
-  tab.key_down("enter")
-  tab.key_repeat("enter")
-  tab.key_up("enter")
-  wait(4s)
-  expect not is_practice(tab) and score(tab)[1] == "0"
-  tab.press("enter")
-  wait(4s)
-  expect score(tab)[1] == "1"
-}
-
 test "Use this stroke takes back the stroke that ended my run, for one retake" {
   set_time_limit(120s)
   tab = open_game()
@@ -198,54 +154,4 @@ test "Use this stroke costs a retake even when it takes nothing back" {
   tab.click("Use this stroke")
   expect score(tab) == ["0 of 3", "0", "3"] and lined_up(tab) == feeble_tap
   expect tab.is_visible("Retake (2)") and tab.is_enabled("Start over") and tab.is_focused("Strike")
-}
-
-// The last of these strokes has three rows of contacts.
-fn crowd_the_panel(tab: BrowserTab) {
-  go_to(tab, :maze)
-  play(tab, stroke(16.0, 33.5, 81.0, 53.0))
-  play(tab, stroke(148.5, -33.5, 96.0, 100.0))
-  play(tab, stroke(351.0, 35.5, 100.0, 100.0))
-}
-
-test "at 1280 by 800, Practice, the forecast and the practice buttons need no scrolling" {
-  set_time_limit(120s)
-  tab = open_game(has_touch: each(false, true), has_few_frames: true)
-  crowd_the_panel(tab)
-  top = tab.bounding_box(css("main")).y
-  button = tab.bounding_box("Practice")
-  expect top == 0.0 and button.y + button.height <= 800.0
-
-  tab.press("p")
-  at_first = tab.bounding_box(css(".sliders"))
-  for key in ["g", "r"] {
-    tab.press(key)
-    wait(1s)
-    expect tab.bounding_box(css(".sliders")) == at_first
-    for box in tab.bounding_boxes(css(".game button, .forecast, .forecast li, .gardener")) {
-      expect 0.0 <= box.y and box.y + box.height <= 800.0
-    }
-  }
-}
-
-test "on a phone, nothing in practice overlaps or spills over the side" {
-  set_time_limit(120s)
-  tab = open_game(size: (each(320, 390), 800), has_touch: each(false, true), has_few_frames: true)
-  crowd_the_panel(tab)
-  for key in ["p", "r", "r", "r", "g"] {
-    tab.press(key)
-    wait(1s)
-    expect not tab.overflows_horizontally(css("html, .game button, .gardener"))
-    boxes = tab.bounding_boxes(
-      css(".court, .game button, .gardener, .legend, .forecast, .verdict, .slider, .scorecard")
-    )
-    for at, box in boxes {
-      expect not boxes[..at].any(other => inside(other).overlaps(box))
-    }
-  }
-}
-
-// Boxes that only touch don't overlap, however their edges are rounded.
-fn inside(box: BoundingBox) -> BoundingBox {
-  BoundingBox { ..box, y: box.y + 0.1, height: box.height - 0.2 }
 }

@@ -1,14 +1,72 @@
 import json
-import test_tabs { BrowserTab, css }
+import test_tabs { BrowserTab, css, wait }
 import ./helpers {
-  badges, caption, go_to, has_star, line_up, open_game, play, records_text, store_records,
+  badges, caption, go_to, has_star, line_up, open_game, play, play_like_gardener, records_text,
+  score, store_record, store_records,
 }
 import ./rules/gardens { Garden }
 import ./rules/par { gardeners_round }
-import ./rules/sample_shots { feeble_tap, hoop_one, stroke }
+import ./rules/sample_shots { feeble_tap, hoop_one, hoop_three, hoop_two, stroke }
 import ./rules/shot { Shot }
 
 with test_tabs
+
+test "a winning stroke earns its star even if the page is left before the balls stop" {
+  set_time_limit(120s)
+  tab = open_game()
+  play_like_gardener(tab, :vicarage, 2)
+  line_up(tab, hoop_three)
+  tab.click("Strike")
+  tab.hide()
+  wait(1m)
+  tab.close()
+  expect open_game().count(css(".progress.star")) == 1
+}
+
+test "two tabs that play at once both keep their records" {
+  (first, second) = (open_game(), open_game())
+  go_to(second, :maze)
+  line_up(first, hoop_one)
+  line_up(second, gardeners_round(:maze)[0])
+  first.click("Strike")
+  second.click("Strike")
+  wait(4s)
+  expect badges(first) == ["1/3", "0/4", "0/3", "0/6", "0/4", "0/4", "1/5"]
+  expect badges(second) == badges(first)
+}
+
+test "a run that's shorter than another tab's record leaves that record alone" {
+  set_time_limit(120s)
+  (first, second) = (open_game(), open_game())
+  play_like_gardener(first, :vicarage, 1)
+  line_up(first, hoop_two)
+  line_up(second, feeble_tap)
+  first.click("Strike")
+  second.click("Strike")
+  wait(4s)
+  expect badges(first)[0] == "2/3" and badges(second)[0] == "2/3"
+}
+
+test "the game goes on when nothing can be saved" {
+  tab = open_game()
+  tab.set_storage_full(true)
+  go_to(tab, :rectory)
+  play_like_gardener(tab, :rectory, 2)
+  expect score(tab) == ["1 of 4", "2", "5"]
+}
+
+test "a saved record is ruled on afresh, and saved nonsense is ignored" {
+  tab = open_game()
+  store_record(tab, :vicarage, [feeble_tap] + gardeners_round(:vicarage))
+  tab.store(:local, "garden", "moon")
+  tab.reload()
+  expect badges(tab)[0] == "0/3" and score(tab) == ["0 of 3", "0", "3"]
+
+  store_records(tab, "[not json")
+  tab.reload()
+  play_like_gardener(tab, :vicarage, 1)
+  expect badges(tab)[0] == "1/3"
+}
 
 fn reload_with(tab: BrowserTab, records: Str) {
   store_records(tab, records)

@@ -197,7 +197,7 @@ test "strokes, retakes, visits, replays and reloads agree with a plain model" (s
 
 type FewSteps = List<Step> where it.size <= 8
 
-test "so do sessions that begin in practice" (steps: FewSteps) {
+test "sessions that begin in practice agree with a plain model" (steps: FewSteps) {
   set_time_limit(120s)
   follow(
     [Step.play_well, :pause, :press_p] + steps + [:use_stroke, :visit(:rectory), :visit(:vicarage)]

@@ -1,9 +1,8 @@
 import test_tabs { css, wait }
-import ./help
 import ./helpers {
-  go_to, line_up, lined_up, open_game, place_of, play, play_like_gardener, readings, score, verdict,
+  go_to, line_up, open_game, place_of, play, play_like_gardener, readings, score, verdict,
 }
-import ./rules/sample_shots { feeble_tap, hoop_one, hoop_three }
+import ./rules/sample_shots { feeble_tap, hoop_one }
 
 with test_tabs
 
@@ -51,49 +50,4 @@ test "a stroke that's rolling stands when a replay begins, and another garden en
   wait(10s)
   go_to(tab, :vicarage)
   expect score(tab) == ["1 of 3", "1", "3"]
-}
-
-test "N does nothing in a replay, playing or finished, and still starts a new run outside one" {
-  set_time_limit(120s)
-  tab = open_game()
-  play_like_gardener(tab, :vicarage, 2)
-  line_up(tab, hoop_three)
-  tab.click(each("Watch the gardener's round", "Replay it on the lawn"))
-  for pause in [2s, 30s] {
-    wait(pause)
-    tab.press("n")
-    expect tab.is_visible("Stop watching")
-  }
-
-  tab.click("Stop watching")
-  for _ in 0..2 {
-    expect score(tab)[1] == "2" and tab.is_visible("Retake (3)") and lined_up(tab) == hoop_three
-    tab.reload()
-  }
-
-  tab.press("n")
-  expect score(tab)[1] == "0"
-}
-
-// The keys come from the page's own list, so one that's added later is tried too.
-test "no key ends a replay, or changes the run behind it or what's kept of that" {
-  set_time_limit(120s)
-  (key, is_over) = (each(help.commands.map(it => it.keys)), each(false, true))
-  tab = open_game(has_few_frames: true)
-  play(tab, feeble_tap)
-  tab.click("Retake (3)")
-  play_like_gardener(tab, :vicarage, 1)
-  if is_over { play(tab, feeble_tap) } else { line_up(tab, feeble_tap) }
-  (shown, kept) = (tab.texts(css(".game")), tab.stored(:local, "run/vicarage"))
-
-  // These find the replay lining up, rolling and finished. The second press undoes M's.
-  for pause in [1s, 2s, 30s] {
-    tab.click("Watch the gardener's round")
-    wait(pause)
-    for _ in 0..2 { tab.press(key) }
-    if tab.is_visible("To the lawn") { tab.click("To the lawn") }
-    wait(1s)
-    tab.click("Stop watching")
-    expect tab.texts(css(".game")) == shown and tab.stored(:local, "run/vicarage") == kept
-  }
 }

@@ -7,7 +7,7 @@ fn ask(garden: Garden, shots: [Shot]) -> Advice? {
   advise(garden, run)
 }
 
-test "while his own round is followed he gives its next stroke, and nothing once it's over" {
+test "the gardener gives his round's next stroke while it's followed, and none once it's over" {
   garden = each(Garden.all)
   round = gardeners_round(garden)
   for at, shot in round {
@@ -18,7 +18,7 @@ test "while his own round is followed he gives its next stroke, and nothing once
   expect ask(garden, round) is none
 }
 
-test "a stroke off his round, he finds his own way to finish" {
+test "a stroke off his round, the gardener finds his own way to finish" {
   set_time_limit(120s)
   garden = each(Garden.vicarage, Garden.rose_garden)
   first = gardeners_round(garden)[0]
@@ -31,7 +31,7 @@ test "a stroke off his round, he finds his own way to finish" {
   expect run.card.is_complete()
 }
 
-test "he prefers a hoop to a ball that's easier to hit" {
+test "the gardener prefers a hoop to a ball that's easier to hit" {
   set_time_limit(120s)
   shots = [stroke(61.5, 9.0, 81.0, 100.0), stroke(16.5, 43.0, 69.0, 45.0)]
   advice = ask(:rectory, shots) else panic("he gave no stroke")
@@ -39,7 +39,7 @@ test "he prefers a hoop to a ball that's easier to hit" {
   expect replay(Garden.rectory.lawn(), shots + [advice.shot]).card.hoops >= 2
 }
 
-test "he says so when he sees nothing after a stroke, and then finds no way on" {
+test "the gardener says so when he sees nothing after a stroke, and then finds no way on" {
   set_time_limit(120s)
   shots = [
     stroke(155.5, -17.5, 79.0, 42.0), stroke(154.5, -45.0, 100.0, 97.0),

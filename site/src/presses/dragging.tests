@@ -1,19 +1,14 @@
-import test_tabs { BrowserTab, css, wait }
-import ./helpers {
-  go_to, line_up, open_game, open_touch_screen, place_of, readings, strike, verdict,
-}
-import ./rules/gardens { Garden }
-import ./rules/sample_shots { both_through_hoop, north_split }
-import ./rules/shot { Shot }
+import test_tabs { BrowserTab, css }
+import ../helpers { line_up, open_game, open_touch_screen, place_of, readings, strike, verdict }
+import ../rules/sample_shots { north_split }
+import ./steps { point_on_lawn }
 
 with test_tabs
 
-fn point(tab: BrowserTab, x: F64, y: F64) { tab.point_at(css(".court"), x, y) }
-
 fn pull(tab: BrowserTab, from: (F64, F64), to: (F64, F64)) {
-  point(tab, from.0, from.1)
+  point_on_lawn(tab, from.0, from.1)
   tab.pointer_down()
-  point(tab, to.0, to.1)
+  point_on_lawn(tab, to.0, to.1)
   tab.pointer_up()
 }
 
@@ -32,26 +27,10 @@ test "two drags send your ball through the hoop and Red to the next" {
   pull(tab, (270.0, 392.0), (270.0, 392.0))
   expect ring_is_near(tab, "white", 270.0, 392.0) and ring_is_near(tab, "red", 360.0, 265.0)
 
-  point(tab, 500.0, 500.0)
+  point_on_lawn(tab, 500.0, 500.0)
   expect ring_is_near(tab, "white", 270.0, 392.0)
   strike(tab)
   expect verdict(tab)[0] == "Hoop 1 passed"
-}
-
-test "a drag that's still held when the stroke is played doesn't move the next one" {
-  set_time_limit(120s)
-  tab = open_game()
-  line_up(tab, both_through_hoop)
-  point(tab, 295.0, 394.0)
-  tab.pointer_down()
-  tab.press_in("Strike", "enter")
-  wait(4s)
-  expect verdict(tab)[0] == "Hoop 1 passed"
-
-  before = readings(tab)
-  point(tab, 400.0, 100.0)
-  tab.pointer_up()
-  expect readings(tab) == before
 }
 
 fn shows_split(tab: BrowserTab) -> Bool {
@@ -86,22 +65,7 @@ test "a drag that the browser cancels puts the shot back, and the next drag work
   }
 }
 
-test "a drag that's cancelled after its stroke was played doesn't touch the next one" {
-  set_time_limit(120s)
-  tab = open_touch_screen(390, 800)
-  line_up(tab, both_through_hoop)
-  tab.finger_down(css(".court"), 295.0, 394.0)
-  tab.press_in("Strike", "enter")
-  wait(4s)
-  expect verdict(tab)[0] == "Hoop 1 passed"
-
-  line_up(tab, north_split)
-  before = readings(tab)
-  tab.cancel_touch()
-  expect readings(tab) == before
-}
-
-test "a second finger neither moves the shot nor ends the drag" {
+test "a second finger on the lawn neither moves the shot nor ends the drag" {
   set_time_limit(120s)
   tab = open_touch_screen(390, 800)
   line_up(tab, north_split)
@@ -118,30 +82,7 @@ test "a right click on the lawn leaves the shot alone" {
   set_time_limit(120s)
   tab = open_game()
   line_up(tab, north_split)
-  point(tab, 300.0, 400.0)
+  point_on_lawn(tab, 300.0, 400.0)
   tab.right_click(css(".court"))
   expect shows_split(tab)
-}
-
-fn expect_labels_on_grass(tab: BrowserTab) {
-  (grass, labels) = (tab.bounding_box(css(".grass")), tab.bounding_boxes(css(".caption")))
-  expect labels.size == 2 and not labels[0].overlaps(labels[1])
-  for label in labels {
-    expect grass.x <= label.x and label.x + label.width <= grass.x + grass.width
-    expect grass.y <= label.y and label.y + label.height <= grass.y + grass.height
-  }
-}
-
-test "both Drag labels are wholly on the lawn, in every garden and when a ring is off it" {
-  set_time_limit(120s)
-  tab = open_game(size: (each(1280, 390), 800))
-  for garden in Garden.all {
-    go_to(tab, garden)
-    expect_labels_on_grass(tab)
-  }
-
-  for line in [0.0, 180.0, 270.0] {
-    line_up(tab, Shot { line, aim: -45.0, strength: 100.0, follow_through: 0.0 })
-    expect_labels_on_grass(tab)
-  }
 }

@@ -1,8 +1,26 @@
 import test_tabs { BrowserTab, css, wait }
-import ./helpers { open_game, place_of, play, play_like_gardener, readings, score }
-import ./rules/sample_shots { feeble_tap }
+import ../helpers { line_up, open_game, place_of, play, play_like_gardener, readings, score }
+import ../rules/sample_shots { both_through_hoop, feeble_tap }
 
 with test_tabs
+
+test "a double click on Strike plays one stroke" {
+  set_time_limit(120s)
+  tab = open_game()
+  line_up(tab, both_through_hoop)
+  tab.double_click("Strike")
+  wait(8s)
+  expect score(tab) == ["1 of 3", "1", "3"]
+}
+
+test "a double click on Play again doesn't play the first stroke too" {
+  set_time_limit(120s)
+  tab = open_game()
+  play(tab, feeble_tap)
+  tab.double_click("Play again")
+  wait(4s)
+  expect score(tab) == ["0 of 3", "0", "3"]
+}
 
 test "a double click on Retake takes back one stroke, and a later click another" {
   set_time_limit(120s)

@@ -1,10 +1,76 @@
-// Plays on phones, most of them held sideways, and scrolls only by swiping.
-import test_tabs { BrowserTab, css, wait }
-import ./helpers { line_up, lined_up, open_touch_screen, place_of, sliders, verdict }
-import ./rules/sample_shots { hoop_one, hoop_three, hoop_two, opening_shot_in_vicarage }
+import test_tabs { BoundingBox, BrowserTab, css, wait }
+import ./helpers {
+  go_to, line_up, lined_up, open_game, open_touch_screen, place_of, play, sliders, verdict,
+}
+import ./rules/sample_shots { hoop_one, hoop_three, hoop_two, opening_shot_in_vicarage, stroke }
 
 with test_tabs
 
+test "the buttons stay on the screen after your ball has rattled in a narrow gap" {
+  set_time_limit(120s)
+  tab = open_game()
+  play(tab, stroke(50.5, 13.5, 90.5, 83.5))
+  play(tab, stroke(336.0, 43.0, 84.5, 18.5))
+  play(tab, stroke(223.0, 31.0, 82.5, 93.5))
+  expect verdict(tab)[1]
+    == "Your ball touched Red, but you'd already borrowed it on the way to hoop 3."
+  expect tab.texts(css(".verdict .contacts li")) == ["Hit Red ×65", "Off the boards ×57"]
+
+  (top, button) = (tab.bounding_box(css("main")), tab.bounding_box("Play again"))
+  expect button.y + button.height - top.y < 800.0
+}
+
+// The last of these strokes has three rows of contacts.
+fn crowd_the_panel(tab: BrowserTab) {
+  go_to(tab, :maze)
+  play(tab, stroke(16.0, 33.5, 81.0, 53.0))
+  play(tab, stroke(148.5, -33.5, 96.0, 100.0))
+  play(tab, stroke(351.0, 35.5, 100.0, 100.0))
+}
+
+test "at 1280 by 800, Practice, the forecast and the practice buttons need no scrolling" {
+  set_time_limit(120s)
+  tab = open_game(has_touch: each(false, true), has_few_frames: true)
+  crowd_the_panel(tab)
+  top = tab.bounding_box(css("main")).y
+  button = tab.bounding_box("Practice")
+  expect top == 0.0 and button.y + button.height <= 800.0
+
+  tab.press("p")
+  at_first = tab.bounding_box(css(".sliders"))
+  for key in ["g", "r"] {
+    tab.press(key)
+    wait(1s)
+    expect tab.bounding_box(css(".sliders")) == at_first
+    for box in tab.bounding_boxes(css(".game button, .forecast, .forecast li, .gardener")) {
+      expect 0.0 <= box.y and box.y + box.height <= 800.0
+    }
+  }
+}
+
+test "on a phone, nothing in practice overlaps or spills over the side" {
+  set_time_limit(120s)
+  tab = open_game(size: (each(320, 390), 800), has_touch: each(false, true), has_few_frames: true)
+  crowd_the_panel(tab)
+  for key in ["p", "r", "r", "r", "g"] {
+    tab.press(key)
+    wait(1s)
+    expect not tab.overflows_horizontally(css("html, .game button, .gardener"))
+    boxes = tab.bounding_boxes(
+      css(".court, .game button, .gardener, .legend, .forecast, .verdict, .slider, .scorecard")
+    )
+    for at, box in boxes {
+      expect not boxes[..at].any(other => inside(other).overlaps(box))
+    }
+  }
+}
+
+// Boxes that only touch don't overlap, however their edges are rounded.
+fn inside(box: BoundingBox) -> BoundingBox {
+  BoundingBox { ..box, y: box.y + 0.1, height: box.height - 0.2 }
+}
+
+// The rest play on phones, most of them held sideways, and scroll only by swiping.
 data Phone { tab: BrowserTab, width: F64, height: F64 }
 
 fn Phone.new(size: (Int, Int)) -> Phone {
