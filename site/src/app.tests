@@ -1,10 +1,11 @@
 import test_tabs { css, wait }
 import ./helpers {
-  go_to, line_up, open_game, place_of, play, play_like_gardener, readings, score, strike, verdict,
+  forecast, go_to, has_star, line_up, open_game, place_of, play, play_like_gardener, readings,
+  score, strike, verdict,
 }
 import ./rules/par { gardeners_round }
 import ./rules/sample_shots {
-  both_through_hoop, feeble_tap, hoop_three, north_split, stroke, to_the_boards,
+  both_through_hoop, feeble_tap, hoop_one, hoop_three, hoop_two, north_split, stroke, to_the_boards,
 }
 
 with test_tabs
@@ -82,6 +83,20 @@ test "the balls are fresh, on loan or used, until a hoop" {
   expect score(tab) == ["1 of 4", "2", "5"]
 }
 
+// This is the first round that README.md gives.
+test "the page says what each stroke of the Vicarage's round earned" {
+  tab = open_game()
+  play(tab, hoop_one)
+  expect verdict(tab)
+    == ["Hoop 1 passed", "Play from Red. Your ball must pass hoop 2, or hit Yellow."]
+  play(tab, hoop_two)
+  expect verdict(tab)
+    == ["Hoop 2 passed", "Play from Red. Your ball must pass hoop 3, or hit Yellow."]
+  play(tab, hoop_three)
+  expect verdict(tab) == ["A full round!", "Every hoop in 3 strokes, which is par."]
+  expect has_star(tab, :vicarage)
+}
+
 test "a full round is played to the end, and then again" {
   tab = open_game()
   play_like_gardener(tab, :vicarage, 3)
@@ -115,6 +130,16 @@ test "starting over while the balls roll leaves nothing of that run on the lawn"
   tab.click("Start over")
   wait(4s)
   expect score(tab) == ["0 of 3", "0", "3"] and place_of(tab, ".ball.red") == "130.0 385.0"
+}
+
+test "Start over stays disabled until the first stroke's balls have stopped" {
+  tab = open_game()
+  line_up(tab, hoop_one)
+  tab.click("Strike")
+  wait(1s)
+  expect tab.is_disabled("Start over")
+  wait(3s)
+  expect tab.is_enabled("Start over")
 }
 
 test "Start over brings back the retakes after the first stroke has been retaken" {
@@ -183,6 +208,23 @@ test "a partner that knocks your ball through the hoop has been hit, and the hoo
   expect verdict(tab)
     == ["Hoop 1 passed", "Play from Red. Your ball must pass hoop 2, or hit Yellow."]
   expect tab.texts(css(".verdict .contacts li")) == ["Hit Red", "Through hoop 1"]
+}
+
+test "a hoop stays scored when your ball is knocked back out of it, as the forecast says" {
+  knocked_back = stroke(163.5, -11.0, 96.5, 20.0)
+  tab = open_game()
+  tab.click("Practice")
+  line_up(tab, knocked_back)
+  expect forecast(tab)[0] == "Would pass hoop 1"
+  tab.click("Back to my run")
+  play(tab, knocked_back)
+  for _ in 0..2 {
+    expect verdict(tab)[0] == "Hoop 1 passed" and score(tab) == ["1 of 3", "1", "3"]
+    expect tab.texts(css(".verdict .contacts li"))
+      == ["Through hoop 1", "Hit Red", "Backward through hoop 1"]
+    expect tab.texts(css(".verdict .counts")) == ["Through hoop 1", "Hit Red"]
+    tab.reload()
+  }
 }
 
 test "a hoop doesn't count from the wrong side" {

@@ -166,6 +166,17 @@ test "two tabs each keep the run of their own garden" {
   }
 }
 
+test "a reload opens the garden last visited in any tab, and the other garden's run waits" {
+  (first, second) = (open_game(), open_game())
+  go_to(second, :fountain)
+  play(first, hoop_one)
+  first.reload()
+  expect first.texts(css(".gardens [aria-selected=true] .title")) == ["Fountain"]
+  expect score(first) == ["0 of 4", "0", "5"]
+  go_to(first, :vicarage)
+  expect score(first) == ["1 of 3", "1", "3"] and first.is_visible("Retake (3)")
+}
+
 test "of two tabs in one garden, the one that changed its run last is kept" {
   set_time_limit(120s)
   (first, second) = (open_game(), open_game())

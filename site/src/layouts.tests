@@ -6,6 +6,21 @@ import ./rules/sample_shots { hoop_one, hoop_three, hoop_two, opening_shot_in_vi
 
 with test_tabs
 
+test "a window under 512 pixels high hides the tagline, and has Strike above the sliders" {
+  set_time_limit(120s)
+  (height, is_desktop) = each((512, true), (511, false))
+  tab = open_game(size: (1280, height))
+  expect tab.is_visible("Every stroke splits two balls. Leave yourself a partner farther on.")
+    == is_desktop
+
+  (button, settings) = (tab.bounding_box("Strike"), tab.bounding_box(css(".sliders")))
+  expect (settings.y + settings.height <= button.y) == is_desktop
+  expect (button.y + button.height <= settings.y) == not is_desktop
+
+  (lawn, panel) = (tab.bounding_box(css(".court")), tab.bounding_box(css("aside")))
+  expect lawn.x + lawn.width <= panel.x and panel.y < lawn.y + lawn.height
+}
+
 test "the buttons stay on the screen after your ball has rattled in a narrow gap" {
   set_time_limit(120s)
   tab = open_game()

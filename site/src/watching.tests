@@ -1,8 +1,9 @@
 import test_tabs { css, wait }
 import ./helpers {
-  go_to, line_up, open_game, place_of, play, play_like_gardener, readings, score, verdict,
+  caption, go_to, has_star, line_up, open_game, place_of, play, play_like_gardener, readings, score,
+  verdict,
 }
-import ./rules/sample_shots { feeble_tap, hoop_one }
+import ./rules/sample_shots { feeble_tap, hoop_one, hoop_three }
 
 with test_tabs
 
@@ -50,4 +51,19 @@ test "a stroke that's rolling stands when a replay begins, and another garden en
   wait(10s)
   go_to(tab, :vicarage)
   expect score(tab) == ["1 of 3", "1", "3"]
+}
+
+test "Replay it, pressed while a winning stroke rolls, shows the record that was on show" {
+  set_time_limit(120s)
+  tab = open_game()
+  play_like_gardener(tab, :vicarage, 2)
+  line_up(tab, hoop_three)
+  tab.click("Strike")
+  wait(1s)
+  tab.click("Replay it on the lawn")
+  wait(30s)
+  expect score(tab) == ["2 of 3", "2", "3"]
+  expect caption(tab) == ["Fig. 1. Vicarage: a full round in 3 strokes."]
+  tab.click("Stop watching")
+  expect verdict(tab)[0] == "A full round!" and has_star(tab, :vicarage)
 }

@@ -1,8 +1,9 @@
 import test_tabs { BrowserTab, css, wait }
 import ../helpers {
-  is_practice, line_up, lined_up, open_game, open_touch_screen, play, readings, sliders, verdict,
+  is_practice, line_up, lined_up, open_game, open_touch_screen, play, readings, score, sliders,
+  verdict,
 }
-import ../rules/sample_shots { both_through_hoop, hoop_one, north_split }
+import ../rules/sample_shots { both_through_hoop, hoop_one, north_split, stroke }
 import ./steps { buy_stroke, point_on_lawn, shows_hoop_one, slide_to, touch_slider }
 
 with test_tabs
@@ -50,6 +51,30 @@ test "a drag that's held as practice ends doesn't move my run's stroke" {
   point_on_lawn(tab, 400.0, 100.0)
   tab.pointer_up()
   expect not is_practice(tab) and lined_up(tab) == before
+}
+
+test "a mouse that holds a slider as its stroke is played doesn't change the next one" {
+  set_time_limit(120s)
+  tab = open_game()
+  line_up(tab, stroke(64.5, 8.0, 50.0, 70.0))
+  width = tab.bounding_box("Strength").width
+  tab.point_at("Strength", width / 2.0, 10.0)
+  tab.pointer_down()
+
+  // Where 89 lies depends on how wide the browser draws the thumb.
+  var x = width * 0.8
+  while lined_up(tab).strength < 89.0 and x < width {
+    x += 1.0
+    tab.point_at("Strength", x, 10.0)
+  }
+
+  expect lined_up(tab) == hoop_one
+  tab.press("s")
+  wait(4s)
+  expect verdict(tab)[0] == "Hoop 1 passed"
+  tab.point_at("Strength", 0.0, 10.0)
+  tab.pointer_up()
+  expect lined_up(tab) == stroke(333.0, 30.0, 40.0, 50.0)
 }
 
 test "a mouse that holds a slider as practice ends doesn't change my run's stroke, in any layout" {
@@ -146,4 +171,20 @@ test "no touch that began in practice or a replay changes my run, whatever it's 
     tab.finger_up()
     expect tab.texts(css(".game")) == shown and tab.stored(:local, "run/vicarage") == kept
   }
+}
+
+// README.md gives this as a limit.
+test "a mouse that's held on Strike or Undo as P ends practice clicks the button in my run" {
+  set_time_limit(120s)
+  (held, let_go_on, strokes) = each(("Strike", "Strike", "2"), ("Undo", "Retake (3)", "0"))
+  tab = open_game()
+  play(tab, hoop_one)
+  tab.press("p")
+  tab.hover(held)
+  tab.pointer_down()
+  tab.press("p")
+  tab.point_at(let_go_on, 20.0, 10.0)
+  tab.pointer_up()
+  wait(4s)
+  expect not is_practice(tab) and score(tab)[1] == strokes
 }

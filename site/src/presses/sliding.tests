@@ -2,7 +2,7 @@ import test_tabs { BrowserTab, css, wait }
 import ../helpers {
   forecast, line_up, lined_up, open_touch_screen, play, readings, score, sliders, verdict,
 }
-import ../rules/sample_shots { hoop_one, hoop_two }
+import ../rules/sample_shots { hoop_one, hoop_two, to_the_boards }
 import ./steps { ask_in_practice, buy_stroke, shows_hoop_one, slide_to, touch_slider }
 
 with test_tabs
@@ -106,6 +106,34 @@ test "a slide that the browser cancels changes nothing, and the keys then work t
   tab.press_in("Strength", "right")
   tab.reload()
   expect lined_up(tab).strength == 89.5
+}
+
+test "a cancelled slide in practice brings back the gardener's stroke, words and forecast" {
+  set_time_limit(120s)
+  tab = open_touch_screen(390, 844)
+  tab.click("Practice")
+  tab.click("Ask the gardener")
+  wait(1s)
+  touch_slider(tab, "Strength", 0.8)
+  slide_to(tab, "Strength", -0.04)
+  expect readings(tab)[3] == "10%" and forecast(tab)[0] == "Would end the run"
+  expect tab.texts(css(".gardener")) == [""]
+  tab.cancel_touch()
+  expect shows_hoop_one(tab) and forecast(tab)[0] == "Would pass hoop 1"
+  expect tab.texts(css(".gardener")) == ["This keeps the run alive, and I see a stroke after it."]
+}
+
+test "in the middle of a slide, Use this stroke goes by the stroke that's showing" {
+  set_time_limit(120s)
+  tab = open_touch_screen(1280, 800)
+  play(tab, to_the_boards)
+  tab.press("p")
+  expect tab.is_enabled("Use this stroke")
+  touch_slider(tab, "Placement", 0.5)
+  slide_to(tab, "Placement", -0.04)
+  expect lined_up(tab).line == 0.0 and tab.is_disabled("Use this stroke")
+  tab.cancel_touch()
+  expect tab.is_enabled("Use this stroke")
 }
 
 // Which way a finger goes, in pixels. The slanting ones are either side of where the browser takes
