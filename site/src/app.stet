@@ -7,7 +7,7 @@ import ./game
 import ./help { Help }
 import ./panel/controls { Buttons, Sliders }
 import ./panel/practice_bar { PracticeBar }
-import ./panel/scorecard { Outlook, Ruling, Score }
+import ./panel/scorecard { Outlook, Score, VerdictBox }
 import ./picker { GardenPicker }
 import ./presses
 import ./record_book { RecordBook }
@@ -78,11 +78,11 @@ view Panel() {
   <aside aria-label={if game.is_practice { "The practice" } else { "The run" }}>
     if game.is_practice { <p class="legend">"Practice: nothing here counts"</p> }
     <Score run={game.shown.run} par={par(game.garden)}/>
-    <Ruling run={game.shown.run} par={par(game.garden)} is_practice={game.is_practice}>
+    <VerdictBox run={game.shown.run} par={par(game.garden)} is_practice={game.is_practice}>
       if game.is_aiming and not game.has_room and not game.shown.run.is_boxed_in() {
         <p class="note danger">"There's no room for your ball there. Move it round."</p>
       } else if game.shown.run.strokes.is_empty() {
-        <p class="note">{game.garden.advice}</p>
+        <p class="note">{game.garden.hint}</p>
       } else if game.is_idle
           and not game.is_practice
           and game.shown.run.card.is_complete()
@@ -91,7 +91,7 @@ view Panel() {
           "Next: {next.title}"<Icon name={icons.arrow_right}/>
         </button>
       }
-    </Ruling>
+    </VerdictBox>
     if game.forecast is some(forecast) {
       <Outlook forecast={forecast} hoop_count={game.shown.run.card.hoop_count}/>
     }

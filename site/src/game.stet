@@ -118,10 +118,10 @@ pub action strike() {
   }
 
   await flying.show(after.active())
-  land()
+  end_roll()
 }
 
-fn land() {
+fn end_roll() {
   @current = @outcome else return
   @outcome = none
   flying.clear()
@@ -134,7 +134,7 @@ fn hurry() {
   dismiss_gardener()
   watching.stop()
   strike.stop()
-  land()
+  end_roll()
 }
 
 pub fn take_back() {

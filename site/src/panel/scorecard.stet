@@ -30,7 +30,7 @@ fn standing(card: Card, ball: Ball) -> Str {
   if card.is_fresh(ball) { "Fresh" } else if card.partner() == ball { "On loan" } else { "Used" }
 }
 
-pub view Ruling(run: Run, par: Int, is_practice: Bool, children: view()) {
+pub view VerdictBox(run: Run, par: Int, is_practice: Bool, children: view()) {
   live verdict = words.verdict(run, par, is_practice: is_practice)
 
   <div class="verdict {@verdict.mood.name}" role="status">
@@ -52,7 +52,7 @@ pub view Outlook(forecast: Forecast, hoop_count: Size) {
 
 pub view Contacts(stroke: Stroke, hoop_count: Size, label: Str = "Recorded contacts") {
   <ol class="contacts" aria-label={label}>
-    for i, entry in words.record(stroke, hoop_count) key i {
+    for i, entry in words.contact_list(stroke, hoop_count) key i {
       <li class.counts={entry.counts}>
         if entry.counts { <Icon name={icons.check}/> }
         {entry.text}

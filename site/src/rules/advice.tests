@@ -1,8 +1,7 @@
-import ./run { replay }
 import ./sample_shots { stroke }
 
 fn ask(garden: Garden, shots: [Shot]) -> Advice? {
-  run = replay(garden.lawn(), shots)
+  run = Run.as_far_as_allowed(garden.lawn(), shots)
   expect run.strokes.size == shots.size
   advise(garden, run)
 }
@@ -22,7 +21,7 @@ test "a stroke off his round, the gardener finds his own way to finish" {
   set_time_limit(120s)
   garden = each(Garden.vicarage, Garden.rose_garden)
   first = gardeners_round(garden)[0]
-  var run = replay(garden.lawn(), [Shot { ..first, line: first.line + 0.5 }])
+  var run = Run.as_far_as_allowed(garden.lawn(), [Shot { ..first, line: first.line + 0.5 }])
   while advise(garden, run) is some(advice) {
     expect run.play(advice.shot)
     expect (advice.promise == :finishes) == run.card.is_complete()
@@ -36,7 +35,7 @@ test "the gardener prefers a hoop to a ball that's easier to hit" {
   shots = [stroke(61.5, 9.0, 81.0, 100.0), stroke(16.5, 43.0, 69.0, 45.0)]
   advice = ask(:rectory, shots) else panic("he gave no stroke")
   expect advice.promise == :leads_on
-  expect replay(Garden.rectory.lawn(), shots + [advice.shot]).card.hoops >= 2
+  expect Run.as_far_as_allowed(Garden.rectory.lawn(), shots + [advice.shot]).card.hoops >= 2
 }
 
 test "the gardener says so when he sees nothing after a stroke, and then finds no way on" {
@@ -47,6 +46,6 @@ test "the gardener says so when he sees nothing after a stroke, and then finds n
   ]
   advice = ask(:rectory, shots) else panic("he gave no stroke")
   expect advice.promise == :leads_nowhere
-  expect not replay(Garden.rectory.lawn(), shots + [advice.shot]).card.is_over
+  expect not Run.as_far_as_allowed(Garden.rectory.lawn(), shots + [advice.shot]).card.is_over
   expect ask(:rectory, shots + [advice.shot]) is none
 }

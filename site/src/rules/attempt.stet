@@ -1,6 +1,6 @@
 // A player's go at a garden: the run so far, the shot being lined up, and the retakes in hand.
 import ./lawn { Lawn }
-import ./run { Run, played, replay }
+import ./run { Run, played }
 import ./shot { Shot, placements }
 
 pub const retakes_allowed = 3
@@ -18,8 +18,8 @@ pub type Attempt {
   claim identical(played(@run.lawn, @run.shots()), some(@run))
 
 // What's saved of a run reads back as the very run that was played.
-pub proof fn shots_replay_exactly(attempt: Attempt) {
-  claim identical(replay(attempt.run.lawn, attempt.run.shots()), attempt.run)
+pub proof fn shots_make_the_same_run(attempt: Attempt) {
+  claim identical(Run.as_far_as_allowed(attempt.run.lawn, attempt.run.shots()), attempt.run)
 }
 
 pub fn Attempt.new(lawn: Lawn) -> Attempt {
@@ -32,7 +32,7 @@ pub fn Attempt.new(lawn: Lawn) -> Attempt {
 }
 
 // An attempt that has played these shots, as far as they're allowed.
-pub fn Attempt.resumed(lawn: Lawn, shots: [Shot]) -> Attempt {
+pub fn Attempt.as_far_as_allowed(lawn: Lawn, shots: [Shot]) -> Attempt {
   claim identical(result.run.lawn, lawn)
 
   var attempt = Attempt(lawn)
@@ -45,7 +45,12 @@ pub fn Attempt.resumed(lawn: Lawn, shots: [Shot]) -> Attempt {
 }
 
 // An attempt that has played all of these shots, or none if one of them isn't allowed.
-pub fn Attempt.restored(lawn: Lawn, shots: [Shot], shot: Shot, retakes_left: Retakes) -> Attempt? {
+pub fn Attempt.whole_or_none(
+  lawn: Lawn,
+  shots: [Shot],
+  shot: Shot,
+  retakes_left: Retakes,
+) -> Attempt? {
   claim (result is none) == (played(lawn, shots) is none)
   claim if result is some(attempt) {
     identical(some(attempt.run), played(lawn, shots))
@@ -53,7 +58,7 @@ pub fn Attempt.restored(lawn: Lawn, shots: [Shot], shot: Shot, retakes_left: Ret
       and attempt.retakes_left == retakes_left
   }
 
-  run = replay(lawn, shots)
+  run = Run.as_far_as_allowed(lawn, shots)
   if run.strokes.size < shots.size { return none }
   Attempt { run, shot, retakes_left }
 }
@@ -125,7 +130,7 @@ pub fn Attempt.step_back(edit self) {
 
   var shots = @run.shots()
   @shot = shots.pop() else return
-  @run = replay(@run.lawn, shots)
+  @run = Run.as_far_as_allowed(@run.lawn, shots)
 }
 
 // Lining up a stroke that was worked out in practice costs a retake too.

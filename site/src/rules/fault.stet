@@ -10,7 +10,7 @@ pub type Fault =
   | clipped_hoop
   | missed
 
-// Whether the record bears a reason out, and shows nothing that the player should be told first.
+// Whether the contacts bear a reason out, and show nothing that the player should be told first.
 pub spec fn is_borne_out(fault: Fault, contacts: [Contact], next_hoop: Int) -> Bool {
   went_backward = contacts.has(:passed(next_hoop, :back))
   passed_or_hit = any contact in contacts { contact is :passed(_, _) | :hit(_) }

@@ -3,7 +3,7 @@ import ./ball { Ball }
 import ./lawn { Hoop, Lawn, Obstacle, Placed }
 import ./vector { Vector }
 
-pub table Garden | title: Str    | advice: Str {
+pub table Garden | title: Str    | hint: Str {
   vicarage       | "Vicarage"    | "Leave a partner in front of each hoop as you pass the one before."
   rectory        | "Rectory"     | "The hoops double back, so you'll want Yellow as well as Red."
   yew_walk       | "Yew Walk"    | "The hedges deaden a ball. Get a partner round each one early."

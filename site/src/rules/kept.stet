@@ -30,7 +30,7 @@ pub fn read_attempt(lawn: Lawn, text: Str) -> Attempt? {
   }
 
   kept = try json.try_decode<Kept>(text)
-  Attempt.restored(lawn, kept.shots, kept.lined_up, kept.retakes_left)
+  Attempt.whole_or_none(lawn, kept.shots, kept.lined_up, kept.retakes_left)
 }
 
 // The run, the lined-up stroke and the retakes are all that a stroke depends on, so one that's

@@ -13,7 +13,7 @@ test "whatever is lined up, played or retaken, the attempt reads back as it was"
 ) {
   set_time_limit(120s)
   round = gardeners_round(garden)
-  var attempt = Attempt.resumed(garden.lawn(), round[..Int(start) % (round.size + 1)])
+  var attempt = Attempt.as_far_as_allowed(garden.lawn(), round[..Int(start) % (round.size + 1)])
   for step in steps {
     if step is some(shot) {
       attempt.shot = shot
@@ -74,7 +74,7 @@ test "a kept run has from none to three retakes" {
 
 test "text that's cut short, or lacks a part, is no run" {
   lawn = Garden.vicarage.lawn()
-  text = Kept(Attempt.resumed(lawn, gardeners_round(:vicarage)[..1])).text()
+  text = Kept(Attempt.as_far_as_allowed(lawn, gardeners_round(:vicarage)[..1])).text()
   for size in 0..text.size { expect read_attempt(lawn, text.first_bytes(size)) is none }
   for part in ["shots", "lined_up", "retakes_left"] {
     expect read_attempt(lawn, text.replace(part, "other")) is none

@@ -2,7 +2,7 @@
 import json { Json }
 import ./gardens { Garden }
 import ./par { par }
-import ./run { Run, replay }
+import ./run { Run }
 import ./shot { Shot }
 
 // `strokes` leaves out the one that ended the run, since it earned nothing.
@@ -54,13 +54,13 @@ pub data Records { shots: Map<Text, List<Shot>> = Map() }
 pub Records is Json
 
 pub fn Records.longest(self, garden: Garden) -> Run {
-  replay(garden.lawn(), @shots.get(garden.name) else [])
+  Run.as_far_as_allowed(garden.lawn(), @shots.get(garden.name) else [])
 }
 
 // A run is offered after each of its strokes. A tie goes to the newer one, so that the stroke that
 // ends a run is kept with the rest of it.
 pub fn Records.offer(edit self, garden: Garden, shots: [Shot]) {
-  spec offered = replay(garden.lawn(), shots)
+  spec offered = Run.as_far_as_allowed(garden.lawn(), shots)
   spec record = (old self).longest(garden)
 
   // The record stands if it's the longer, and otherwise the new run takes its place.
@@ -86,7 +86,7 @@ pub fn Records.offer(edit self, garden: Garden, shots: [Shot]) {
     other == garden or identical(@longest(other), (old self).longest(other))
   }
 
-  if length(replay(garden.lawn(), shots)).is_at_least(length(@longest(garden))) {
+  if length(Run.as_far_as_allowed(garden.lawn(), shots)).is_at_least(length(@longest(garden))) {
     @shots[garden.name] = shots
   }
 }

@@ -197,7 +197,7 @@ fn Rolling.knock(edit self, first: Size, second: Size) {
   @bodies[second].velocity += push
 }
 
-// What the other balls touch doesn't go on the record.
+// What the other balls touch isn't recorded.
 fn Rolling.mark(edit self, body: Body, contact: Contact) {
   proved require if contact is :hit(ball) { @names().has(ball) }
 

@@ -100,7 +100,7 @@ proof fn allows_each(lawn: Lawn, shots: [Shot], count: Size) {
 }
 
 // Plays the shots from the start, as far as they're allowed.
-pub fn replay(lawn: Lawn, shots: [Shot]) -> Run {
+pub fn Run.as_far_as_allowed(lawn: Lawn, shots: [Shot]) -> Run {
   // Saved shots come here each time that the page opens, and none of them can break it.
   claim never panics
   claim terminates

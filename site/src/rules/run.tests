@@ -37,14 +37,14 @@ test "your ball can't be put down on another" {
   expect run.strokes.is_empty()
 }
 
-test "a replay stops at the first shot that isn't allowed" {
+test "a run that's made from shots stops at the first that isn't allowed" {
   shots = [Shot { ..straight_roll, line: 0.0 }, straight_roll]
-  expect replay(court, shots).strokes.is_empty()
-  expect replay(court, [straight_roll; 5]).strokes.size == 2
+  expect Run.as_far_as_allowed(court, shots).strokes.is_empty()
+  expect Run.as_far_as_allowed(court, [straight_roll; 5]).strokes.size == 2
 }
 
 test "every stroke starts with your ball against the partner, and both roll" (shots: List<Shot>) {
-  for stroke in replay(court, [straight_roll] + shots).strokes {
+  for stroke in Run.as_far_as_allowed(court, [straight_roll] + shots).strokes {
     (yours, partners) = (stroke.roll.path(:white), stroke.roll.path(stroke.loan.ball))
     expect yours[0].distance_to(partners[0]).is_near(22.0, 1e-6)
     expect yours.size > 1 and partners.size > 1

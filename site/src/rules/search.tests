@@ -1,6 +1,5 @@
 import ./gardens { Garden }
 import ./par { gardeners_round }
-import ./run { replay }
 
 fn ways_on(run: Run, effort: Int) -> List<Way> {
   var search = Search(run, effort), ways = List<Way>()
@@ -15,18 +14,18 @@ test "a short search finds a hoop at each start, on settings that the sliders ca
   for way in ways {
     Shot { line, aim, strength, follow_through } = way.shot
     expect [line * 2.0, aim * 2.0, strength, follow_through].all(it => it == it.round())
-    expect replay(run.lawn, [way.shot]).strokes[0].ruling is not :ended(_)
+    expect Run.as_far_as_allowed(run.lawn, [way.shot]).strokes[0].ruling is not :ended(_)
   }
 }
 
 test "a longer search begins with what a shorter one finds" {
-  run = replay(Garden.maze.lawn(), gardeners_round(:maze)[..2])
+  run = Run.as_far_as_allowed(Garden.maze.lawn(), gardeners_round(:maze)[..2])
   (short, long) = (ways_on(run, 1000), ways_on(run, 3000))
   expect 0 < short.size < long.size and long[..short.size] == short
 }
 
 test "a search gives up at once on a partner that's boxed in" {
-  run = replay(Garden.rose_garden.lawn(), [
+  run = Run.as_far_as_allowed(Garden.rose_garden.lawn(), [
     Shot { line: 242.0, aim: 24.0, strength: 98.0, follow_through: 87.0 },
     Shot { line: 290.5, aim: 37.5, strength: 72.0, follow_through: 32.0 },
     Shot { line: 124.5, aim: 31.5, strength: 100.0, follow_through: 34.0 },

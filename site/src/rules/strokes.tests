@@ -7,7 +7,7 @@ import ./gardens { Garden }
 import ./lawn { Hoop, Lawn, Placed }
 import ./par { gardeners_round }
 import ./roll { Frame, Roll }
-import ./run { Run, replay }
+import ./run { Run }
 import ./shot { Shot }
 import ./vector { Vector, heading }
 
@@ -136,7 +136,7 @@ fn expect_no_overlap(lawn: Lawn, roll: Roll) {
   }
 }
 
-// The record has each time that a ball went between a hoop's legs, in order, and no others.
+// The contacts have each time that a ball went between a hoop's legs, in order, and no others.
 fn expect_passes_recorded(lawn: Lawn, roll: Roll) {
   var passes = List<(F64, Contact)>()
   for index in 1..roll.frames.size {
@@ -164,7 +164,7 @@ fn expect_passes_recorded(lawn: Lawn, roll: Roll) {
 
 fn is_pass(contact: Contact) -> Bool { contact is :passed(_, _) | :sent_through(_, _) }
 
-// At each hit or bounce on the record, the player's ball was touching the thing that's named.
+// At each recorded hit or bounce, the player's ball was touching the thing that's named.
 fn expect_touches_real(lawn: Lawn, roll: Roll) {
   expect roll.marks == roll.marks.sorted_by(mark => mark.time)
   for mark in roll.marks.filter(it => not is_pass(it.contact)) {
@@ -182,7 +182,7 @@ fn expect_touches_real(lawn: Lawn, roll: Roll) {
   }
 }
 
-// Nothing turned or slowed the player's ball without going on the record.
+// Nothing turned or slowed the player's ball without being recorded.
 fn expect_turns_recorded(roll: Roll) {
   touches = roll.marks.filter(mark => not is_pass(mark.contact))
   var last: (F64, Vector)? = none
@@ -291,7 +291,7 @@ test "strokes measure up wherever a hedge joins another, or the boards" {
 }
 
 test "balls that jam between a bed and the boards roll on when they come free" {
-  run = replay(Garden.vicarage.lawn(), [
+  run = Run.as_far_as_allowed(Garden.vicarage.lawn(), [
     Shot { line: 54.0, aim: 12.5, strength: 94.0, follow_through: 91.5 },
     Shot { line: 335.0, aim: 29.0, strength: 84.0, follow_through: 50.0 },
     Shot { line: 209.0, aim: 45.0, strength: 98.0, follow_through: 76.0 },

@@ -92,7 +92,7 @@ pub fn Visit.practice_own_run(edit self) {
 pub fn Visit.practice_shots(edit self, shots: [Shot]) {
   claim identical(@own, old @own) and @practice is not none
 
-  @practice = reopened(Attempt.resumed(@own.run.lawn, shots))
+  @practice = reopened(Attempt.as_far_as_allowed(@own.run.lawn, shots))
 }
 
 // A practice opens on the same run and stroke, or before the last stroke of a run that's over.

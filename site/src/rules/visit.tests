@@ -4,7 +4,9 @@ import ./sample_shots { feeble_tap, to_the_boards }
 
 const round: List<Shot> = gardeners_round(:vicarage)
 
-fn after(shots: [Shot]) -> Visit { Visit(Attempt.resumed(Garden.vicarage.lawn(), shots)) }
+fn after(shots: [Shot]) -> Visit {
+  Visit(Attempt.as_far_as_allowed(Garden.vicarage.lawn(), shots))
+}
 
 fn Visit.play(edit self, shot: Shot) {
   @line_up(shot)

@@ -8,7 +8,7 @@ import ./run { Run, Stroke }
 pub type Mood = plain | good | bad
 pub data Verdict { mood: Mood, headline: Text, detail: Text }
 
-// One line of a stroke's record. `counts` is true of what earned the next stroke or its partner.
+// One line of a stroke's contacts. `counts` is true of what earned the next stroke or its partner.
 pub data Entry { text: Text, counts: Bool }
 
 // A ball that jams has the same few contacts hundreds of times. One that comes more often than this
@@ -129,7 +129,7 @@ pub fn account(stroke: Stroke) -> Text {
   "From {stroke.loan.ball.title}. {outcome}"
 }
 
-pub fn record(stroke: Stroke, hoop_count: Size) -> List<Entry> {
+pub fn contact_list(stroke: Stroke, hoop_count: Size) -> List<Entry> {
   contacts = stroke.roll.contacts()
   var counting = scoring_passes(contacts, stroke.loan.hoops, hoop_count)
   if stroke.ruling is :hoop(partner) | :fresh_ball(partner) {

@@ -1,11 +1,10 @@
 import ./ball { Ball }
 import ./gardens { Garden }
 import ./par { gardeners_round }
-import ./run { replay }
 import ./shot { Shot }
 
 fn gardeners(garden: Garden, strokes: Int) -> Run {
-  replay(garden.lawn(), gardeners_round(garden)[..strokes])
+  Run.as_far_as_allowed(garden.lawn(), gardeners_round(garden)[..strokes])
 }
 
 test "the task names the partner, the next hoop and every fresh ball" {
@@ -40,15 +39,15 @@ test "an account tells a new partner from the same one" {
   expect account(gardeners(:vicarage, 1).strokes[0]) == "From Red. Scored, and borrowed it again."
 }
 
-test "the record lists the contacts in order, and marks those that counted" {
-  expect record(gardeners(:six_hoops, 1).strokes[0], 6)
+test "a stroke's contacts are listed in order, and those that counted are marked" {
+  expect contact_list(gardeners(:six_hoops, 1).strokes[0], 6)
     == [Entry { text: "Through hoop 1", counts: true }, Entry { text: "Hit Yellow", counts: true }]
 }
 
-test "a borrowed ball that's hit after a fresh one is on the record, but doesn't count" {
+test "a borrowed ball that's hit after a fresh one is listed, but doesn't count" {
   var played = gardeners(:vicarage, 2)
   expect played.play(Shot { line: 85.0, aim: -25.0, strength: 80.0, follow_through: 75.0 })
-  expect record(played.strokes[2], 3)
+  expect contact_list(played.strokes[2], 3)
     == [Entry { text: "Hit Yellow", counts: true }, Entry { text: "Hit Red", counts: false }]
 }
 
@@ -66,8 +65,8 @@ fn unpack(entry: Entry) -> (Text, Int) {
   (what, times?.to_int() else 1)
 }
 
-test "however your ball rattles, the record is short and accounts for every contact" {
-  before = replay(Garden.vicarage.lawn(), [
+test "however your ball rattles, the list is short and accounts for every contact" {
+  before = Run.as_far_as_allowed(Garden.vicarage.lawn(), [
     Shot { line: 54.0, aim: 12.5, strength: 94.0, follow_through: 91.5 },
     Shot { line: 335.0, aim: 29.0, strength: 84.0, follow_through: 50.0 },
   ])
@@ -78,7 +77,7 @@ test "however your ball rattles, the record is short and accounts for every cont
       shot = Shot { line: F64(line), aim: F64(aim), strength: 100.0, follow_through: 80.0 }
       run = before.after(shot) else continue
       contacts = run.strokes[2].roll.contacts()
-      entries = record(run.strokes[2], 3).map(entry => unpack(entry))
+      entries = contact_list(run.strokes[2], 3).map(entry => unpack(entry))
       expect entries.size <= 12 and entries.sum(entry => entry.1) == contacts.size
       for contact in contacts {
         expect entries.filter(entry => entry.0 == describe(contact)).sum(entry => entry.1)
@@ -121,7 +120,8 @@ test "whichever ball ran into which, a touch that ends a run is told in the same
         reason = "Your ball touched {ball.title}, but you'd already borrowed it on the way to hoop "
           + "{before.card.hoops + 1}."
         expect verdict(run, 1).detail == reason and account(stroke).ends_with(reason)
-        expect record(stroke, run.card.hoop_count).any(it => unpack(it).0 == "Hit {ball.title}")
+        expect contact_list(stroke, run.card.hoop_count)
+          .any(it => unpack(it).0 == "Hit {ball.title}")
         is_faster = pace(stroke, :white, touch.time) > pace(stroke, ball, touch.time)
         if is_faster { ran_into += 1 } else { was_run_into += 1 }
       }
