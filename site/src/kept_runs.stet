@@ -1,5 +1,6 @@
 // The run in each garden, which is kept in the browser. Each has a key of its own, so that keeping
 // one can't touch a record, or a run that another tab has kept in another garden.
+import ./records
 import ./rules/attempt { Attempt }
 import ./rules/gardens { Garden }
 import ./rules/kept { Kept, read_attempt }
@@ -18,7 +19,8 @@ pub fn open(garden: Garden) -> Attempt {
 // If the browser refuses, the run just lasts as long as the page does.
 pub fn keep(garden: Garden, run: Kept) {
   claim before Storage.set(_, key, _) {
-    key != "longest-runs" and every other: Garden { (key == key_of(other)) == (other == garden) }
+    key != records.storage_key
+      and every other: Garden { (key == key_of(other)) == (other == garden) }
   }
 
   _ = Storage.set(:local, key_of(garden), run.text())

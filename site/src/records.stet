@@ -6,7 +6,9 @@ import ./rules/reading { read_records }
 import ./rules/run { Run }
 import ./rules/visit { Visit }
 
-live saved = storage.slot("longest-runs", Records {}, from_text: read_records)
+pub const storage_key = "longest-runs"
+
+live saved = storage.slot(storage_key, Records {}, from_text: read_records)
 
 // The records as they were before the stroke that's rolling, so that they don't give it away.
 var before_stroke: Records? = none
