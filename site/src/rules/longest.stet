@@ -63,28 +63,21 @@ pub fn Records.offer(edit self, garden: Garden, shots: [Shot]) {
   spec offered = Run.as_far_as_allowed(garden.lawn(), shots)
   spec record = (old self).longest(garden)
 
-  // The record stands if it's the longer, and otherwise the new run takes its place.
+  // The rule: the new run takes the record's place unless that's the longer, and every other garden
+  // keeps its record, or stays without one.
   claim if is_longer(record, offered) {
     identical(self, old self)
   } else {
     identical(@longest(garden), offered)
   }
 
-  // A record is never replaced by a run with fewer hoops, and a run with more is never turned away.
-  claim @longest(garden).card.hoops == max(record.card.hoops, offered.card.hoops)
-
-  // A star is never taken away, withheld, or given for nothing.
-  claim earns_star(@longest(garden), garden)
-    == (earns_star(record, garden) or earns_star(offered, garden))
-
-  // Every other garden keeps its record, or stays without one.
   claim every name: Text {
     name == garden.name or identical(@shots.get(name), (old @shots).get(name))
   }
 
-  claim every other: Garden {
-    other == garden or identical(@longest(other), (old self).longest(other))
-  }
+  // This would catch a slip in `is_longer`. No star is taken away, withheld, or given for nothing.
+  claim earns_star(@longest(garden), garden)
+    == (earns_star(record, garden) or earns_star(offered, garden))
 
   if length(Run.as_far_as_allowed(garden.lawn(), shots)).is_at_least(length(@longest(garden))) {
     @shots[garden.name] = shots

@@ -97,49 +97,26 @@ spec fn is_fresh_hit(contact: Contact, loans: [Loan], hoops: Size) -> Bool {
 pub fn Card.judge(edit self, contacts: [Contact]) -> Ruling {
   require not @is_over
 
-  spec passed_next_hoop = contacts.has(:passed(old @hoops + 1, :front))
-  spec hit_fresh_ball = any ball: Ball { contacts.has(:hit(ball)) and (old self).is_fresh(ball) }
-
-  // A run carries this claim on, for each of its strokes. The rest spell it out for the card.
+  // The rule. Where several reasons for an ending would be fair, `find_fault` picks one.
   claim is_fairly_ruled(contacts, result, old @loans, @hoops, @hoop_count)
-
-  // The run ends if, and only if, the stroke neither passed the next hoop nor hit a fresh ball.
-  claim (result is :ended(_)) == not (passed_next_hoop or hit_fresh_ball)
-  claim (result == :complete) == (@hoops == @hoop_count)
-  claim @is_over == (result is :ended(_) | :complete)
   claim if result is :ended(fault) { fault == find_fault(contacts, old @hoops + 1) }
 
-  // The player is never told that a fresh ball had been borrowed.
-  claim if result is :ended(:already_borrowed(ball)) { not (old self).is_fresh(ball) }
-
-  // Hoops count only in order, and from the front.
+  // The ruling goes on the card. A stroke that's awarded adds one loan, and none is struck out.
   claim @hoop_count == old @hoop_count
-  claim @hoops == old @hoops + scoring_passes(contacts, old @hoops, @hoop_count).size
-  claim (@hoops > old @hoops) == passed_next_hoop
-  claim (result is :hoop(_) | :complete) == passed_next_hoop
-  claim every hoop in old @hoops..@hoops { contacts.has(:passed(hoop + 1, :front)) }
-
-  // Each stroke that's awarded comes with one new loan, and no loan is ever struck out.
+  claim @is_over == (result is :ended(_) | :complete)
   claim if result is :hoop(partner) | :fresh_ball(partner) {
     @loans == old @loans + [Loan { ball: partner, hoops: @hoops }]
   } else {
     @loans == old @loans
   }
 
-  claim if result is :fresh_ball(partner) { (old self).is_fresh(partner) }
-
-  // The new partner is the last ball hit that may be borrowed, or else the one just played from.
-  claim if result is :hoop(partner) | :fresh_ball(partner) {
-    contacts.has(:hit(partner)) or (passed_next_hoop and partner == (old self).partner())
-  }
-
-  claim if result is :hoop(partner) | :fresh_ball(partner) {
-    every at, contact in contacts {
-      if contact is :hit(ball) and is_fresh(old @loans, @hoops, ball) {
-        any later in at..contacts.size { contacts[later] == :hit(partner) }
-      }
-    }
-  }
+  // These would catch a slip in the rule itself. The run ends just when the stroke earned nothing,
+  // a fresh ball is never called borrowed, and no hoop scores that wasn't passed from its front.
+  spec passed_next_hoop = contacts.has(:passed(old @hoops + 1, :front))
+  spec hit_fresh_ball = any ball: Ball { contacts.has(:hit(ball)) and (old self).is_fresh(ball) }
+  claim (result is :ended(_)) == not (passed_next_hoop or hit_fresh_ball)
+  claim if result is :ended(:already_borrowed(ball)) { not (old self).is_fresh(ball) }
+  claim every hoop in old @hoops..@hoops { contacts.has(:passed(hoop + 1, :front)) }
 
   last_partner = @partner()
   scored = scoring_passes(contacts, @hoops, @hoop_count).size

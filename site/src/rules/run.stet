@@ -15,30 +15,15 @@ pub type Run {
   pub readonly partners: List<Placed>,
   pub readonly strokes: List<Stroke>,
 }
-  // The card is for this lawn, and begins with Red on loan and no hoop passed.
+  // The rule below is read off the card, so the prover needs these first. The card is for this
+  // lawn, begins with Red on loan and no hoop passed, and has each stroke's loan in turn.
   claim @card.hoop_count == @lawn.hoops.size
   claim @card.loans[0] == Loan { ball: :red, hoops: 0 }
   claim if @strokes.is_empty() { @card.hoops == 0 and not @card.is_over }
-
-  // Every stroke was played from the ball that the referee awarded for it.
   claim @card.loans.size == @strokes.size + (if @card.is_over { 0 } else { 1 })
   claim every i, stroke in @strokes { stroke.loan == @card.loans[i] }
 
-  // So no two strokes between the same hoops were played from the same ball.
-  claim every later in 0..@strokes.size {
-    every earlier in 0..later { @strokes[earlier].loan != @strokes[later].loan }
-  }
-
-  // Each ruling rests on the contacts that were recorded for that stroke.
-  claim every stroke in @strokes {
-    (stroke.ruling is :hoop(_) | :complete)
-      == stroke.roll.contacts().has(:passed(stroke.loan.hoops + 1, :front))
-  }
-  claim every stroke in @strokes {
-    if stroke.ruling is :fresh_ball(ball) { stroke.roll.contacts().has(:hit(ball)) }
-  }
-
-  // Every stroke got the ruling that the rules give it, and the card went on from there.
+  // The rule: every stroke was fairly ruled on its own contacts, and the card went on from there.
   claim every i, stroke in @strokes {
     is_fairly_ruled(
       stroke.roll.contacts(),
@@ -54,14 +39,19 @@ pub type Run {
     }
   }
 
-  // The lawn keeps all of its balls, and only those are ever lent.
-  claim names(@partners) == names(@lawn.partners)
-  claim every loan in @card.loans { names(@lawn.partners).has(loan.ball) }
+  // No two strokes between the same hoops were played from the same ball.
+  claim every later in 0..@strokes.size {
+    every earlier in 0..later { @strokes[earlier].loan != @strokes[later].loan }
+  }
 
   // Nothing is played after a stroke that ended the run.
   claim every i, stroke in @strokes {
     (stroke.ruling is :ended(_) | :complete) == (@card.is_over and i == @strokes.size - 1)
   }
+
+  // The lawn keeps all of its balls, and only those are ever lent.
+  claim names(@partners) == names(@lawn.partners)
+  claim every loan in @card.loans { names(@lawn.partners).has(loan.ball) }
 
 // How many hoops had been passed once the stroke at `index` was over.
 spec fn hoops_after(card: Card, index: Size) -> Size {

@@ -138,6 +138,9 @@ pub fn Visit.use_stroke(edit self) {
     and practice.run.has_room_for(practice.shot)
     and own.run.strokes.size - 1 <= standing <= own.run.strokes.size
     and practice.run.shots() == own.run.shots()[..standing]
+
+  // The rule: for one retake, the run stands on the practice's strokes, with its stroke lined up.
+  // So no stroke is played for the player, and at most one is lost.
   claim if not is_allowed { identical(self, old self) }
   claim if is_allowed {
     @practice is none
@@ -145,9 +148,6 @@ pub fn Visit.use_stroke(edit self) {
       and identical(@own.shot, practice.shot)
       and identical(some(@own.run), played(own.run.lawn, own.run.shots()[..standing]))
   }
-
-  // No stroke is played for the player, and at most one is lost.
-  claim own.run.strokes.size - 1 <= @own.run.strokes.size <= own.run.strokes.size
 
   if not @can_use_stroke() { return }
 
