@@ -4,6 +4,7 @@ import widgets/tabs
 import widgets/tooltips
 import ./court { Court }
 import ./game
+import ./gardener
 import ./help { Help }
 import ./panel/controls { Buttons, Sliders }
 import ./panel/practice_bar { PracticeBar }
@@ -14,6 +15,7 @@ import ./record_book { RecordBook }
 import ./rules/gardens { Garden }
 import ./rules/par { par }
 import ./sound
+import ./visiting
 
 var shows_help = false
 var listener = shortcuts.Listener()
@@ -28,7 +30,7 @@ fn press(event: KeyEvent) {
     :retake => game.take_back()
     :start_again => game.start_again()
     :practice => if game.is_practice { game.back_to_own_run() } else { game.practice_own_run() }
-    :ask => game.ask_gardener()
+    :ask => gardener.ask()
     :mute => sound.toggle()
     :help => @shows_help = true
   }
@@ -44,7 +46,7 @@ view Page() {
         if game.is_practice { <PracticeBar/> }
         <Panel/>
       </div>
-      <RecordBook garden={game.garden} key={game.garden}/>
+      <RecordBook garden={visiting.garden} key={visiting.garden}/>
     </tabs.Panel>
     if @shows_help { <Help on.close={@shows_help = false}/> }
     <tooltips.Tooltips/>
@@ -77,16 +79,16 @@ view Masthead() {
 view Panel() {
   <aside aria-label={if game.is_practice { "The practice" } else { "The run" }}>
     if game.is_practice { <p class="legend">"Practice: nothing here counts"</p> }
-    <Score run={game.shown.run} par={par(game.garden)}/>
-    <VerdictBox run={game.shown.run} par={par(game.garden)} is_practice={game.is_practice}>
+    <Score run={game.shown.run} par={par(visiting.garden)}/>
+    <VerdictBox run={game.shown.run} par={par(visiting.garden)} is_practice={game.is_practice}>
       if game.is_aiming and not game.has_room and not game.shown.run.is_boxed_in() {
         <p class="note danger">"There's no room for your ball there. Move it round."</p>
       } else if game.shown.run.strokes.is_empty() {
-        <p class="note">{game.garden.hint}</p>
+        <p class="note">{visiting.garden.hint}</p>
       } else if game.is_idle
           and not game.is_practice
           and game.shown.run.card.is_complete()
-          and game.garden.next() is some(next) {
+          and visiting.garden.next() is some(next) {
         <button class="onward" on.click={go_on_to(next)}>
           "Next: {next.title}"<Icon name={icons.arrow_right}/>
         </button>

@@ -55,7 +55,7 @@ fn grip_of(event: PointerEvent) -> Grip? {
 }
 
 task let_go {
-  restart on game.turn
+  restart on game.stroke_in_hand
 
   @drag = none
 }

@@ -1,77 +1,56 @@
-// The player's game.
-import worker
+// What the page shows of the player's visit, and each thing that the player can do to it.
 import ./flying
-import ./kept_runs
+import ./gardener
 import ./records
-import ./rules/advice { Advice, advise }
-import ./rules/attempt { Attempt }
 import ./rules/gardens { Garden }
-import ./rules/kept { Kept }
 import ./rules/shot { Shot }
 import ./rules/visit { Visit }
-import ./rules/words
+import ./visiting
 import ./watching
 
-const garden_key = "garden"
-
-pub var garden = last_garden()
-var current = Visit(kept_runs.open(last_garden()))
-
-// The runs in the other gardens, which wait here even if the browser won't keep them.
-var set_aside = Map<Garden, Attempt>()
-
-// While the balls roll, how the stroke turns out waits here, so that nothing gives it away.
-var outcome: Visit? = none
+// The visit as it was before the stroke that's rolling, so that nothing gives that stroke away.
+var before_stroke: Visit? = none
 
 // The stroke that a finger is sliding to. It's only shown until the finger lifts, since the browser
 // may yet take that touch to scroll the page.
 var preview: Shot? = none
-live previewed = with_shot(@current, @preview)
 
-// What the gardener said of the stroke and the position as they are now.
-var said: Text? = none
-pub live gardeners_words = if @preview is none { @said } else { none }
+// The visit as the player sees it. Every live value below reads this, so the buttons always agree
+// with the lawn. What the player does goes to the visit itself, through `change_visit`.
+live apparent = with_shot(@before_stroke else visiting.current, @preview)
 
 // What the lawn and the panel show.
-pub live shown = watching.replay?.attempt else @previewed.active()
+pub live shown = watching.replay?.attempt else @apparent.active()
 
-pub live is_idle = @outcome is none and watching.replay is none
-pub live is_aiming = @is_idle and not @current.active().run.card.is_over
-pub live is_untouched = @current.is_untouched()
-pub live is_practice = @current.practice is not none
+pub live is_previewing = @preview is not none
+pub live is_idle = @before_stroke is none and watching.replay is none
+pub live is_aiming = @is_idle and not @apparent.active().run.card.is_over
+pub live is_untouched = @apparent.is_untouched()
+pub live is_practice = @apparent.practice is not none
 pub live shows_own_run = not @is_practice and watching.replay is none
 pub live can_practice = @is_idle and not @is_practice
-pub live can_ask = @is_aiming and @is_practice
-pub live can_take_back = @is_idle and @current.can_take_back()
-pub live can_use_stroke = @is_idle and @previewed.can_use_stroke()
-pub live forecast = @previewed.forecast()
-pub live has_room = @previewed.active().run.has_room_for(@previewed.active().shot)
+pub live can_take_back = @is_idle and @apparent.can_take_back()
+pub live can_use_stroke = @is_idle and @apparent.can_use_stroke()
+pub live forecast = @apparent.forecast()
+pub live has_room = @apparent.active().run.has_room_for(@apparent.active().shot)
 
 // A key can move the game on in the middle of a drag or a slide. Once this changes, that belongs to
 // a stroke that's gone.
-pub live turn = (@garden, @is_practice, @is_aiming, @shown.run.strokes.size)
-
-fn last_garden() -> Garden {
-  Garden.from_name(Storage.get(:local, garden_key) else "") else :vicarage
-}
+pub live stroke_in_hand = (visiting.garden, @is_practice, @is_aiming, @shown.run.strokes.size)
 
 fn with_shot(take visit: Visit, shot: Shot?) -> Visit {
   if shot is some(it) { visit.line_up(it) }
   visit
 }
 
-// Only a change to the player's own run is kept, since another tab may have kept a newer one.
 fn change_visit(make_change: fn(edit Visit)) {
-  before = Kept(@current.own)
-  make_change(edit @current)
-  after = Kept(@current.own)
-  if after != before { kept_runs.keep(@garden, after) }
+  gardener.dismiss()
+  visiting.change(make_change)
 }
 
 pub fn line_up(shot: Shot) {
   @preview = none
-  if not @is_aiming or shot == @current.active().shot { return }
-  dismiss_gardener()
+  if not @is_aiming or shot == visiting.current.active().shot { return }
   change_visit(visit => visit.line_up(shot))
 }
 
@@ -85,98 +64,69 @@ pub fn accept_preview() {
 
 pub fn drop_preview() { @preview = none }
 
-pub action ask_gardener() {
-  skip if running
-
-  if not @can_ask { return }
-  @said = none
-  (place, run) = (@garden, @current.active().run)
-
-  // If the worker can't be loaded, the page has to stand still while he thinks.
-  advice: Advice? = await worker.run(() => advise(place, run)) else advise(place, run)
-  if advice is some(found) { @current.line_up(found.shot) }
-  @said = words.gardener_says(advice?.promise)
-}
-
-// Whatever changes the stroke or the position calls this, so that he never answers for another.
-fn dismiss_gardener() {
-  ask_gardener.stop()
-  @said = none
-}
-
+// The stroke stands at once, and the roll only shows it.
 pub action strike() {
   skip if running
 
-  var after = copy @current
+  var after = copy visiting.current
   if not @is_aiming or not after.strike() { return }
 
-  dismiss_gardener()
-  @outcome = after
-  if after.practice is none {
-    records.offer(@garden, after)
-    kept_runs.keep(@garden, Kept(after.own))
-  }
+  @before_stroke = visiting.current
+  if after.practice is none { records.offer(visiting.garden, after) }
+  change_visit(visit => visit = copy after)
 
   await flying.show(after.active())
   end_roll()
 }
 
+// Shows how the stroke turned out.
 fn end_roll() {
-  @current = @outcome else return
-  @outcome = none
+  if @before_stroke is none { return }
+  @before_stroke = none
   flying.clear()
   records.uncover()
 }
 
-// Clears the lawn for something else. A stroke that has been played stands, even if the player
-// doesn't stay to watch it.
-fn hurry() {
-  dismiss_gardener()
-  watching.stop()
+fn skip_roll() {
   strike.stop()
   end_roll()
 }
 
 pub fn take_back() {
-  if not @can_take_back { return }
-  dismiss_gardener()
-  change_visit(visit => visit.take_back())
+  if @can_take_back { change_visit(visit => visit.take_back()) }
 }
 
 pub fn start_again() {
   if watching.replay is not none { return }
-  hurry()
+  skip_roll()
   change_visit(visit => visit.start_again())
 }
 
 pub fn practice_own_run() {
-  if @can_practice { @current.practice_own_run() }
+  if @can_practice { change_visit(visit => visit.practice_own_run()) }
 }
 
 pub fn practice_shots(shots: [Shot]) {
-  if @can_practice { @current.practice_shots(shots) }
-}
-
-pub fn back_to_own_run() {
-  hurry()
-  @current.leave_practice()
+  if @can_practice { change_visit(visit => visit.practice_shots(shots)) }
 }
 
 pub fn use_stroke() {
-  if not @can_use_stroke { return }
-  dismiss_gardener()
-  change_visit(visit => visit.use_stroke())
+  if @can_use_stroke { change_visit(visit => visit.use_stroke()) }
+}
+
+// Leaves the player's own run at rest on the lawn, whatever was there.
+pub fn back_to_own_run() {
+  watching.stop()
+  skip_roll()
+  change_visit(visit => visit.leave_practice())
 }
 
 pub fn go_to(chosen: Garden) {
-  hurry()
-  @set_aside[@garden] = @current.own
-  @garden = chosen
-  @current = Visit(@set_aside.get(chosen) else kept_runs.open(chosen))
-  _ = Storage.set(:local, garden_key, chosen.name)
+  back_to_own_run()
+  visiting.go_to(chosen)
 }
 
 pub fn watch(title: Str, shots: [Shot]) {
   back_to_own_run()
-  watching.watch(title, @garden.lawn(), shots)
+  watching.watch(title, visiting.garden.lawn(), shots)
 }

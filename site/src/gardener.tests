@@ -22,12 +22,12 @@ fn practice(garden: Garden, shots: [Shot]) -> BrowserTab {
   tab
 }
 
-fn said(tab: BrowserTab) -> Text { tab.texts(css(".gardener")).join("") }
+fn his_words(tab: BrowserTab) -> Text { tab.texts(css(".gardener")).join("") }
 
-fn ask(tab: BrowserTab) -> Text {
+fn ask_him(tab: BrowserTab) -> Text {
   tab.click("Ask the gardener")
   wait(1s)
-  said(tab)
+  his_words(tab)
 }
 
 test "the gardener gives his own round a stroke at a time, and it sets no record" {
@@ -37,9 +37,9 @@ test "the gardener gives his own round a stroke at a time, and it sets no record
     (hoop_two, leads_on),
     (hoop_three, finishes),
   ] {
-    expect ask(tab) == sentence and lined_up(tab) == shot and score(tab)[1] == "{played}"
+    expect ask_him(tab) == sentence and lined_up(tab) == shot and score(tab)[1] == "{played}"
     strike(tab)
-    expect said(tab) == ""
+    expect his_words(tab) == ""
   }
 
   expect verdict(tab)[0] == "A full round, in practice" and tab.is_disabled("Ask the gardener")
@@ -52,21 +52,21 @@ test "the gardener gives his own round a stroke at a time, and it sets no record
 test "off his round the gardener searches, has a stroke after it, and repeats his advice" {
   set_time_limit(120s)
   tab = practice(:fountain, [stroke(41.0, -37.0, 44.0, 10.0)])
-  expect verdict(tab)[0] == "Hoop 1 passed" and ask(tab) == leads_on
+  expect verdict(tab)[0] == "Hoop 1 passed" and ask_him(tab) == leads_on
   first = lined_up(tab)
   strike(tab)
-  expect tab.is_enabled("Aim") and [finishes, leads_on, leads_nowhere].has(ask(tab))
+  expect tab.is_enabled("Aim") and [finishes, leads_on, leads_nowhere].has(ask_him(tab))
   expect forecast(tab)[0] != "Would end the run"
 
   tab.click("Undo")
   line_up(tab, feeble_tap)
-  expect ask(tab) == leads_on and lined_up(tab) == first
+  expect ask_him(tab) == leads_on and lined_up(tab) == first
 }
 
 test "off his round the gardener finds a stroke that finishes" {
   set_time_limit(120s)
   tab = practice(:vicarage, [stroke(65.0, 8.0, 89.0, 70.0), hoop_two])
-  expect ask(tab) == finishes
+  expect ask_him(tab) == finishes
   strike(tab)
   expect verdict(tab)[0] == "A full round, in practice"
 }
@@ -78,9 +78,9 @@ test "the gardener says when a stroke leads nowhere" {
     stroke(154.5, -45.0, 100.0, 97.0),
     stroke(132.5, -42.0, 86.0, 1.0),
   ])
-  expect ask(tab) == leads_nowhere
+  expect ask_him(tab) == leads_nowhere
   strike(tab)
-  expect tab.is_enabled("Aim") and ask(tab) == no_way
+  expect tab.is_enabled("Aim") and ask_him(tab) == no_way
 }
 
 test "the gardener finds no way out of a corner, and his stroke from before it can be used" {
@@ -89,9 +89,9 @@ test "the gardener finds no way out of a corner, and his stroke from before it c
   go_to(tab, :six_hoops)
   play(tab, stroke(350.0, 15.0, 90.0, 0.0))
   tab.click("Practice")
-  expect ask(tab) == no_way and lined_up(tab) == stroke(23.5, 30.0, 40.0, 50.0)
+  expect ask_him(tab) == no_way and lined_up(tab) == stroke(23.5, 30.0, 40.0, 50.0)
   tab.click("Undo")
-  expect ask(tab) == leads_on and lined_up(tab) == stroke(6.0, 43.0, 99.0, 95.0)
+  expect ask_him(tab) == leads_on and lined_up(tab) == stroke(6.0, 43.0, 99.0, 95.0)
 
   tab.click("Use this stroke")
   expect score(tab)[1] == "0" and tab.is_visible("Retake (2)") and forecast(tab).is_empty()
@@ -106,7 +106,7 @@ test "leaving practice while the gardener thinks leaves my run untouched" {
   tab.click("Practice")
   play(tab, stroke(41.0, -37.0, 44.0, 10.0))
   tab.click("Ask the gardener")
-  expect said(tab) == "The gardener is thinking…"
+  expect his_words(tab) == "The gardener is thinking…"
   tab.click("Back to my run")
   wait(10s)
   expect score(tab)[1] == "0" and tab.is_visible("Retake (3)") and lined_up(tab) == opening
@@ -139,14 +139,14 @@ test "any change stops the gardener thinking, and takes his words away once he h
   tab.press("p")
   tab.press("g")
   if has_spoken { wait(1s) }
-  expect said(tab) == if has_spoken { leads_on } else { "The gardener is thinking…" }
+  expect his_words(tab) == if has_spoken { leads_on } else { "The gardener is thinking…" }
 
   make(tab, change)
   if not is_practice(tab) { tab.press("p") }
   left = lined_up(tab)
-  expect said(tab) == ""
+  expect his_words(tab) == ""
   wait(1s)
-  expect said(tab) == "" and lined_up(tab) == left
+  expect his_words(tab) == "" and lined_up(tab) == left
 }
 
 test "the gardener can't be asked in my own run, or while the balls roll" {
@@ -155,10 +155,10 @@ test "the gardener can't be asked in my own run, or while the balls roll" {
   tab.press("g")
   wait(1s)
   tab.press("p")
-  expect said(tab) == "" and lined_up(tab) == opening
+  expect his_words(tab) == "" and lined_up(tab) == opening
   tab.press("s")
   tab.press("g")
-  expect said(tab) == "" and tab.is_disabled("Ask the gardener")
+  expect his_words(tab) == "" and tab.is_disabled("Ask the gardener")
   wait(4s)
-  expect said(tab) == "" and lined_up(tab) == opening
+  expect his_words(tab) == "" and lined_up(tab) == opening
 }

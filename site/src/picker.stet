@@ -6,11 +6,12 @@ import ./game
 import ./records
 import ./rules/gardens { Garden }
 import ./rules/longest { earns_star }
+import ./visiting
 
 pub view GardenPicker() {
   // On a phone the row is wider than the screen. Only the row is scrolled, and never the page.
   task reveal_tab {
-    restart on game.garden
+    restart on visiting.garden
 
     if not Window.matches_media("(width < 52rem)") { return }
     await next_draw()
@@ -27,7 +28,7 @@ pub view GardenPicker() {
     class="gardens"
     aria-label="Gardens"
     items={Garden.all}
-    selected={game.garden}
+    selected={visiting.garden}
     on.select={game.go_to(value)}
   >
     view label(garden) {

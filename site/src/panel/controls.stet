@@ -72,7 +72,7 @@ view Slider(label: Str, reading: Str, range: (F64, F64), setting: F64, on.slide:
   var mouse = Mouse.up
 
   task let_go {
-    restart on game.turn
+    restart on game.stroke_in_hand
 
     lose_finger()
     if @mouse == :down { @mouse = :lost }

@@ -1,23 +1,24 @@
 // The bar that goes with the practice lawn.
 import icons { Icon }
 import ../game
+import ../gardener
 
 pub view PracticeBar() {
   <div class="practice-bar" role="group" aria-label="In practice">
     // It isn't disabled while he thinks, so that it keeps the focus.
     <button
-      disabled={not game.can_ask}
-      aria-disabled={game.ask_gardener.running}
-      on.click={game.ask_gardener()}
+      disabled={not gardener.can_ask}
+      aria-disabled={gardener.ask.running}
+      on.click={gardener.ask()}
     >
       <Icon name={icons.sprout}/>
       "Ask the gardener"
     </button>
     <p class="gardener" role="status">
-      if game.ask_gardener.running {
+      if gardener.ask.running {
         <span class="spinner" aria-hidden="true"></span>
         "The gardener is thinking…"
-      } else if game.gardeners_words is some(said) {
+      } else if gardener.saying is some(said) {
         {said}
       }
     </p>
