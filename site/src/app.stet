@@ -6,9 +6,10 @@ import ./court { Court }
 import ./game
 import ./gardener
 import ./help { Help }
-import ./panel/controls { Buttons, Sliders }
+import ./panel/buttons { Buttons }
 import ./panel/practice_bar { PracticeBar }
 import ./panel/scorecard { Outlook, Score, VerdictBox }
+import ./panel/sliders { Sliders }
 import ./picker { GardenPicker }
 import ./presses
 import ./record_book { RecordBook }

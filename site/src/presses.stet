@@ -3,6 +3,7 @@
 // So is a tap that began in practice or a replay, and ends on the player's own run.
 import browser
 import ./game
+import ./presses/sliding
 import ./rules/vector { Vector }
 
 // A browser counts a mouse's clicks, by the player's own setting. It has no count for a finger or a
@@ -28,6 +29,11 @@ pub fn watch() {
 
   // A slider follows a finger from this event, and the browser's own click and zoom come of it.
   window.on_touchstart(event => if @is_second_tap { drop(event) }, capture: true, passive: false)
+
+  // A key or a click in the middle of a slide acts on the stroke that's showing.
+  window.on_keydown(_ => game.accept_preview(), capture: true)
+  window.on_click(_ => game.accept_preview(), capture: true)
+  window.on_pointerup(event => sliding.release_mouse(event))
 }
 
 fn land(event: browser.PointerEvent) {

@@ -1,23 +1,3 @@
-.sliders {
-  display: grid;
-  gap: clamp(0.3rem, 4.5dvh - 1.6rem, 1.2rem);
-  margin: 0;
-  padding: 0;
-  border: 0;
-  min-width: 0;
-}
-
-.sliders:disabled { opacity: 0.6 }
-.slider { display: grid; grid-template-columns: auto 1fr; gap: 0.1rem 0.5rem }
-.slider input { grid-column: 1 / -1; width: 100% }
-
-.reading {
-  color: var(--muted-foreground);
-  font-weight: 400;
-  font-variant-numeric: tabular-nums;
-  text-align: end;
-}
-
 .buttons { display: grid; gap: 0.5rem }
 .primary { min-height: 3rem; font-size: 1.1rem }
 .now-showing { margin: 0; font: italic 1rem / 2rem var(--font-heading); text-align: center }
@@ -45,5 +25,5 @@
   .buttons > .primary { flex-basis: 60% }
   .buttons > .to-practice { flex-basis: 30% }
   .primary, .to-practice { position: sticky; top: 2px; z-index: 1 }
-  .slider input, .buttons > :not(.primary, .to-practice) { scroll-margin-top: 5rem }
+  .buttons > :not(.primary, .to-practice) { scroll-margin-top: 5rem }
 }

@@ -1,0 +1,24 @@
+.sliders {
+  display: grid;
+  gap: clamp(0.3rem, 4.5dvh - 1.6rem, 1.2rem);
+  margin: 0;
+  padding: 0;
+  border: 0;
+  min-width: 0;
+}
+
+.sliders:disabled { opacity: 0.6 }
+.slider { display: grid; grid-template-columns: auto 1fr; gap: 0.1rem 0.5rem }
+.slider input { grid-column: 1 / -1; width: 100% }
+
+.reading {
+  color: var(--muted-foreground);
+  font-weight: 400;
+  font-variant-numeric: tabular-nums;
+  text-align: end;
+}
+
+/* On a phone that's held sideways, a slider that gets the focus stays clear of Strike. */
+@media (orientation: landscape) and ((width < 52rem) or (height < 32rem)) {
+  .slider input { scroll-margin-top: 5rem }
+}
