@@ -11,7 +11,7 @@ import ./panel/practice_bar { PracticeBar }
 import ./panel/scorecard { Outlook, Score, VerdictBox }
 import ./panel/sliders { Sliders }
 import ./picker { GardenPicker }
-import ./presses
+import ./presses/listening
 import ./record_book { RecordBook }
 import ./rules/gardens { Garden }
 import ./rules/par { par }
@@ -38,7 +38,7 @@ fn press(event: KeyEvent) {
 }
 
 view Page() {
-  <main on.mount={presses.watch()} on.keydown={press(event)}>
+  <main on.mount={listening.start()} on.keydown={press(event)}>
     <Masthead/>
     <GardenPicker/>
     <tabs.Panel id="gardens">

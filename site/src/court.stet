@@ -1,5 +1,4 @@
 // The lawn, with the game on it.
-import ./dragging
 import ./drawing/flight { Flight }
 import ./drawing/guides { Caption, Guide, Mallet, Tracks, TruePaths }
 import ./drawing/petals { Petals }
@@ -8,6 +7,7 @@ import ./drawing/scenery { PracticeSign, Scenery }
 import ./drawing/svg
 import ./flying
 import ./game
+import ./presses/dragging
 import ./rules/lawn { Placed }
 import ./rules/run { Run }
 import ./rules/shot { Shot }

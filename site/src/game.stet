@@ -34,10 +34,6 @@ pub live can_use_stroke = @is_idle and @apparent.can_use_stroke()
 pub live forecast = @apparent.forecast()
 pub live has_room = @apparent.active().run.has_room_for(@apparent.active().shot)
 
-// A key can move the game on in the middle of a drag or a slide. Once this changes, that belongs to
-// a stroke that's gone.
-pub live stroke_in_hand = (visiting.garden, @is_practice, @is_aiming, @shown.run.strokes.size)
-
 fn with_shot(take visit: Visit, shot: Shot?) -> Visit {
   if shot is some(it) { visit.line_up(it) }
   visit

@@ -46,12 +46,6 @@ pub fn let_go() {
   if @mouse is :down(setting) { @mouse = :lost(setting) }
 }
 
-task let_go_of_old_stroke {
-  restart on game.stroke_in_hand
-
-  let_go()
-}
-
 fn shot_with(setting: Setting, value: F64) -> Shot? { setting.set_in(game.shown.shot, value) }
 
 fn set_slider(setting: Setting, value: F64) {

@@ -1,7 +1,7 @@
 // Lining up a shot by dragging on the lawn.
-import ./drawing/svg
-import ./game
-import ./rules/grip { Grip }
+import ../drawing/svg
+import ../game
+import ../rules/grip { Grip }
 
 // Only the pointer that began a drag is followed, so a second finger does nothing.
 data Drag { pointer: Int, grip: Grip }
@@ -9,7 +9,7 @@ data Drag { pointer: Int, grip: Grip }
 var drag: Drag? = none
 
 // A mouse's pointerdown doesn't say whether it's the second of a double click on a button. So it
-// waits here for the mousedown that comes straight after, which presses.stet stops if it is.
+// waits here for the mousedown that comes straight after, which listening.stet stops if it is.
 var mouse_press: PointerEvent? = none
 
 pub var has_dragged = false
@@ -50,12 +50,8 @@ pub fn cancel(event: PointerEvent) {
   @drag = none
 }
 
+pub fn let_go() { @drag = none }
+
 fn grip_of(event: PointerEvent) -> Grip? {
   if @drag is some(drag) and drag.pointer == event.id { drag.grip } else { none }
-}
-
-task let_go {
-  restart on game.stroke_in_hand
-
-  @drag = none
 }
