@@ -9,7 +9,8 @@ import ./rules/longest { earns_star }
 import ./visiting
 
 pub view GardenPicker() {
-  // On a phone the row is wider than the screen. Only the row is scrolled, and never the page.
+  // On a phone the row is wider than the screen. That depends on the width alone, unlike the choice
+  // of layout. Only the row is scrolled, and never the page.
   task reveal_tab {
     restart on visiting.garden
 

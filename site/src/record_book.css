@@ -1,10 +1,4 @@
-.book {
-  display: grid;
-  grid-template-columns: 1fr var(--panel-width);
-  align-items: start;
-  gap: 1.25rem;
-  margin-top: 2rem;
-}
+.book { display: grid; align-items: start }
 
 /* The figure is printed on the same paper in light and dark. */
 figure {
@@ -54,13 +48,4 @@ figcaption p { margin: 0.3rem 0; font: italic 1.1rem var(--font-heading) }
   color: var(--paper);
   font: 700 0.85rem / 1.4rem var(--font-heading);
   text-align: center;
-}
-
-@media (width < 52rem) or (height < 32rem) {
-  .book { grid-template-columns: 1fr; gap: 0.8rem; margin-top: 1.2rem }
-}
-
-/* On a phone that's held sideways, the diagram fits the screen as the lawn does. */
-@media (orientation: landscape) and ((width < 52rem) or (height < 32rem)) {
-  .book { grid-template-columns: minmax(0, 1fr) var(--panel-width) }
 }

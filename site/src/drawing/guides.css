@@ -37,6 +37,8 @@ polyline { fill: none; stroke: var(--trace); stroke-linecap: round; stroke-linej
 @keyframes appear { from { opacity: 0 } }
 @keyframes ripple { from { opacity: 1; transform: scale(0.3) } }
 
+/* The labels are enlarged where the lawn is drawn small. That goes by the screen's shorter side,
+   and not by the layout, since a tablet has a phone's layout and a large lawn. */
 @media (width < 32rem) or (height < 32rem) {
   .caption > * { transform: scale(1.6) }
 }

@@ -7,20 +7,11 @@ button:disabled { border-color: var(--rule) }
 /* His words have a place of their own even while he's silent, so that nothing moves as they go. */
 .gardener {
   display: flex;
-  flex: 1000 1 12rem;
+  flex-grow: 1000;
   align-items: center;
   gap: 0.4rem;
   margin: 0;
-  font: italic 1rem / 1 var(--font-heading);
-}
-
-@media (width < 52rem) or (height < 32rem) {
-  button { min-height: 2.5rem; padding-inline: 0.55rem }
-  .gardener { flex-basis: 8rem; min-width: calc(100% - 12rem); min-height: 3em; font-size: 0.95rem }
-}
-
-/* On a phone that's held sideways, the bar is only as wide as the panel. */
-@media (orientation: landscape) and ((width < 52rem) or (height < 32rem)) {
-  .ways-out { flex-wrap: wrap }
-  .ways-out :global(svg) { display: none }
+  font-family: var(--font-heading);
+  font-style: italic;
+  line-height: 1;
 }

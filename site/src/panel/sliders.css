@@ -17,8 +17,3 @@
   font-variant-numeric: tabular-nums;
   text-align: end;
 }
-
-/* On a phone that's held sideways, a slider that gets the focus stays clear of Strike. */
-@media (orientation: landscape) and ((width < 52rem) or (height < 32rem)) {
-  .slider input { scroll-margin-top: 5rem }
-}
