@@ -15,8 +15,8 @@ var before_stroke: Visit? = none
 // may yet take that touch to scroll the page.
 var preview: Shot? = none
 
-// The visit as the player sees it. Every live value below reads this, so the buttons always agree
-// with the lawn. What the player does goes to the visit itself, through `change_visit`.
+// The visit as the player sees it. The live values below read no other, so the buttons always agree
+// with the lawn. What the player does goes to `visiting.current`, through `change_visit`.
 live apparent = with_shot(@before_stroke else visiting.current, @preview)
 
 // What the lawn and the panel show.

@@ -1,11 +1,6 @@
-import json
 import test_tabs { BrowserTab, css, wait }
-import ./helpers {
-  badges, go_to, line_up, open_game, play, play_like_gardener, records_text, score, store_records,
-  verdict,
-}
+import ./helpers { badges, go_to, line_up, open_game, play, play_like_gardener, score, verdict }
 import ./rules/gardens { Garden }
-import ./rules/par { gardeners_round }
 import ./rules/sample_shots { feeble_tap, hoop_one, stroke }
 
 with test_tabs
@@ -43,15 +38,6 @@ test "a round that's one over par earns a tick, and one in par earns a star that
   tab.click("Play again")
   play_one_over_par(tab)
   expect tab.count(css(".progress.star")) == 1 and tab.count(css(".progress.done")) == 0
-}
-
-// par.tests runs as native code, whose sines needn't round as the page's do.
-test "the page itself finds that each garden's par round earns its star" {
-  set_time_limit(120s)
-  tab = open_game()
-  rounds = Garden.all.map(garden => (garden, json.encode(gardeners_round(garden))))
-  store_records(tab, records_text(rounds))
-  expect tab.count(css(".progress.star")) == 7
 }
 
 test "a run waits while you visit another garden, and a stroke that you left rolling stands" {

@@ -11,6 +11,15 @@ import ./rules/shot { Shot }
 
 with test_tabs
 
+// par.tests runs as native code, whose sines needn't round as the page's do.
+test "the page itself finds that each garden's par round earns its star" {
+  set_time_limit(120s)
+  tab = open_game()
+  rounds = Garden.all.map(garden => (garden, json.encode(gardeners_round(garden))))
+  store_records(tab, records_text(rounds))
+  expect tab.count(css(".progress.star")) == 7
+}
+
 test "a winning stroke earns its star even if the page is left before the balls stop" {
   set_time_limit(120s)
   tab = open_game()
